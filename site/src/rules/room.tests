@@ -1,15 +1,4 @@
-// Walls 0 and 2 are long, and walls 1 and 3 are short.
-pub fn oblong(has_open_ends: Bool = true) -> List<Wall> {
-  [
-    Wall { length: 600, direction: 0 },
-    Wall { length: 400, direction: 90, is_open: has_open_ends },
-    Wall { length: 600, direction: 180 },
-    Wall { length: 400, direction: 270, is_open: has_open_ends },
-  ]
-}
-
-pub fn plain(first: Int, second: Int) -> Seam { Seam { first, second } }
-pub fn flipped(first: Int, second: Int) -> Seam { Seam { first, second, is_flipped: true } }
+import ./samples { flipped, oblong, plain }
 
 test "each wall leads to its partner, with the same flip both ways" {
   room = Room.joined(oblong(), [plain(0, 2), flipped(3, 1)]) else panic("refused")

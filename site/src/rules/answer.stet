@@ -1,0 +1,102 @@
+// The player's answer is a few labeled tapes, each of which joins two walls on her plan.
+import ./room { Exit, Room, Seam, Wall }
+
+// The largest room has four seams.
+pub table Label | letter: Str {
+  a             | "A"
+  b             | "B"
+  c             | "C"
+  d             | "D"
+}
+
+pub data Tape { key label: Label, seam: Seam }
+
+// An answer may be unfinished or wrong, but it never breaks the rules of a room.
+pub type Answer { pub readonly walls: List<Wall>, pub readonly tapes: List<Tape> }
+  claim every tape in @tapes { tape.seam.fits(@walls) }
+  claim every later in 0..@tapes.size {
+    every earlier in 0..later { @tapes[earlier].is_apart_from(@tapes[later]) }
+  }
+
+fn Tape.is_apart_from(self, other: Tape) -> Bool {
+  @label != other.label and @seam.is_apart_from(other.seam)
+}
+
+pub fn Answer.new(walls: [Wall]) -> Answer { Answer { walls, tapes: [] } }
+
+// Puts a tape on, in place of any that has its label or one of its walls. Returns false if those
+// walls can't be joined.
+pub fn Answer.stick(edit self, tape: Tape) -> Bool {
+  claim result == tape.seam.fits(@walls)
+  claim if result { @tapes.has(tape) } else { identical(self, old self) }
+  claim every other in old @tapes {
+    if other.is_apart_from(tape) { @tapes.has(other) }
+  }
+
+  if not tape.seam.fits(@walls) { return false }
+  @tapes.retain(other => other.is_apart_from(tape))
+  @tapes.push(tape)
+  true
+}
+
+pub fn Answer.peel(edit self, label: Label) {
+  claim @tapes == (old @tapes).filter(tape => tape.label != label)
+
+  @tapes.retain(tape => tape.label != label)
+}
+
+pub fn Answer.set_flipped(edit self, label: Label, is_flipped: Bool) {
+  index = @tapes.find_where(tape => tape.label == label) else return
+  @tapes[index].seam.is_flipped = is_flipped
+}
+
+pub fn Answer.labeled(self, label: Label) -> Tape? {
+  @tapes.first_where(tape => tape.label == label)
+}
+
+pub fn Answer.tape_on(self, wall: Int) -> Tape? {
+  @tapes.first_where(tape => tape.seam.touches(wall))
+}
+
+// The room that the answer describes, or none while an open wall has no tape.
+pub fn Answer.as_room(self) -> Room? {
+  claim (result is not none) == every wall in 0..@walls.size {
+    if @walls[wall].is_open { @tapes.any(tape => tape.seam.touches(wall)) }
+  }
+
+  Room.joined(@walls, @tapes.map(tape => tape.seam))
+}
+
+// Whether the room really has this tape's seam.
+pub fn Tape.holds_in(self, room: Room) -> Bool {
+  room.exit(@seam.first) == Exit { partner: @seam.second, is_flipped: @seam.is_flipped }
+}
+
+spec fn Answer.says(self, wall: Int, exit: Exit) -> Bool {
+  @tapes.any(tape => tape.seam.leads(wall, exit))
+}
+
+pub fn Answer.is_right_for(self, room: Room) -> Bool {
+  // It's right exactly when it gives every wall the partner and the flip that the room does.
+  claim result == every wall: Int {
+    every exit: Exit { @says(wall, exit) == (room.exit(wall) == exit) }
+  }
+
+  if room.seams.first_where(seam => @tape_on(seam.first) is none) is some(missed) {
+    spec exit = Exit { partner: missed.second, is_flipped: missed.is_flipped }
+    prove room.exit(missed.first) == exit and not @says(missed.first, exit)
+    return false
+  }
+
+  @tapes.all(tape => tape.holds_in(room))
+}
+
+// Two answers with the same pairings and flips get the same verdict. They may differ in their
+// labels, in the order of their tapes, and in which wall of a pair was picked first.
+pub proof fn labels_do_not_matter(one: Answer, other: Answer, room: Room) {
+  require every wall: Int {
+    every exit: Exit { one.says(wall, exit) == other.says(wall, exit) }
+  }
+
+  claim one.is_right_for(room) == other.is_right_for(room)
+}

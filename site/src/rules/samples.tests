@@ -1,4 +1,5 @@
 // Rooms and seams that several files of tests share.
+import ./floor { Point }
 import ./room { Room, Seam, Wall }
 
 // Walls 0 and 2 are long, and walls 1 and 3 are short.
@@ -24,3 +25,5 @@ pub fn square_room(seams: [Seam]) -> Room {
 }
 
 pub fn klein_bottle() -> Room { square_room([plain(0, 2), flipped(1, 3)]) }
+
+pub fn is_close(one: Point, other: Point) -> Bool { (one - other).length() < 0.000_001 }

@@ -41,3 +41,8 @@ fn edges_of(walls: [Wall]) -> List<Edge> {
   center = total / F64(walls.size)
   edges.map(edge => Edge { ..edge, middle: edge.middle - center })
 }
+
+// The wall that a point is behind, or none if the point is in the room.
+pub fn Floor.wall_in_front_of(self, point: Point) -> Int? {
+  @edges.find_where(edge => edge.depth_of(point) < 0.0)
+}

@@ -1,0 +1,64 @@
+// A level is a room, what stands in it, and how much help the player gets.
+import ../rules/floor { Floor, Point }
+import ./masonry { Facade, Obstacle, facades_of }
+
+pub type Light = morning | noon | sunset | dusk | night
+
+pub table Furniture                | title: Str       | radius: F64 {
+  tree                             | "An orange tree" | 0.26
+  lamp                             | "A lamp post"    | 0.12
+  urn                              | "A blue urn"     | 0.26
+  sign(words: Text, facing: Point) | "A sign"         | 0.3
+}
+
+pub data Prop { kind: Furniture, position: Point }
+
+// The colors that open walls are painted, in order.
+pub table Wash | title: Str | color: Literal {
+  rose         | "Rose"     | "#e58c94"
+  gold         | "Gold"     | "#eab95c"
+  fern         | "Fern"     | "#72ad7c"
+  plum         | "Plum"     | "#a07bb8"
+  rust         | "Rust"     | "#dc8156"
+  blue         | "Blue"     | "#6ba3d1"
+}
+
+pub data Level {
+  title: Text,
+  hint: Text,
+  floor: Floor,
+  light: Light,
+  // She begins here, facing north.
+  start: Point,
+  props: List<Prop>,
+  // Whether the plan shows where she is.
+  is_tracked: Bool = false,
+  // Whitewashed walls have no colors or names to tell them apart.
+  is_whitewashed: Bool = false,
+  // Bars in the doorways stop her, but not her paint.
+  is_barred: Bool = false,
+}
+
+pub fn Level.facades(self) -> List<Facade> { facades_of(@floor) }
+
+pub fn Level.wash(self, wall: Int) -> Wash? {
+  if @is_whitewashed or not @floor.room.walls[wall].is_open { none } else { Wash.all[wall] }
+}
+
+pub fn Level.wall_name(self, wall: Int) -> Text { @wash(wall)?.title else "Wall {wall + 1}" }
+
+pub fn Level.obstacles_to_paint(self) -> List<Obstacle> {
+  props = @props.map(prop => Obstacle {
+    start: prop.position,
+    end: prop.position,
+    radius: prop.kind.radius,
+  })
+
+  props + @facades().flat_map(facade => facade.obstacles())
+}
+
+pub fn Level.obstacles_to_walking(self) -> List<Obstacle> {
+  if not @is_barred { return @obstacles_to_paint() }
+  @obstacles_to_paint()
+    + @floor.edges.map(edge => Obstacle { start: edge.start(), end: edge.end() })
+}

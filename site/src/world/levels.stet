@@ -1,0 +1,118 @@
+// The nine rooms. In each, wall 0 is in the south, and the rest follow counterclockwise.
+import vectors { vec2 }
+import ../rules/floor { Floor, heading }
+import ../rules/room { Room, Seam, Wall }
+import ./level { Furniture, Level, Prop }
+
+pub const levels: List<Level> = [
+  Level {
+    title: "Three Tunnels",
+    hint: "Someone is standing down each tunnel. Try waving. Then follow her through a doorway, and turn round to see which wall you came out of.",
+    floor: floor_of(
+      [open(280, 0), open(400, 77), open(400, 103), open(280, 180), open(400, 257), open(400, 283)],
+      [plain(0, 3), plain(1, 4), plain(2, 5)],
+    ),
+    light: :sunset,
+    start: vec2(0.0, 0.0),
+    props: [prop(:tree, -1.25, 2.95), prop(:urn, 1.65, 0.0), sign("YOU ARE HERE", -1.5, -0.3, 290)],
+    is_tracked: true,
+  },
+  Level {
+    title: "Round the Corner",
+    hint: "This time she's standing sideways. A doorway doesn't have to lead to the wall across from it.",
+    floor: floor_of(regular(4, 480), [plain(1, 2), plain(3, 0)]),
+    light: :morning,
+    start: vec2(-0.2, -0.5),
+    props: [prop(:tree, 1.7, 1.7), prop(:urn, -1.7, -1.7), sign("MIND THE BEND", -1.65, 1.65, 300)],
+    is_tracked: true,
+  },
+  Level {
+    title: "The Other Hand",
+    hint: "You carry your lantern in your right hand. Which hand is hers in? Read the sign, walk through, and read it again.",
+    floor: floor_of(
+      [open(420, 0), solid(500, 90), open(420, 180), solid(500, 270)],
+      [flipped(0, 2)],
+    ),
+    light: :dusk,
+    start: vec2(-0.4, -1.2),
+    props: [sign("KEEP LEFT", 1.1, 1.0, 260), prop(:lamp, -1.6, 1.9), prop(:tree, 1.5, -1.8)],
+    is_tracked: true,
+  },
+  Level {
+    title: "Half and Half",
+    hint: "From here on, the plan won't show where you are. Watch which doorways turn the lettering backward.",
+    floor: floor_of(regular(4, 460), [plain(0, 2), flipped(1, 3)]),
+    light: :noon,
+    start: vec2(0.5, -1.0),
+    props: [
+      prop(:urn, 1.65, 1.65), prop(:tree, -1.65, -1.65), sign("LOOK BOTH WAYS", -1.2, 1.2, 305),
+    ],
+  },
+  Level {
+    title: "Face to Face",
+    hint: "At last she's looking your way. There's another of her who always hides behind a pillar.",
+    floor: floor_of([0, 0, 90, 180, 180, 270].map(direction => open(380, direction)), [
+      plain(0, 1), plain(2, 5), flipped(3, 4),
+    ]),
+    light: :sunset,
+    start: vec2(0.0, -1.2),
+    props: [prop(:tree, 0.0, 1.35), prop(:urn, -3.25, -1.35), sign("AFTER YOU", 3.1, 1.25, 225)],
+  },
+  Level {
+    title: "Behind Bars",
+    hint: "The gates are locked, so you'll have to work it out by looking. Paint still flies between the bars, and the plan shows where it lands.",
+    floor: floor_of([solid(380, 0)] + regular(5, 380)[1..], [plain(1, 3), flipped(2, 4)]),
+    light: :morning,
+    start: vec2(0.0, -0.7),
+    props: [prop(:tree, 0.0, 2.45), prop(:urn, 2.4, 0.8), sign("NO WAY OUT", -1.2, -1.9, 70)],
+    is_barred: true,
+  },
+  Level {
+    title: "Whitewash",
+    hint: "Someone has painted over the names. Find your way by the tree and the sign, or leave some color of your own.",
+    floor: floor_of(regular(4, 480), [flipped(0, 1), flipped(2, 3)]),
+    light: :noon,
+    start: vec2(0.3, -0.9),
+    props: [prop(:tree, -1.7, 1.7), sign("WET PAINT", 1.55, 1.45, 245)],
+    is_whitewashed: true,
+  },
+  Level {
+    title: "Lights Out",
+    hint: "Six doorways and one lamp. Throw paint through a doorway, and find it on the plan.",
+    floor: floor_of(regular(6, 320), [plain(1, 3), plain(2, 4), flipped(5, 0)]),
+    light: :night,
+    start: vec2(0.0, -0.6),
+    props: [prop(:lamp, 1.3, 2.2), sign("MIND YOUR HEAD", -2.3, 0.0, 0)],
+    is_whitewashed: true,
+  },
+  Level {
+    title: "The Orchard",
+    hint: "Eight doorways, and a whole orchard made of one tree. You have only your paint, and each other.",
+    floor: floor_of(regular(8, 280), [plain(1, 3), plain(2, 4), plain(5, 7), plain(6, 0)]),
+    light: :dusk,
+    start: vec2(1.0, -2.0),
+    props: [prop(:tree, 0.0, 0.0)],
+    is_whitewashed: true,
+  },
+]
+
+// The levels are worked out at build time, so a room that breaks a rule stops the build.
+fn floor_of(walls: [Wall], seams: [Seam]) -> Floor {
+  Floor(Room.joined(walls, seams) else panic("a level's open walls don't pair up"))
+}
+
+fn open(length: Int, direction: Int) -> Wall { Wall { length, direction } }
+fn solid(length: Int, direction: Int) -> Wall { Wall { length, direction, is_open: false } }
+
+fn regular(sides: Int, length: Int) -> List<Wall> {
+  List.filled_by(sides, side => open(length, side * 360 / sides))
+}
+
+fn plain(first: Int, second: Int) -> Seam { Seam { first, second } }
+fn flipped(first: Int, second: Int) -> Seam { Seam { first, second, is_flipped: true } }
+
+fn prop(kind: Furniture, x: F64, y: F64) -> Prop { Prop { kind, position: vec2(x, y) } }
+
+fn sign(words: Str, x: F64, y: F64, degrees: Int) -> Prop {
+  prop(:sign(words, heading(F64(degrees).to_radians())), x, y)
+}

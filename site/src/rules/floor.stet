@@ -23,6 +23,10 @@ pub fn Edge.end(self) -> Point { @at(@length / 2.0, 0.0) }
 // This is negative for a point that's behind the wall.
 pub fn Edge.depth_of(self, point: Point) -> F64 { (point - @middle).dot(@inward()) }
 
+fn Edge.is_beside(self, point: Point) -> Bool {
+  (point - @middle).dot(@along).abs() <= @length / 2.0
+}
+
 // It has an edge for each of the room's walls, and its center is at the origin.
 pub type Floor { pub readonly room: Room, pub readonly edges: List<Edge> }
 
@@ -42,7 +46,7 @@ fn edges_of(walls: [Wall]) -> List<Edge> {
   edges.map(edge => Edge { ..edge, middle: edge.middle - center })
 }
 
-// The wall that a point is behind, or none if the point is in the room.
+// The wall that a point is directly behind. Two walls may be in line, so its depth isn't enough.
 pub fn Floor.wall_in_front_of(self, point: Point) -> Int? {
-  @edges.find_where(edge => edge.depth_of(point) < 0.0)
+  @edges.find_where(edge => edge.depth_of(point) < 0.0 and edge.is_beside(point))
 }

@@ -21,3 +21,8 @@ test "no two walls of a room have the same name" {
   names = List.filled_by(level.floor.edges.size, wall => level.wall_name(wall))
   expect Set.of(names).size == names.size
 }
+
+test "two walls that are in line each have their own doorway" {
+  expect levels[4].floor.wall_in_front_of(vec2(-1.9, -2.0)) == 0
+  expect levels[4].floor.wall_in_front_of(vec2(1.9, -2.0)) == 1
+}

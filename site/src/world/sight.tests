@@ -1,0 +1,43 @@
+import vectors { vec2 }
+import ../rules/floor { heading }
+import ../rules/samples { is_close, klein_bottle }
+import ../rules/visitor { Visitor }
+import ./levels { levels }
+
+const narrow = Span { left: -0.01, right: 0.01 }
+const wide = Span { left: -1.15, right: 1.15 }
+
+test "down a flipped tunnel, every second copy is mirrored and stands on the other side" {
+  eye = Pose { position: vec2(0.0, 0.5), facing: vec2(1.0, 0.0) }
+  seen = glimpses(Floor(klein_bottle()), eye, narrow, 11.0)
+  expect seen.map(glimpse => glimpse.eye.is_mirrored) == [false, true, false, true]
+  places = [vec2(0.0, 0.0), vec2(1.0, 4.0), vec2(0.0, 8.0), vec2(1.0, 12.0)]
+  for index, glimpse in seen {
+    expect is_close(glimpse.eye.sees(eye.position), places[index])
+  }
+}
+
+test "at the start, she sees herself down each of three tunnels" {
+  eye = Pose { position: levels[0].start, facing: vec2(0.0, 1.0) }
+  with_her = glimpses(levels[0].floor, eye, wide, 30.0).filter(glimpse => {
+    her = glimpse.eye.sees(eye.position)
+    glimpse.route.size == 1 and glimpse.span.left < her.x / her.y < glimpse.span.right
+  })
+
+  expect with_her.map(glimpse => glimpse.route[0]) == [2, 3, 4]
+}
+
+test "whatever she sees, she can reach by walking straight at it" (degrees: u16) {
+  level = levels[each(0..levels.size)]
+  eye = Pose { position: level.start, facing: heading(F64(degrees).to_radians()) }
+  for glimpse in glimpses(level.floor, eye, wide, 12.0) {
+    var walker = Visitor(level.floor, eye.position, eye.facing)
+    walker.turn(((glimpse.span.left + glimpse.span.right) / 2.0).atan())
+    while walker.route.size < glimpse.route.size {
+      walker.step_to(walker.pose.position + walker.pose.facing * 0.2)
+    }
+
+    expect walker.route == glimpse.route
+    expect walker.pose.is_mirrored == glimpse.eye.is_mirrored
+  }
+}

@@ -1,0 +1,29 @@
+// Perspective: where on the canvas something appears.
+import vectors { vec2 }
+import ../rules/floor { Point }
+import ../world/sight { Span }
+import ./polygon { Spot }
+
+const eye_height = 1.45
+
+// The canvas's size, in its own pixels.
+pub data Lens { width: F64, height: F64 }
+
+// The view is wide enough to take in the first room's three tunnels, whatever the canvas's shape.
+fn Lens.focal_length(self) -> F64 { min(@width / 2.3, @height * 0.85) }
+
+pub fn Lens.horizon(self) -> F64 { (@height * 0.46).round() }
+
+// How many pixels a meter takes up at this depth.
+pub fn Lens.scale(self, depth: F64) -> F64 { @focal_length() / depth }
+
+pub fn Lens.span(self) -> Span { Span { left: @slope_at(0.0), right: @slope_at(@width) } }
+
+pub fn Lens.slope_at(self, x: F64) -> F64 { (x - @width / 2.0) / @focal_length() }
+pub fn Lens.x_of(self, slope: F64) -> F64 { @width / 2.0 + slope * @focal_length() }
+
+// In `seen`, x is to the right of the eye, y is ahead of it, and z is the height above the floor.
+pub fn Lens.project(self, seen: Spot) -> Point {
+  scale = @scale(seen.y)
+  vec2(@width / 2.0 + seen.x * scale, @horizon() + (eye_height - seen.z) * scale)
+}

@@ -1,0 +1,84 @@
+// Paints all that she sees. Each copy of the room is painted within its own strip of the canvas,
+// the furthest first, and the nearer walls then cover all but what shows through their doorways.
+import browser
+import vectors { vec3 }
+import ../rules/pose { Pose }
+import ../world/level { Level }
+import ../world/sight { Span, glimpses }
+import ./color { Color }
+import ./lens { Lens }
+import ./polygon { Polygon }
+import ./scenery { Scenery }
+import ./stage { Pen, Stage }
+import ./walls { faces_eye, is_in_view, paint_face, paint_tunnel }
+
+// The floor's depth depends only on the row of the canvas, so one gradient gives a color the right
+// haze in every copy of the room.
+data FloorInks { dark_tile: CanvasGradient, threshold: CanvasGradient, shadow: CanvasGradient }
+
+pub fn paint_scene(pen: Pen, lens: Lens, scenery: Scenery, level: Level, eye: Pose) {
+  theme = scenery.theme
+  stage = Stage { pen, lens, theme, eye }
+  paint_backdrop(stage)
+  inks = FloorInks {
+    dark_tile: floor_ink(stage, theme.dark_tile),
+    threshold: floor_ink(stage, theme.dark_tile.mix(theme.shadow, 0.3)),
+    shadow: floor_ink(stage, theme.shadow, opacity: 0.24),
+  }
+
+  for glimpse in reverse glimpses(level.floor, eye, lens.span(), theme.reach) {
+    (left, right) = (lens.x_of(glimpse.span.left).floor(), lens.x_of(glimpse.span.right).ceil())
+    pen.save()
+    pen.begin_path()
+    pen.rect(left, 0, right - left, lens.height)
+    pen.clip()
+    paint_room(Stage { ..stage, eye: glimpse.eye }, glimpse.span, scenery, inks)
+    pen.restore()
+  }
+}
+
+fn paint_room(stage: Stage, span: Span, scenery: Scenery, inks: FloorInks) {
+  fill_all(stage, scenery.dark_tiles, inks.dark_tile)
+  fill_all(stage, scenery.thresholds, inks.threshold)
+  fill_all(stage, scenery.shadows, inks.shadow)
+  for wall in scenery.walls {
+    if faces_eye(wall, stage) and is_in_view(wall, stage, span) { paint_tunnel(wall, stage) }
+  }
+
+  for wall in scenery.walls {
+    if faces_eye(wall, stage) and is_in_view(wall, stage, span) { paint_face(wall, stage) }
+  }
+
+  for wall in scenery.walls {
+    if not faces_eye(wall, stage) and is_in_view(wall, stage, span) { paint_tunnel(wall, stage) }
+  }
+}
+
+fn paint_backdrop(stage: Stage) {
+  Stage { pen, lens, theme, .. } = stage
+  sky = pen.create_linear_gradient(0, 0, 0, lens.horizon())
+  sky.add_color_stop(0, theme.sky.css())
+  sky.add_color_stop(0.85, theme.haze.css())
+  pen.fill_style = sky
+  pen.fill_rect(0, 0, lens.width, lens.horizon())
+  pen.fill_style = floor_ink(stage, theme.pale_tile)
+  pen.fill_rect(0, lens.horizon(), lens.width, lens.height)
+}
+
+// The gradient runs from the horizon to the floor one meter away, so a depth's stop is 1 / depth.
+fn floor_ink(stage: Stage, color: Color, opacity: F64 = 1.0) -> CanvasGradient {
+  bottom = stage.lens.project(vec3(0.0, 1.0, 0.0)).y
+  ink = stage.pen.create_linear_gradient(0, stage.lens.horizon(), 0, bottom)
+  for depth in [30.0, 22.0, 17.0, 12.0, 9.0, 6.5, 4.5, 3.0] {
+    ink.add_color_stop(1.0 / depth, stage.theme.seen(color, depth).css(opacity: opacity))
+  }
+
+  ink
+}
+
+fn fill_all(stage: Stage, polygons: [Polygon], ink: CanvasGradient) {
+  stage.pen.begin_path()
+  for polygon in polygons { stage.trace(polygon) }
+  stage.pen.fill_style = ink
+  stage.pen.fill()
+}

@@ -1,0 +1,42 @@
+// Paints shapes that are given in the room's own coordinates, as one eye sees them.
+import browser
+import ../rules/floor { Point }
+import ../rules/pose { Pose }
+import ./color { Color }
+import ./lens { Lens }
+import ./polygon { Spot, above, cut }
+import ./theme { Theme }
+
+// Whatever is nearer than this to the eye is cut away.
+pub const nearest_depth = 0.04
+
+pub type Pen = CanvasRenderingContext2D
+
+pub data Stage { pen: Pen, lens: Lens, theme: Theme, eye: Pose }
+
+pub fn Stage.sees(self, spot: Spot) -> Spot { above(@eye.sees(spot.xy()), spot.z) }
+
+pub fn Stage.depth_of(self, point: Point) -> F64 { @eye.sees(point).y }
+
+// Adds a polygon to the pen's path.
+pub fn Stage.trace(self, polygon: [Spot]) {
+  visible = cut(polygon.map(spot => @sees(spot)), seen => seen.y - nearest_depth)
+  trace_outline(@pen, visible.map(seen => @lens.project(seen)))
+}
+
+pub fn Stage.fill(self, polygon: [Spot], color: Color, depth: F64) {
+  @pen.begin_path()
+  @trace(polygon)
+  @fill_path(color, depth)
+}
+
+pub fn Stage.fill_path(self, color: Color, depth: F64) {
+  @pen.fill_style = @theme.seen(color, depth).css()
+  @pen.fill()
+}
+
+pub fn trace_outline(pen: Pen, pixels: [Point]) {
+  for index, pixel in pixels {
+    if index == 0 { pen.move_to(pixel.x, pixel.y) } else { pen.line_to(pixel.x, pixel.y) }
+  }
+}

@@ -1,5 +1,6 @@
 import browser
 import vectors { vec2 }
+import ./draw/figure { Figure }
 import ./draw/lens { Lens }
 import ./draw/scene { paint_scene }
 import ./draw/scenery { Scenery }
@@ -9,7 +10,9 @@ import ./world/levels { levels }
 fn paint(canvas: HTMLCanvasElement) {
   pen = canvas.get_context("2d") else return
   eye = Pose { position: levels[0].start, facing: vec2(0.0, 1.0) }
-  paint_scene(pen, Lens { width: 940.0, height: 740.0 }, Scenery(levels[0]), levels[0], eye)
+  paint_scene(pen, Lens { width: 940.0, height: 740.0 }, Scenery(levels[0]), levels[0], Figure {
+    pose: eye,
+  })
 }
 
 view Page() {

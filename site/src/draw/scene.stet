@@ -6,17 +6,19 @@ import ../rules/pose { Pose }
 import ../world/level { Level }
 import ../world/sight { Span, glimpses }
 import ./color { Color }
+import ./figure { Figure, paint_figure }
 import ./lens { Lens }
 import ./polygon { Polygon }
 import ./scenery { Scenery }
 import ./stage { Pen, Stage }
-import ./walls { faces_eye, is_in_view, paint_face, paint_tunnel }
+import ./walls { faces_eye, is_in_doorway, is_in_view, paint_face, paint_tunnel }
 
 // The floor's depth depends only on the row of the canvas, so one gradient gives a color the right
 // haze in every copy of the room.
 data FloorInks { dark_tile: CanvasGradient, threshold: CanvasGradient, shadow: CanvasGradient }
 
-pub fn paint_scene(pen: Pen, lens: Lens, scenery: Scenery, level: Level, eye: Pose) {
+pub fn paint_scene(pen: Pen, lens: Lens, scenery: Scenery, level: Level, figure: Figure) {
+  eye = figure.pose
   theme = scenery.theme
   stage = Stage { pen, lens, theme, eye }
   paint_backdrop(stage)
@@ -32,12 +34,12 @@ pub fn paint_scene(pen: Pen, lens: Lens, scenery: Scenery, level: Level, eye: Po
     pen.begin_path()
     pen.rect(left, 0, right - left, lens.height)
     pen.clip()
-    paint_room(Stage { ..stage, eye: glimpse.eye }, glimpse.span, scenery, inks)
+    paint_room(Stage { ..stage, eye: glimpse.eye }, glimpse.span, scenery, inks, figure)
     pen.restore()
   }
 }
 
-fn paint_room(stage: Stage, span: Span, scenery: Scenery, inks: FloorInks) {
+fn paint_room(stage: Stage, span: Span, scenery: Scenery, inks: FloorInks, figure: Figure) {
   fill_all(stage, scenery.dark_tiles, inks.dark_tile)
   fill_all(stage, scenery.thresholds, inks.threshold)
   fill_all(stage, scenery.shadows, inks.shadow)
@@ -45,9 +47,15 @@ fn paint_room(stage: Stage, span: Span, scenery: Scenery, inks: FloorInks) {
     if faces_eye(wall, stage) and is_in_view(wall, stage, span) { paint_tunnel(wall, stage) }
   }
 
+  // While she's in a far doorway, that wall's face hides part of her.
+  is_behind_face =
+    scenery.walls.any(wall => faces_eye(wall, stage) and is_in_doorway(wall, figure.pose.position))
+  if is_behind_face { paint_figure(stage, figure) }
   for wall in scenery.walls {
     if faces_eye(wall, stage) and is_in_view(wall, stage, span) { paint_face(wall, stage) }
   }
+
+  if not is_behind_face { paint_figure(stage, figure) }
 
   for wall in scenery.walls {
     if not faces_eye(wall, stage) and is_in_view(wall, stage, span) { paint_tunnel(wall, stage) }

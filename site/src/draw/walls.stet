@@ -1,4 +1,5 @@
 // Paints a wall's face, and the tunnel through it.
+import ../rules/floor { Point }
 import ../world/masonry { thickness }
 import ../world/sight { Span }
 import ./scenery { WallShape }
@@ -13,7 +14,11 @@ pub fn is_in_view(wall: WallShape, stage: Stage, span: Span) -> Bool {
 
 // This is false for the wall that the eye looks in by, and for one whose doorway she stands in.
 pub fn faces_eye(wall: WallShape, stage: Stage) -> Bool {
-  wall.facade.edge.depth_of(stage.eye.position) > thickness
+  not is_in_doorway(wall, stage.eye.position)
+}
+
+pub fn is_in_doorway(wall: WallShape, point: Point) -> Bool {
+  wall.facade.edge.depth_of(point) <= thickness
 }
 
 pub fn paint_tunnel(wall: WallShape, stage: Stage) {

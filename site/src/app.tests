@@ -12,3 +12,8 @@ test "a red coat shows down each of the three tunnels" with test_tabs {
     expect color.r > 200 and color.g < 110
   }
 }
+
+test "the orange tree stands on the left, as it does in the level" with test_tabs {
+  color = open_tab("/").color_at(css("#view"), 296.0, 515.0)
+  expect (color.r, color.g, color.b) == (0xc4, 0x64, 0x3f)
+}

@@ -3,15 +3,16 @@
 import browser
 import vectors { vec3 }
 import ../rules/pose { Pose }
-import ../world/level { Level }
+import ../world/level { Level, Prop }
 import ../world/sight { Span, glimpses }
 import ./color { Color }
 import ./figure { Figure, paint_figure }
 import ./lens { Lens }
-import ./polygon { Polygon }
+import ./polygon { Polygon, puddle }
+import ./props { paint_prop }
 import ./scenery { Scenery }
 import ./stage { Pen, Stage }
-import ./walls { faces_eye, is_in_doorway, is_in_view, paint_face, paint_tunnel }
+import ./walls { faces_eye, is_in_doorway, is_in_view, paint_face, paint_gate, paint_tunnel }
 
 // The floor's depth depends only on the row of the canvas, so one gradient gives a color the right
 // haze in every copy of the room.
@@ -34,17 +35,18 @@ pub fn paint_scene(pen: Pen, lens: Lens, scenery: Scenery, level: Level, figure:
     pen.begin_path()
     pen.rect(left, 0, right - left, lens.height)
     pen.clip()
-    paint_room(Stage { ..stage, eye: glimpse.eye }, glimpse.span, scenery, inks, figure)
+    beyond = Stage { ..stage, eye: glimpse.eye }
+    paint_floor(beyond, scenery, inks, figure)
+    paint_room(beyond, glimpse.span, scenery, figure)
     pen.restore()
   }
 }
 
-fn paint_room(stage: Stage, span: Span, scenery: Scenery, inks: FloorInks, figure: Figure) {
-  fill_all(stage, scenery.dark_tiles, inks.dark_tile)
-  fill_all(stage, scenery.thresholds, inks.threshold)
-  fill_all(stage, scenery.shadows, inks.shadow)
+fn paint_room(stage: Stage, span: Span, scenery: Scenery, figure: Figure) {
   for wall in scenery.walls {
-    if faces_eye(wall, stage) and is_in_view(wall, stage, span) { paint_tunnel(wall, stage) }
+    if not faces_eye(wall, stage) or not is_in_view(wall, stage, span) { continue }
+    paint_tunnel(wall, stage)
+    if scenery.is_barred { paint_gate(wall, stage) }
   }
 
   // While she's in a far doorway, that wall's face hides part of her.
@@ -55,11 +57,27 @@ fn paint_room(stage: Stage, span: Span, scenery: Scenery, inks: FloorInks, figur
     if faces_eye(wall, stage) and is_in_view(wall, stage, span) { paint_face(wall, stage) }
   }
 
-  if not is_behind_face { paint_figure(stage, figure) }
-
+  paint_standing(stage, scenery.props, if is_behind_face { none } else { figure })
   for wall in scenery.walls {
     if not faces_eye(wall, stage) and is_in_view(wall, stage, span) { paint_tunnel(wall, stage) }
   }
+}
+
+fn paint_standing(stage: Stage, props: [Prop], figure: Figure?) {
+  far_to_near = props.sorted_by(prop => -stage.distance_to(prop.position))
+  her_distance = figure.map(her => stage.distance_to(her.pose.position)) else 0.0
+  behind_her = far_to_near.count(prop => stage.distance_to(prop.position) > her_distance)
+  for prop in far_to_near[..behind_her] { paint_prop(stage, prop) }
+  if figure is some(her) { paint_figure(stage, her) }
+  for prop in far_to_near[behind_her..] { paint_prop(stage, prop) }
+}
+
+fn paint_floor(stage: Stage, scenery: Scenery, inks: FloorInks, figure: Figure) {
+  fill_all(stage, scenery.dark_tiles, inks.dark_tile)
+  fill_all(stage, scenery.thresholds, inks.threshold)
+  fill_all(stage, scenery.shadows, inks.shadow)
+  feet = scenery.props.map(prop => prop.position) + [figure.pose.position]
+  fill_all(stage, feet.map(foot => puddle(foot, 0.27)), inks.shadow)
 }
 
 fn paint_backdrop(stage: Stage) {

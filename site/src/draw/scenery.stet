@@ -3,7 +3,7 @@
 import math { pi }
 import vectors { vec2, vec3 }
 import ../rules/floor { Edge, Point }
-import ../world/level { Level }
+import ../world/level { Level, Prop }
 import ../world/masonry { Facade, thickness }
 import ./color { Color }
 import ./polygon { Polygon, Spot, above, cut }
@@ -26,11 +26,13 @@ const sunlight = vec2(0.8, 0.6)
 pub data Panel { outline: Polygon, color: Color }
 
 // `face` is painted in order, and `tunnel` lines this wall's half of the doorway.
-pub data WallShape { facade: Facade, face: List<Panel>, tunnel: List<Panel> }
+pub data WallShape { facade: Facade, name: Text?, face: List<Panel>, tunnel: List<Panel> }
 
 pub data Scenery {
   theme: Theme,
   walls: List<WallShape>,
+  props: List<Prop>,
+  is_barred: Bool,
   dark_tiles: List<Polygon>,
   thresholds: List<Polygon>,
   shadows: List<Polygon>,
@@ -42,12 +44,20 @@ pub fn Scenery.new(level: Level) -> Scenery {
   walls = List.filled_by(facades.size, wall => {
     color = level.wash(wall).map(wash => Color(wash.color)) else whitewash
     facade = facades[wall]
-    WallShape { facade, face: face_of(facade, color, theme), tunnel: tunnel_of(facade, theme) }
+    name = level.wash(wall).map(wash => wash.title.upper_ascii())
+    WallShape {
+      facade,
+      name,
+      face: face_of(facade, color, theme),
+      tunnel: tunnel_of(facade, theme),
+    }
   })
 
   Scenery {
     theme,
     walls,
+    props: level.props,
+    is_barred: level.is_barred,
     dark_tiles: dark_tiles(facades),
     thresholds: facades.filter_map(threshold),
     shadows: shadows(facades, theme),

@@ -18,6 +18,8 @@ pub fn Stage.sees(self, spot: Spot) -> Spot { above(@eye.sees(spot.xy()), spot.z
 
 pub fn Stage.depth_of(self, point: Point) -> F64 { @eye.sees(point).y }
 
+pub fn Stage.distance_to(self, point: Point) -> F64 { (point - @eye.position).length() }
+
 // Adds a polygon to the pen's path.
 pub fn Stage.trace(self, polygon: [Spot]) {
   visible = cut(polygon.map(spot => @sees(spot)), seen => seen.y - nearest_depth)

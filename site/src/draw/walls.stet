@@ -1,8 +1,11 @@
 // Paints a wall's face, and the tunnel through it.
+import browser
 import ../rules/floor { Point }
 import ../world/masonry { thickness }
 import ../world/sight { Span }
-import ./scenery { WallShape }
+import ./figure { iron }
+import ./lettering { Board, paint_board }
+import ./scenery { WallShape, band }
 import ./stage { Stage }
 
 pub fn is_in_view(wall: WallShape, stage: Stage, span: Span) -> Bool {
@@ -29,4 +32,31 @@ pub fn paint_tunnel(wall: WallShape, stage: Stage) {
 pub fn paint_face(wall: WallShape, stage: Stage) {
   depth = stage.depth_of(wall.facade.edge.middle)
   for panel in wall.face { stage.fill(panel.outline, panel.color, depth) }
+  if wall.name is some(name) {
+    edge = wall.facade.edge
+    paint_board(
+      stage,
+      Board { position: edge.at(0.0, thickness), height: 2.92, facing: edge.inward() },
+      [name],
+      0.27,
+    )
+  }
+}
+
+// A gate stands on the seam itself. Its bars are low, so that she can see over them.
+pub fn paint_gate(wall: WallShape, stage: Stage) {
+  width = wall.facade.door_width else return
+  edge = wall.facade.edge
+  stage.pen.begin_path()
+  for bar in 1..12 {
+    offset = width * (F64(bar) / 12.0 - 0.5)
+    top = 1.2 - 0.14 * offset * offset
+    stage.trace(band(edge.at(offset - 0.012, 0.0), edge.at(offset + 0.012, 0.0), 0.0, top))
+  }
+
+  for height in [0.14, 0.9] {
+    stage.trace(band(edge.at(-width / 2.0, 0.0), edge.at(width / 2.0, 0.0), height, height + 0.035))
+  }
+
+  stage.fill_path(iron, stage.depth_of(edge.middle))
 }

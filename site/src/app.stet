@@ -1,27 +1,61 @@
-import browser
-import vectors { vec2 }
-import ./draw/figure { Figure }
-import ./draw/lens { Lens }
-import ./draw/scene { paint_scene }
-import ./draw/scenery { Scenery }
-import ./rules/pose { Pose }
+import icons { Icon }
+import widgets/shortcuts
+import ./page/game
+import ./page/keys
+import ./page/room_view { RoomView }
 import ./world/levels { levels }
 
-fn paint(canvas: HTMLCanvasElement) {
-  pen = canvas.get_context("2d") else return
-  eye = Pose { position: levels[0].start, facing: vec2(0.0, 1.0) }
-  paint_scene(pen, Lens { width: 940.0, height: 740.0 }, Scenery(levels[0]), levels[0], Figure {
-    pose: eye,
-  })
+type Command = wave
+
+const commands = [shortcuts.Command { id: Command.wave, label: "Wave", keys: "e" }]
+
+var listener = shortcuts.Listener()
+
+fn press(event: KeyEvent) {
+  keys.press(event)
+  if not event.repeat and @listener.press(event, commands) is some(command) { run(command) }
+}
+
+fn run(command: Command) {
+  match command {
+    :wave => game.wave()
+  }
 }
 
 view Page() {
-  <canvas
-    id="view"
-    width="940"
-    height="740"
-    role="img"
-    aria-label="The room"
-    on.mount={paint(element)}
-  ></canvas>
+  <div class="game light" on.keydown={press(event)} on.keyup={keys.release(event)}>
+    <header class="masthead">
+      <h1>"The Back of Your Head"</h1>
+      <RoomPicker/>
+    </header>
+    <main class="stage">
+      <RoomView/>
+      <div class="actions">
+        <button aria-label="Wave" on.click={run(:wave)}>
+          <Icon name={icons.hand}/>"Wave"<shortcuts.KeyCaps keys="e"/>
+        </button>
+      </div>
+    </main>
+    <aside class="notebook" aria-label="Notebook">
+      <hgroup>
+        <p class="eyebrow">"Room {game.level_index + 1} of {levels.size}"</p>
+        <h2>{game.level.title}</h2>
+      </hgroup>
+      <p class="hint">{game.level.hint}</p>
+    </aside>
+  </div>
+}
+
+view RoomPicker() {
+  <nav class="rooms" aria-label="Rooms">
+    for index, level in levels key index {
+      <button
+        aria-label="Room {index + 1}: {level.title}"
+        aria-current={if index == game.level_index { "step" } else { none }}
+        on.click={game.enter(index)}
+      >
+        "{index + 1}"
+      </button>
+    }
+  </nav>
 }

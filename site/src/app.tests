@@ -1,19 +1,84 @@
-import test_tabs { css, open_tab }
+import test_tabs { BrowserTab, wait }
+import ./player { enter, hold, open_room, pixel, room_view, sees_coat }
 
-test "the plum wall is straight ahead at the start" with test_tabs {
-  color = open_tab("/").color_at(css("#view"), 380.0, 175.0)
+with test_tabs
+
+test "the plum wall is straight ahead at the start" {
+  color = pixel(open_room(1), 380.0, 175.0)
   expect color.b > color.r > color.g
 }
 
-test "a red coat shows down each of the three tunnels" with test_tabs {
-  tab = open_tab("/")
+test "a red coat shows down each of the three tunnels" {
+  tab = open_room(1)
   for (x, y) in [(82.0, 410.0), (470.0, 378.0), (858.0, 410.0)] {
-    color = tab.color_at(css("#view"), x, y)
+    color = pixel(tab, x, y)
     expect color.r > 200 and color.g < 110
   }
 }
 
-test "the orange tree stands on the left, as it does in the level" with test_tabs {
-  color = open_tab("/").color_at(css("#view"), 296.0, 515.0)
-  expect (color.r, color.g, color.b) == (0xc4, 0x64, 0x3f)
+test "the orange tree stands on the left, as it does in the level" {
+  color = pixel(open_room(1), 340.0, 505.0)
+  expect (color.r, color.g, color.b) == (197, 101, 64)
+}
+
+// Which points are inked, in a row across the name plate over the third room's doorway. Its middle
+// is 0.4 m to her right, and `depth` ahead.
+fn lettering(tab: BrowserTab, depth: F64) -> List<Bool> {
+  scale = 408.7 / depth
+  List.filled_by(25, step => {
+    across = 0.4 + 0.034 * F64(step - 12)
+    pixel(tab, 470.0 + across * scale, 340.0 - 1.43 * scale).g < 120
+  })
+}
+
+fn differences(one: [Bool], other: [Bool]) -> Int {
+  List.filled_by(one.size, index => one[index] != other[index]).count(differs => differs)
+}
+
+// Each walk is 6 cm longer than the room.
+test "one flipped seam turns the lettering backward, and a second restores it" {
+  tab = open_room(3)
+  at_first = lettering(tab, 3.48)
+  expect differences(at_first, at_first.reversed()) >= 8
+  hold(tab, "up", 2200ms)
+  expect tab.name_of(room_view()) == "The room, with its signs reading backward"
+  expect differences(lettering(tab, 3.42), at_first.reversed()) <= 2
+  hold(tab, "w", 2200ms)
+  expect tab.name_of(room_view()) == "The room"
+  expect differences(lettering(tab, 3.36), at_first) <= 2
+}
+
+test "a click on a doorway walks her through it, and entering again starts her over" {
+  tab = open_room(3)
+  tab.click(room_view())
+  wait(3s)
+  expect tab.name_of(room_view()) == "The room, with its signs reading backward"
+  enter(tab, 3)
+  expect tab.name_of(room_view()) == "The room"
+}
+
+// Her mirror image starts 0.8 m to her right and 5 m ahead, which is 65 pixels off center.
+test "a drag turns her, and doesn't count as a click" {
+  tab = open_room(3)
+  tab.point_at(room_view(), 535.0, 300.0)
+  tab.pointer_down()
+  tab.point_at(room_view(), 478.0, 300.0)
+  tab.pointer_up()
+  wait(3s)
+  expect sees_coat(tab, 470.0, 400.0) and tab.name_of(room_view()) == "The room"
+}
+
+test "a touch that's interrupted sends her nowhere" {
+  tab = open_room(3)
+  tab.finger_down(room_view(), 470.0, 300.0)
+  tab.cancel_touch()
+  wait(3s)
+  expect sees_coat(tab, 535.0, 400.0)
+}
+
+test "the view is painted again when the window changes size" {
+  tab = open_room(1)
+  tab.resize(1080, 800)
+  wait(300ms)
+  expect sees_coat(tab, 370.0, 370.0)
 }

@@ -4,6 +4,7 @@ import math { pi, tau }
 import vectors { vec2 }
 import ../rules/floor { Point }
 import ../rules/pose { Pose }
+import ../world/visit { Figure }
 import ./color { Color }
 import ./sprite { Sprite, paint_sprite }
 import ./stage { Stage }
@@ -16,10 +17,6 @@ const hair = Color("#35201f")
 const hair_shine = Color("#55332b")
 const ribbon = Color("#ffd04d")
 const head_radius = 0.15
-
-// `stride` swings between -1 and 1 as she walks. `lift` is how high her waving hand is, from 0 to
-// 1, and `flutter` is how far it leans, from -1 to 1.
-pub data Figure { pose: Pose, stride: F64 = 0.0, lift: F64 = 0.0, flutter: F64 = 0.0 }
 
 // Her own right and forward as the viewer sees them: x is across the view, and y is away.
 data Stance { right: Point, forward: Point }

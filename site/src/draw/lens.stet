@@ -5,6 +5,7 @@ import ../world/sight { Span }
 import ./polygon { Spot }
 
 const eye_height = 1.45
+const furthest_pick = 5.0
 
 // The canvas's size, in its own pixels.
 pub data Lens { width: F64, height: F64 }
@@ -26,4 +27,18 @@ pub fn Lens.x_of(self, slope: F64) -> F64 { @width / 2.0 + slope * @focal_length
 pub fn Lens.project(self, seen: Spot) -> Point {
   scale = @scale(seen.y)
   vec2(@width / 2.0 + seen.x * scale, @horizon() + (eye_height - seen.z) * scale)
+}
+
+// The place on the floor that's under a pixel, or a few meters that way if it's further off.
+pub fn Lens.floor_at(self, x: F64, y: F64) -> Point {
+  ray = vec2(@slope_at(x), 1.0)
+  depth = eye_height * @focal_length() / max(y - @horizon(), 1.0)
+  ray * min(depth, furthest_pick / ray.length())
+}
+
+test "picking a pixel finds the place that was painted there" {
+  lens = Lens { width: 940.0, height: 740.0 }
+  pixel = lens.project(vectors.vec3(-1.0, 3.0, 0.0))
+  expect (lens.floor_at(pixel.x, pixel.y) - vec2(-1.0, 3.0)).length() < 0.001
+  expect lens.floor_at(470.0, 0.0) == vec2(0.0, 5.0)
 }

@@ -5,8 +5,9 @@ import vectors { vec3 }
 import ../rules/pose { Pose }
 import ../world/level { Level, Prop }
 import ../world/sight { Span, glimpses }
+import ../world/visit { Figure }
 import ./color { Color }
-import ./figure { Figure, paint_figure }
+import ./figure { paint_figure }
 import ./lens { Lens }
 import ./polygon { Polygon, puddle }
 import ./props { paint_prop }

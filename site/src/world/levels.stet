@@ -14,7 +14,7 @@ pub const levels: List<Level> = [
     ),
     light: :sunset,
     start: vec2(0.0, 0.0),
-    props: [prop(:tree, -1.25, 2.95), prop(:urn, 1.65, 0.0), sign("YOU ARE HERE", -1.5, -0.3, 290)],
+    props: [prop(:tree, -1.0, 3.15), prop(:urn, 1.65, 0.0), sign("YOU ARE HERE", -1.5, -0.3, 290)],
     is_tracked: true,
   },
   Level {

@@ -43,17 +43,18 @@ pub fn Facade.obstacles(self) -> List<Obstacle> {
 }
 
 // Where something of this radius ends up, once the obstacles that it overlaps have pushed it away.
-// The nearest pushes first, or a corner would nudge someone who's only brushing the wall beside it.
-pub fn pushed_clear(point: Point, radius: F64, obstacles: [Obstacle]) -> Point {
+// It's none in a gap that's too narrow, where they only push it back and forth.
+pub fn pushed_clear(point: Point, radius: F64, obstacles: [Obstacle]) -> Point? {
   var position = point
   for _ in 0..most_pushes {
-    nearest = obstacles.min_by(obstacle => obstacle.distance_to(position)) else break
+    // The nearest pushes first, or a corner would nudge someone who's only brushing its wall.
+    nearest = obstacles.min_by(obstacle => obstacle.distance_to(position)) else return position
     overlap = radius - nearest.distance_to(position)
-    if overlap <= 0.0 { break }
+    if overlap < 0.001 { return position }
     position += (position - nearest.nearest_to(position)).normalize_or_zero() * overlap
   }
 
-  position
+  none
 }
 
 pub fn Obstacle.distance_to(self, point: Point) -> F64 {

@@ -1,0 +1,36 @@
+// The frame loop that the page's canvases share.
+import browser
+import ../draw/stage { Pen }
+
+// More pixels than this cost frames, and hardly look sharper.
+const most_pixels = 2_600_000.0
+
+// The canvas's size is in its own pixels. `is_blank` says that it has to be painted afresh.
+pub data Frame { pen: Pen, width: F64, height: F64, seconds: F64, is_blank: Bool }
+
+pub fn animate(canvas: HTMLCanvasElement, on_frame: fn(Frame)) {
+  pen = canvas.get_context("2d") else return
+  var last_time: F64? = none
+  loop {
+    now = await Window.next_frame()
+    is_blank = fit_to_screen(canvas) or last_time is none
+
+    // A hidden tab gets no frames, so a long gap counts as a short one.
+    seconds = ((now - (last_time else now)) / 1000.0).clamp(0.0, 0.1)
+    last_time = now
+    on_frame(Frame { pen, width: F64(canvas.width), height: F64(canvas.height), seconds, is_blank })
+  }
+}
+
+// Returns true if the canvas's size had to change, which wipes it.
+fn fit_to_screen(canvas: HTMLCanvasElement) -> Bool {
+  (shown_width, shown_height) =
+    (F64(max(canvas.client_width, 1)), F64(max(canvas.client_height, 1)))
+  ratio = min(window.device_pixel_ratio, (most_pixels / (shown_width * shown_height)).sqrt())
+  width = (shown_width * ratio).round().to_int_clamped(1, 16_384)
+  height = (shown_height * ratio).round().to_int_clamped(1, 16_384)
+  if canvas.width == width and canvas.height == height { return false }
+  canvas.width = width
+  canvas.height = height
+  true
+}

@@ -1,0 +1,21 @@
+// Which room she's in, and what she's doing there.
+import ../draw/scenery { Scenery }
+import ../rules/floor { Point }
+import ../world/levels { levels }
+import ../world/visit { Steering, Visit }
+
+pub var level_index = 0
+pub var visit = Visit(levels[0])
+
+pub live level = levels[@level_index]
+pub live scenery = Scenery(@level)
+
+pub fn enter(index: Int) {
+  @level_index = index
+  @visit = Visit(levels[index])
+}
+
+pub fn advance(seconds: F64, steering: Steering) { @visit.advance(seconds, steering) }
+pub fn nudge(turn: F64, forward: F64) { @visit.nudge(turn, forward) }
+pub fn head_for(place: Point) { @visit.head_for(place) }
+pub fn wave() { @visit.wave() }

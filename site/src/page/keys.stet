@@ -1,0 +1,47 @@
+// The keys that steer her for as long as they're held. They're known by where they are on the
+// keyboard, so that W, A, S and D keep their shape in any layout.
+import ../world/visit { Steering }
+
+type Move = forward | back | left | right | turn_left | turn_right
+
+table move_for(code: Str) -> Move? {
+  "ArrowUp" or "KeyW"   => :forward
+  "ArrowDown" or "KeyS" => :back
+  "KeyA"                => :left
+  "KeyD"                => :right
+  "ArrowLeft"           => :turn_left
+  "ArrowRight"          => :turn_right
+  else                  => none
+}
+
+var held = Map<Text, Move>()
+
+pub live steering = Steering {
+  forward: strength(:forward) - strength(:back),
+  right: strength(:right) - strength(:left),
+  turn: strength(:turn_right) - strength(:turn_left),
+}
+
+fn strength(move: Move) -> F64 {
+  if @held.any((_, other) => other == move) { 1.0 } else { 0.0 }
+}
+
+pub fn press(event: KeyEvent) {
+  // These are the browser's shortcuts, and on a Mac they hide the release of any other key.
+  if event.ctrl or event.meta or event.alt { return release_all() }
+  move = move_for(event.code) else return
+  event.prevent_default()
+  @held[event.code] = move
+}
+
+pub fn release(event: KeyEvent) { _ = @held.swap_remove(event.code) }
+
+pub fn release_all() { @held = Map<Text, Move>() }
+
+// A key that's let go in another window is never reported.
+task release_on_blur {
+  loop {
+    await Window.wait_for(["blur"])
+    release_all()
+  }
+}

@@ -1,0 +1,57 @@
+// The canvas that shows what she sees. Dragging it moves her, and a tap sends her somewhere.
+import browser
+import extra/gestures
+import ../draw/lens { Lens }
+import ../draw/scene { paint_scene }
+import ../world/visit { Figure }
+import ./frames { Frame, animate }
+import ./game
+import ./keys
+
+// These are for a drag across the whole canvas.
+const radians_per_drag = 2.6
+const meters_per_drag = 5.0
+
+pub view RoomView() {
+  var pointers = gestures.Pointers.new()
+  var painted: Figure? = none
+
+  fn play(frame: Frame) {
+    game.advance(frame.seconds, keys.steering)
+    figure = game.visit.figure()
+    if figure == @painted and not frame.is_blank { return }
+    lens = Lens { width: frame.width, height: frame.height }
+    paint_scene(frame.pen, lens, game.scenery, game.level, figure)
+    @painted = figure
+  }
+
+  fn drag(event: PointerEvent) {
+    motion = @pointers.move(event) else return
+    game.nudge(
+      -radians_per_drag * motion.dx / event.width,
+      meters_per_drag * motion.dy / event.height,
+    )
+  }
+
+  fn lift(event: PointerEvent) {
+    if not @pointers.lift(event) { return }
+    game.head_for(Lens { width: event.width, height: event.height }.floor_at(event.x, event.y))
+  }
+
+  <canvas
+    id="view"
+    role="img"
+    aria-label={
+      if game.visit.pose().is_mirrored {
+        "The room, with its signs reading backward"
+      } else {
+        "The room"
+      }
+    }
+    on.mount={await animate(element, frame => play(frame))}
+    on.pointerdown={if event.button == 0 { @pointers.press(event) }}
+    on.pointermove={drag(event)}
+    on.pointerup={lift(event)}
+    on.pointercancel={@pointers.cancel(event)}
+  ></canvas>
+}

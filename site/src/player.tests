@@ -1,0 +1,33 @@
+// Steps that the page's tests share.
+import test_tabs { BrowserTab, TestColor, css, open_tab, wait }
+
+// In a test's window, the view is 940 pixels wide and 740 high.
+pub fn room_view() -> Text { css("#view") }
+
+pub fn open_room(number: Int) -> BrowserTab {
+  tab = open_tab("/")
+  tab.set_frame_rate(10)
+  enter(tab, number)
+  tab
+}
+
+pub fn enter(tab: BrowserTab, number: Int) {
+  tab.click(css(".rooms button", text: "{number}"))
+  wait(300ms)
+}
+
+// Holds a key, and then waits for her to come to rest.
+pub fn hold(tab: BrowserTab, key: Str, time: Duration) {
+  tab.key_down(key)
+  wait(time)
+  tab.key_up(key)
+  wait(400ms)
+}
+
+pub fn pixel(tab: BrowserTab, x: F64, y: F64) -> TestColor { tab.color_at(room_view(), x, y) }
+
+// No wall is as red as her coat, even through the haze.
+pub fn sees_coat(tab: BrowserTab, x: F64, y: F64) -> Bool {
+  color = pixel(tab, x, y)
+  color.r > 2 * color.g and color.b >= color.g
+}

@@ -1,0 +1,73 @@
+import ./levels { levels }
+
+fn run(edit visit: Visit, seconds: F64, steering: Steering = Steering {}) {
+  for _ in 0..(seconds * 50.0).to_int_clamped() { visit.advance(0.02, steering) }
+}
+
+test "walking down the first tunnel brings her back to where she began" {
+  var visit = Visit(levels[0])
+
+  // The room is 7.8 m long.
+  run(edit visit, 7.8 / 2.3, Steering { forward: 1.0 })
+  run(edit visit, 1.0)
+  expect visit.visitor.route == [3]
+  expect visit.pose().position.length() < 0.1
+}
+
+test "she walks to the place that she's sent to, and then stands quite still" {
+  var visit = Visit(levels[0])
+  visit.head_for(vec2(1.0, 2.0))
+  run(edit visit, 3.0)
+  expect (visit.pose().position - vec2(1.0, 2.0)).length() < 0.12
+  resting = visit.figure()
+  run(edit visit, 1.0)
+  expect visit.figure() == resting
+}
+
+test "steering or dragging calls off an errand" {
+  var visit = Visit(levels[0])
+  visit.head_for(vec2(0.0, 3.0))
+  if each(true, false) {
+    visit.nudge(0.1, 0.0)
+  } else {
+    visit.advance(0.02, Steering { turn: 1.0 })
+  }
+
+  run(edit visit, 2.0)
+  expect visit.pose().position == vec2(0.0, 0.0)
+}
+
+test "a wave lifts her hand and lowers it again" {
+  var visit = Visit(levels[0])
+  visit.wave()
+  run(edit visit, 0.5)
+  visit.wave()
+  expect visit.figure().lift == 1.0
+  run(edit visit, 1.5)
+  expect visit.figure().lift == 0.0
+}
+
+test "however she's moved, she stays in the room and out of the stone" (moves: [(i8, i8); 12]) {
+  level = levels[each(0..levels.size)]
+  var visit = Visit(level)
+  for (turn, forward) in moves {
+    visit.nudge(F64(turn) / 40.0, F64(forward) / 25.0)
+    position = visit.pose().position
+    expect level.floor.edges.all(edge => edge.depth_of(position) > 0.0)
+    expect visit.obstacles.all(obstacle => obstacle.distance_to(position) > 0.24)
+  }
+
+  if level.is_barred { expect visit.visitor.route.is_empty() }
+}
+
+// Props push her only once she's on their side of a seam.
+test "no prop stands so near a doorway that she could come out on top of it" {
+  level = levels[each(0..levels.size)]
+  for facade in level.facades() {
+    half = (facade.door_width else continue) / 2.0 - body_radius
+    seam = Obstacle { start: facade.edge.at(-half, 0.0), end: facade.edge.at(half, 0.0) }
+    for prop in level.props {
+      expect seam.distance_to(prop.position) > prop.kind.radius + body_radius + longest_step
+    }
+  }
+}

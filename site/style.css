@@ -58,6 +58,7 @@ canvas:active { cursor: grabbing }
 .actions button { padding-inline: 1rem; border: 0; border-radius: 2rem; background: #261d33e6; color: var(--paper); pointer-events: auto }
 .actions button:hover { background: #463659 }
 .actions kbd { border: 0; background: none; box-shadow: none; color: var(--lantern) }
+.drop { width: 0.85rem; height: 0.85rem; border-radius: 0 50% 50%; rotate: 45deg }
 
 .notebook { display: flex; flex-direction: column; gap: 0.6rem; padding: 1rem 1.25rem; overflow-y: auto }
 .notebook h2 { margin: 0; font-size: 1.6rem; font-weight: 400 }

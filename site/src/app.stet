@@ -5,9 +5,12 @@ import ./page/keys
 import ./page/room_view { RoomView }
 import ./world/levels { levels }
 
-type Command = wave
+type Command = throw_paint | wave
 
-const commands = [shortcuts.Command { id: Command.wave, label: "Wave", keys: "e" }]
+const commands = [
+  shortcuts.Command { id: Command.throw_paint, label: "Throw paint", keys: "f" },
+  shortcuts.Command { id: Command.wave, label: "Wave", keys: "e" },
+]
 
 var listener = shortcuts.Listener()
 
@@ -18,6 +21,7 @@ fn press(event: KeyEvent) {
 
 fn run(command: Command) {
   match command {
+    :throw_paint => game.throw_paint()
     :wave => game.wave()
   }
 }
@@ -31,6 +35,10 @@ view Page() {
     <main class="stage">
       <RoomView/>
       <div class="actions">
+        <button aria-label="Throw paint" on.click={run(:throw_paint)}>
+          <span class="drop" style.background-color={game.visit.paint.next.color}></span>
+          "Throw paint"<shortcuts.KeyCaps keys="f"/>
+        </button>
         <button aria-label="Wave" on.click={run(:wave)}>
           <Icon name={icons.hand}/>"Wave"<shortcuts.KeyCaps keys="e"/>
         </button>

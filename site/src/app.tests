@@ -82,3 +82,13 @@ test "the view is painted again when the window changes size" {
   wait(300ms)
   expect sees_coat(tab, 370.0, 370.0)
 }
+
+// The splash is 2.2 m ahead. Its image is a room's length further on, and 0.8 m to the right.
+test "paint shows on the floor, and again through the doorway" {
+  tab = open_room(3)
+  places = [(470.0, 610.0), (512.0, 422.0)]
+  expect places.all(((x, y)) => pixel(tab, x, y).g > 100)
+  if each(true, false) { tab.press("f") } else { tab.click("Throw paint") }
+  wait(500ms)
+  expect places.all(((x, y)) => pixel(tab, x, y).r > 2 * pixel(tab, x, y).g)
+}

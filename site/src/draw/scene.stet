@@ -4,12 +4,13 @@ import browser
 import vectors { vec3 }
 import ../rules/pose { Pose }
 import ../world/level { Level, Prop }
+import ../world/paint { Splash }
 import ../world/sight { Span, glimpses }
 import ../world/visit { Figure }
 import ./color { Color }
 import ./figure { paint_figure }
 import ./lens { Lens }
-import ./polygon { Polygon, puddle }
+import ./polygon { Polygon, above, puddle }
 import ./props { paint_prop }
 import ./scenery { Scenery }
 import ./stage { Pen, Stage }
@@ -19,8 +20,11 @@ import ./walls { faces_eye, is_in_doorway, is_in_view, paint_face, paint_gate, p
 // haze in every copy of the room.
 data FloorInks { dark_tile: CanvasGradient, threshold: CanvasGradient, shadow: CanvasGradient }
 
-pub fn paint_scene(pen: Pen, lens: Lens, scenery: Scenery, level: Level, figure: Figure) {
-  eye = figure.pose
+// All that can change from one frame to the next.
+pub data Snapshot { figure: Figure, splashes: List<Splash> = [] }
+
+pub fn paint_scene(pen: Pen, lens: Lens, scenery: Scenery, snapshot: Snapshot) {
+  eye = snapshot.figure.pose
   theme = scenery.theme
   stage = Stage { pen, lens, theme, eye }
   paint_backdrop(stage)
@@ -30,15 +34,15 @@ pub fn paint_scene(pen: Pen, lens: Lens, scenery: Scenery, level: Level, figure:
     shadow: floor_ink(stage, theme.shadow, opacity: 0.24),
   }
 
-  for glimpse in reverse glimpses(level.floor, eye, lens.span(), theme.reach) {
+  for glimpse in reverse glimpses(scenery.floor, eye, lens.span(), theme.reach) {
     (left, right) = (lens.x_of(glimpse.span.left).floor(), lens.x_of(glimpse.span.right).ceil())
     pen.save()
     pen.begin_path()
     pen.rect(left, 0, right - left, lens.height)
     pen.clip()
     beyond = Stage { ..stage, eye: glimpse.eye }
-    paint_floor(beyond, scenery, inks, figure)
-    paint_room(beyond, glimpse.span, scenery, figure)
+    paint_floor(beyond, scenery, inks, snapshot)
+    paint_room(beyond, glimpse.span, scenery, snapshot.figure)
     pen.restore()
   }
 }
@@ -73,11 +77,16 @@ fn paint_standing(stage: Stage, props: [Prop], figure: Figure?) {
   for prop in far_to_near[behind_her..] { paint_prop(stage, prop) }
 }
 
-fn paint_floor(stage: Stage, scenery: Scenery, inks: FloorInks, figure: Figure) {
+fn paint_floor(stage: Stage, scenery: Scenery, inks: FloorInks, snapshot: Snapshot) {
   fill_all(stage, scenery.dark_tiles, inks.dark_tile)
   fill_all(stage, scenery.thresholds, inks.threshold)
+  for splash in snapshot.splashes {
+    blot = splash.outline().map(point => above(point, 0.0))
+    stage.without_gloom().fill(blot, Color(splash.pigment.color), stage.depth_of(splash.position))
+  }
+
   fill_all(stage, scenery.shadows, inks.shadow)
-  feet = scenery.props.map(prop => prop.position) + [figure.pose.position]
+  feet = scenery.props.map(prop => prop.position) + [snapshot.figure.pose.position]
   fill_all(stage, feet.map(foot => puddle(foot, 0.27)), inks.shadow)
 }
 

@@ -2,7 +2,7 @@
 // of the room is painted from them.
 import math { pi }
 import vectors { vec2, vec3 }
-import ../rules/floor { Edge, Point }
+import ../rules/floor { Edge, Floor, Point }
 import ../world/level { Level, Prop }
 import ../world/masonry { Facade, thickness }
 import ./color { Color }
@@ -29,6 +29,7 @@ pub data Panel { outline: Polygon, color: Color }
 pub data WallShape { facade: Facade, name: Text?, face: List<Panel>, tunnel: List<Panel> }
 
 pub data Scenery {
+  floor: Floor,
   theme: Theme,
   walls: List<WallShape>,
   props: List<Prop>,
@@ -54,6 +55,7 @@ pub fn Scenery.new(level: Level) -> Scenery {
   })
 
   Scenery {
+    floor: level.floor,
     theme,
     walls,
     props: level.props,

@@ -20,6 +20,11 @@ pub fn Stage.depth_of(self, point: Point) -> F64 { @eye.sees(point).y }
 
 pub fn Stage.distance_to(self, point: Point) -> F64 { (point - @eye.position).length() }
 
+// This is for what has to be made out in the dark.
+pub fn Stage.without_gloom(self) -> Stage {
+  Stage { ..self, theme: Theme { ..@theme, gloom: 0.0 } }
+}
+
 // Adds a polygon to the pen's path.
 pub fn Stage.trace(self, polygon: [Spot]) {
   visible = cut(polygon.map(spot => @sees(spot)), seen => seen.y - nearest_depth)

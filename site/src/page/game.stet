@@ -19,3 +19,4 @@ pub fn advance(seconds: F64, steering: Steering) { @visit.advance(seconds, steer
 pub fn nudge(turn: F64, forward: F64) { @visit.nudge(turn, forward) }
 pub fn head_for(place: Point) { @visit.head_for(place) }
 pub fn wave() { @visit.wave() }
+pub fn throw_paint() { @visit.throw_paint() }

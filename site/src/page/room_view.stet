@@ -2,7 +2,7 @@
 import browser
 import extra/gestures
 import ../draw/lens { Lens }
-import ../draw/scene { paint_scene }
+import ../draw/scene { Snapshot, paint_scene }
 import ../world/visit { Figure }
 import ./frames { Frame, animate }
 import ./game
@@ -14,15 +14,15 @@ const meters_per_drag = 5.0
 
 pub view RoomView() {
   var pointers = gestures.Pointers.new()
-  var painted: Figure? = none
+  var painted: Snapshot? = none
 
   fn play(frame: Frame) {
     game.advance(frame.seconds, keys.steering)
-    figure = game.visit.figure()
-    if figure == @painted and not frame.is_blank { return }
+    snapshot = Snapshot { figure: game.visit.figure(), splashes: game.visit.paint.splashes }
+    if snapshot == @painted and not frame.is_blank { return }
     lens = Lens { width: frame.width, height: frame.height }
-    paint_scene(frame.pen, lens, game.scenery, game.level, figure)
-    @painted = figure
+    paint_scene(frame.pen, lens, game.scenery, snapshot)
+    @painted = snapshot
   }
 
   fn drag(event: PointerEvent) {

@@ -4,11 +4,13 @@ import ../rules/floor { Point }
 import ../rules/pose { Pose }
 import ../rules/visitor { Visitor }
 import ./level { Level }
-import ./masonry { Obstacle, pushed_clear }
+import ./masonry { Obstacle, pushed_clear, thickness }
+import ./paint { Paint }
 
 const body_radius = 0.25
 const walking_speed = 2.3
 const turning_speed = 2.0
+const throw_distance = 2.2
 const wave_seconds = 1.8
 
 // A move is made in steps that are too short to carry anything into the stone.
@@ -22,6 +24,8 @@ data Errand { turn: F64, distance: F64 }
 
 pub type Visit {
   pub readonly visitor: Visitor,
+  pub readonly paint: Paint = Paint(),
+  level: Level,
   obstacles: List<Obstacle>,
   // This follows the player's steering a moment late, so that she starts and stops smoothly.
   motion: Steering = Steering {},
@@ -32,7 +36,7 @@ pub type Visit {
 
 pub fn Visit.new(level: Level) -> Visit {
   visitor = Visitor(level.floor, level.start, vec2(0.0, 1.0))
-  Visit { visitor, obstacles: level.obstacles_to_walking() }
+  Visit { visitor, level, obstacles: level.obstacles_to_walking() }
 }
 
 pub fn Visit.pose(self) -> Pose { @visitor.pose }
@@ -49,6 +53,7 @@ pub fn Visit.advance(edit self, seconds: F64, steering: Steering) {
   if @motion.turn != 0.0 { @visitor.turn(@motion.turn * turning_speed * seconds) }
   pace = vec2(@motion.right, @motion.forward)
   @walk(pace / max(pace.length(), 1.0) * (walking_speed * seconds))
+  @paint.advance(seconds)
   @wave_seconds_left = max(@wave_seconds_left - seconds, 0.0)
 }
 
@@ -99,6 +104,20 @@ fn slide(edit visitor: Visitor, move: Point, radius: F64, obstacles: [Obstacle])
 }
 
 fn approach(value: F64, goal: F64, most: F64) -> F64 { goal.clamp(value - most, value + most) }
+
+// The paint flies straight ahead, through any seam in its way.
+pub fn Visit.throw_paint(edit self) {
+  var drop = copy @visitor
+  slide(edit drop, vec2(0.0, throw_distance), body_radius, @level.obstacles_to_paint())
+
+  // It runs off a threshold, so that it's plainly on one side of the seam.
+  var landing = drop.pose.position
+  for edge in @level.floor.edges {
+    landing += edge.inward() * max(thickness + body_radius - edge.depth_of(landing), 0.0)
+  }
+
+  @paint.spill(landing)
+}
 
 // A wave that has begun is left to finish, so that her hand never jumps.
 pub fn Visit.wave(edit self) {

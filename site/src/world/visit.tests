@@ -1,3 +1,4 @@
+import ../rules/samples { is_close }
 import ./levels { levels }
 
 fn run(edit visit: Visit, seconds: F64, steering: Steering = Steering {}) {
@@ -70,4 +71,30 @@ test "no prop stands so near a doorway that she could come out on top of it" {
       expect seam.distance_to(prop.position) > prop.kind.radius + body_radius + longest_step
     }
   }
+}
+
+test "paint lands ahead of her, or on the far side of a flipped seam, and she stays put" {
+  var visit = Visit(levels[2])
+  visit.throw_paint()
+  visit.nudge(0.0, 2.7)
+  visit.throw_paint()
+  expect is_close(visit.paint.splashes[0].position, vec2(-0.4, 1.0))
+  expect (visit.paint.splashes[1].position - vec2(0.4, -1.3)).length() < 0.001
+  expect is_close(visit.pose().position, vec2(-0.4, 1.5)) and not visit.pose().is_mirrored
+}
+
+test "paint passes the bars that stop her" {
+  var visit = Visit(levels[5])
+  visit.nudge(0.5, 5.0)
+  visit.throw_paint()
+  edges = levels[5].floor.edges
+  expect edges[2].depth_of(visit.pose().position) < 0.26
+  expect 1.9 < edges[4].depth_of(visit.paint.splashes[0].position) < 2.0
+}
+
+test "a sixth throw takes the place of the first" {
+  var visit = Visit(levels[0])
+  for _ in 0..6 { visit.throw_paint() }
+  expect visit.paint.splashes.map(splash => splash.pigment)
+    == [:cyan, :lime, :violet, :orange, :pink]
 }

@@ -92,3 +92,14 @@ test "paint shows on the floor, and again through the doorway" {
   wait(500ms)
   expect places.all(((x, y)) => pixel(tab, x, y).r > 2 * pixel(tab, x, y).g)
 }
+
+test "when she waves, her own sleeve comes up, and so does her mirror image's other arm" {
+  tab = open_room(3)
+  sleeves = [(105.0, 690.0), (563.0, 350.0)]
+  expect not sleeves.any(((x, y)) => sees_coat(tab, x, y))
+  tab.click("Wave")
+  wait(600ms)
+  expect sleeves.all(((x, y)) => sees_coat(tab, x, y))
+  wait(2s)
+  expect not sleeves.any(((x, y)) => sees_coat(tab, x, y))
+}

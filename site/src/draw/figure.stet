@@ -42,7 +42,7 @@ pub fn paint_figure(stage: Stage, figure: Figure) {
   stance = Stance(stage.eye, figure.pose)
   is_right_side_far = stance.right.y > 0.0
   is_back_turned = stance.forward.y > -0.2
-  paint_sprite(stage, figure.pose.position, sprite => {
+  paint_sprite(stage.without_gloom(), figure.pose.position, sprite => {
     if is_right_side_far {
       lantern_arm(sprite, stance, figure)
     } else {

@@ -66,5 +66,5 @@ fn paint_sign(stage: Stage, position: Point, words: Str, facing: Point) {
 
   is_in_front = (stage.eye.position - position).dot(facing) > 0.0
   board = Board { position, height: 0.95, facing: if is_in_front { facing } else { -facing } }
-  paint_board(stage, board, words.split(' ').list().map(word => Text(word)), 0.16)
+  paint_board(stage.without_gloom(), board, words.split(' ').list().map(word => Text(word)), 0.16)
 }

@@ -3,16 +3,19 @@
 import browser
 import vectors { vec3 }
 import ../rules/pose { Pose }
+import ../rules/floor { Point }
 import ../world/level { Level, Prop }
 import ../world/paint { Splash }
 import ../world/sight { Span, glimpses }
 import ../world/visit { Figure }
 import ./color { Color }
 import ./figure { paint_figure }
+import ./hands { paint_hands }
 import ./lens { Lens }
 import ./polygon { Polygon, above, puddle }
 import ./props { paint_prop }
 import ./scenery { Scenery }
+import ./sprite { firelight }
 import ./stage { Pen, Stage }
 import ./walls { faces_eye, is_in_doorway, is_in_view, paint_face, paint_gate, paint_tunnel }
 
@@ -45,6 +48,8 @@ pub fn paint_scene(pen: Pen, lens: Lens, scenery: Scenery, snapshot: Snapshot) {
     paint_room(beyond, glimpse.span, scenery, snapshot.figure)
     pen.restore()
   }
+
+  paint_hands(stage, snapshot.figure)
 }
 
 fn paint_room(stage: Stage, span: Span, scenery: Scenery, figure: Figure) {
@@ -86,8 +91,26 @@ fn paint_floor(stage: Stage, scenery: Scenery, inks: FloorInks, snapshot: Snapsh
   }
 
   fill_all(stage, scenery.shadows, inks.shadow)
+  if stage.theme.gloom > 0.0 {
+    for prop in scenery.props {
+      if prop.kind == :lamp { paint_lamplight(stage, prop.position) }
+    }
+
+    paint_lamplight(stage, snapshot.figure.pose.position)
+  }
+
   feet = scenery.props.map(prop => prop.position) + [snapshot.figure.pose.position]
   fill_all(stage, feet.map(foot => puddle(foot, 0.27)), inks.shadow)
+}
+
+fn paint_lamplight(stage: Stage, position: Point) {
+  strength = 0.16 * stage.theme.gloom.sqrt() * stage.theme.clarity(stage.depth_of(position))
+  stage.pen.fill_style = firelight.css(opacity: strength)
+  for radius in [0.55, 0.75, 0.95] {
+    stage.pen.begin_path()
+    stage.trace(puddle(position, radius))
+    stage.pen.fill()
+  }
 }
 
 fn paint_backdrop(stage: Stage) {

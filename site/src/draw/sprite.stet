@@ -10,7 +10,7 @@ import ./theme { Theme }
 
 const nearest_depth = 0.1
 const flame = Color("#fff3c2")
-const firelight = Color("#ffc966")
+pub const firelight = Color("#ffc966")
 
 pub data Sprite { pen: Pen, theme: Theme, depth: F64 }
 

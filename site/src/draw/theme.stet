@@ -43,22 +43,22 @@ pub fn Theme.at(light: Light) -> Theme {
       shadow_length: 0.7,
     }
     :dusk => Theme {
-      sky: Color("#171c4d"),
-      haze: Color("#b585b0"),
-      shadow: Color("#242055"),
-      pale_tile: Color("#e5d3cf"),
-      dark_tile: Color("#c0abc2"),
-      gloom: 0.25,
+      sky: Color("#1f2a6b"),
+      haze: Color("#f5a9a0"),
+      shadow: Color("#33246b"),
+      pale_tile: Color("#fbe3cd"),
+      dark_tile: Color("#ddb0ac"),
+      gloom: 0.1,
       shadow_length: 0.5,
     }
     :night => Theme {
       sky: Color("#070a1e"),
       haze: Color("#141b3d"),
-      shadow: Color("#111738"),
+      shadow: Color("#101c55"),
       pale_tile: Color("#d5d5e2"),
       dark_tile: Color("#8f94b8"),
-      reach: 17.0,
-      gloom: 0.55,
+      reach: 20.0,
+      gloom: 0.48,
       shadow_length: 0.5,
     }
   }

@@ -61,9 +61,18 @@ canvas:active { cursor: grabbing }
 .drop { width: 0.85rem; height: 0.85rem; border-radius: 0 50% 50%; rotate: 45deg }
 
 .notebook { display: flex; flex-direction: column; gap: 0.6rem; padding: 1rem 1.25rem; overflow-y: auto }
-.notebook h2 { margin: 0; font-size: 1.6rem; font-weight: 400 }
+.game h2 { margin: 0; font: 400 1.6rem/1.2 var(--font-heading) }
 .eyebrow { margin: 0; color: var(--primary-text); font-size: 0.7rem; font-weight: 700; letter-spacing: 0.12em; text-transform: uppercase }
 .hint { margin: 0; font-size: 0.875rem; line-height: 1.45 }
+.prompt { min-height: 2.6em; margin: 0; font-size: 0.8125rem; font-style: italic; line-height: 1.3; text-align: center; align-content: center }
+.prompt.misfit { color: var(--primary-text) }
+
+.tapes { margin: 0; padding: 0; border-top: 1px solid var(--rule); outline: none; font-size: 0.875rem; list-style: none }
+.tapes li { display: flex; align-items: center; gap: 0.5rem; min-height: 2.3rem; margin: 0; border-bottom: 1px solid var(--rule) }
+.tapes .pair { flex: 1; font-weight: 600 }
+.tapes .spare { flex: 1; align-self: stretch; color: #75687f; text-align: start }
+.tapes .spare[aria-pressed="true"] { background: none; color: var(--ink); font-weight: 600 }
+.tape-chip { display: grid; flex: none; place-items: center; width: 1.4rem; height: 1.4rem; border-radius: 50%; color: white; font-size: 0.75rem; font-weight: 700 }
 
 @media (hover: none) {
   .actions kbd { display: none }

@@ -1,15 +1,18 @@
 import icons { Icon }
 import widgets/shortcuts
+import ./page/answers
 import ./page/game
 import ./page/keys
+import ./page/notebook { Notebook }
 import ./page/room_view { RoomView }
 import ./world/levels { levels }
 
-type Command = throw_paint | wave
+type Command = throw_paint | wave | drop_pick
 
 const commands = [
   shortcuts.Command { id: Command.throw_paint, label: "Throw paint", keys: "f" },
   shortcuts.Command { id: Command.wave, label: "Wave", keys: "e" },
+  shortcuts.Command { id: Command.drop_pick, label: "Let go of a picked wall", keys: "escape" },
 ]
 
 var listener = shortcuts.Listener()
@@ -23,7 +26,13 @@ fn run(command: Command) {
   match command {
     :throw_paint => game.throw_paint()
     :wave => game.wave()
+    :drop_pick => answers.drop_pick()
   }
+}
+
+fn go_to_room(index: Int) {
+  answers.drop_pick()
+  game.enter(index)
 }
 
 view Page() {
@@ -44,13 +53,7 @@ view Page() {
         </button>
       </div>
     </main>
-    <aside class="notebook" aria-label="Notebook">
-      <hgroup>
-        <p class="eyebrow">"Room {game.level_index + 1} of {levels.size}"</p>
-        <h2>{game.level.title}</h2>
-      </hgroup>
-      <p class="hint">{game.level.hint}</p>
-    </aside>
+    <Notebook/>
   </div>
 }
 
@@ -60,7 +63,7 @@ view RoomPicker() {
       <button
         aria-label="Room {index + 1}: {level.title}"
         aria-current={if index == game.level_index { "step" } else { none }}
-        on.click={game.enter(index)}
+        on.click={go_to_room(index)}
       >
         "{index + 1}"
       </button>

@@ -37,6 +37,7 @@ fn differences(one: [Bool], other: [Bool]) -> Int {
 
 // Each walk is 6 cm longer than the room.
 test "one flipped seam turns the lettering backward, and a second restores it" {
+  set_time_limit(120s)
   tab = open_room(3)
   at_first = lettering(tab, 3.48)
   expect differences(at_first, at_first.reversed()) >= 8

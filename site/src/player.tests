@@ -31,3 +31,8 @@ pub fn sees_coat(tab: BrowserTab, x: F64, y: F64) -> Bool {
   color = pixel(tab, x, y)
   color.r > 2 * color.g and color.b >= color.g
 }
+
+pub fn tape(tab: BrowserTab, one: Str, other: Str) {
+  tab.click(one)
+  tab.click(other)
+}

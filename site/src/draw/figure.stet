@@ -10,7 +10,7 @@ import ./sprite { Sprite, paint_sprite }
 import ./stage { Stage }
 
 pub const sleeve = Color("#b81d36")
-pub const skin = Color("#e3a982")
+pub const skin = Color("#c48257")
 pub const iron = Color("#33283f")
 const coat = Color("#d92b42")
 const hair = Color("#35201f")

@@ -8,7 +8,7 @@ import ./sprite { Sprite }
 import ./stage { Stage }
 
 pub fn paint_hands(stage: Stage, figure: Figure) {
-  Stage { pen, lens, theme, .. } = stage
+  Stage { pen, lens, theme, .. } = stage.without_gloom()
   sprite = Sprite { pen, theme, depth: 0.0 }
 
   // Each arm is drawn from its own bottom corner, in units of the canvas's shorter side.

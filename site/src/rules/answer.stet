@@ -2,11 +2,11 @@
 import ./room { Exit, Room, Seam, Wall }
 
 // The largest room has four seams.
-pub table Label | letter: Str {
-  a             | "A"
-  b             | "B"
-  c             | "C"
-  d             | "D"
+pub table Label | letter: Str | color: Literal {
+  a             | "A"         | "#c42847"
+  b             | "B"         | "#1668b8"
+  c             | "C"         | "#17804f"
+  d             | "D"         | "#a8620a"
 }
 
 pub data Tape { key label: Label, seam: Seam }

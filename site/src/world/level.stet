@@ -1,5 +1,6 @@
 // A level is a room, what stands in it, and how much help the player gets.
 import ../rules/floor { Floor, Point }
+import ../rules/room { Seam }
 import ./masonry { Facade, Obstacle, facades_of }
 
 pub type Light = morning | noon | sunset | dusk | night
@@ -46,6 +47,10 @@ pub fn Level.wash(self, wall: Int) -> Wash? {
 }
 
 pub fn Level.wall_name(self, wall: Int) -> Text { @wash(wall)?.title else "Wall {wall + 1}" }
+
+pub fn Level.seam_name(self, seam: Seam) -> Text {
+  "{@wall_name(seam.first)} to {@wall_name(seam.second)}"
+}
 
 pub fn Level.obstacles_to_paint(self) -> List<Obstacle> {
   props = @props.map(prop => Obstacle {

@@ -1,0 +1,58 @@
+// The answer that she's working on in each room.
+import ../rules/answer { Answer, Label, Tape }
+import ../rules/room { Seam }
+import ../world/levels { levels }
+import ./game
+
+var answers = levels.map(level => Answer(level.floor.room.walls))
+
+// The first wall of a pair, while she's choosing the second.
+pub var picked_wall: Int? = none
+
+// The wall that she last tried to pair with it, if their lengths differ.
+pub var misfit_wall: Int? = none
+
+// The tape that she has asked to use next.
+pub var chosen_label: Label? = none
+
+pub live answer = @answers[game.level_index]
+
+// A room has one tape for each of its seams.
+pub live labels = List.filled_by(game.level.floor.room.seams.size, index => Label.all[index])
+
+pub fn pick(wall: Int) {
+  first = @picked_wall else {
+    @picked_wall = wall
+    return
+  }
+
+  tape = Tape { label: label_for(first, wall), seam: Seam { first, second: wall } }
+  if wall == first or @answers[game.level_index].stick(tape) {
+    drop_pick()
+  } else {
+    @misfit_wall = wall
+  }
+}
+
+// Unless she has chosen one, it's the first tape that will be free once these two walls are bare.
+fn label_for(one: Int, other: Int) -> Label {
+  in_use = @answer.tapes.filter(tape => not tape.seam.touches(one) and not tape.seam.touches(other))
+  free = @labels.first_where(label => in_use.all(tape => tape.label != label))
+  @chosen_label else free else panic("a room has a tape for every two open walls")
+}
+
+pub fn drop_pick() {
+  @picked_wall = none
+  @misfit_wall = none
+  @chosen_label = none
+}
+
+pub fn choose(label: Label) {
+  @chosen_label = if @chosen_label == label { none } else { label }
+}
+
+pub fn peel(label: Label) { @answers[game.level_index].peel(label) }
+
+pub fn set_flipped(label: Label, is_flipped: Bool) {
+  @answers[game.level_index].set_flipped(label, is_flipped)
+}

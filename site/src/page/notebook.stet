@@ -1,0 +1,74 @@
+// The panel beside the view, where she writes down her answer.
+import icons { Icon }
+import ../rules/answer { Label }
+import ../world/levels { levels }
+import ./answers
+import ./game
+import ./plan { Plan }
+
+live prompt = match (answers.picked_wall, answers.misfit_wall) {
+  (some(picked), some(misfit)) =>
+    "{measured(picked)} and {measured(misfit)}. Joined walls have to be the same length."
+  (some(picked), none) => "Which wall does {game.level.wall_name(picked)} lead to?"
+  _ if answers.answer.as_room() is none => "Pick two walls on the plan to tape them together."
+  else => "Every doorway is taped. Switch on Flip for any seam that mirrors things."
+}
+
+fn measured(wall: Int) -> Text {
+  "{game.level.wall_name(wall)} is {game.level.floor.edges[wall].length.to_fixed(1)} m"
+}
+
+pub view Notebook() {
+  <aside class="notebook" aria-label="Notebook">
+    <hgroup>
+      <p class="eyebrow">"Room {game.level_index + 1} of {levels.size}"</p>
+      <h2>{game.level.title}</h2>
+    </hgroup>
+    <p class="hint">{game.level.hint}</p>
+    <Plan/>
+    <p class="prompt" class.misfit={answers.misfit_wall is not none} role="status">{@prompt}</p>
+    <ul class="tapes" aria-label="Tapes" tabindex="-1">
+      for label in answers.labels { <TapeRow label={label}/> }
+    </ul>
+  </aside>
+}
+
+view TapeRow(label: Label) {
+  <li>
+    <TapeChip label={label}/>
+    if answers.answer.labeled(label) is some(tape) {
+      <span class="pair">{game.level.seam_name(tape.seam)}</span>
+      <label>
+        <input
+          type="checkbox"
+          role="switch"
+          aria-label="Flip tape {label.letter}"
+          checked={tape.seam.is_flipped}
+          on.change={answers.set_flipped(label, checked)}
+        />
+        "Flip"
+      </label>
+      <button
+        class="ghost icon small"
+        aria-label="Peel off tape {label.letter}"
+        on.click={answers.peel(label)}
+      >
+        <Icon name={icons.x}/>
+      </button>
+    } else {
+      is_chosen = answers.chosen_label == label
+      <button
+        class="plain spare"
+        aria-label="Use tape {label.letter} next"
+        aria-pressed={is_chosen}
+        on.click={answers.choose(label)}
+      >
+        if is_chosen { "Pick its two walls" } else { "Not used yet" }
+      </button>
+    }
+  </li>
+}
+
+pub view TapeChip(label: Label) {
+  <span class="tape-chip" style.background-color={label.color}>{label.letter}</span>
+}

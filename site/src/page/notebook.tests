@@ -1,0 +1,61 @@
+import test_tabs { BrowserTab, css }
+import ../player { enter, open_room, tape }
+
+with test_tabs
+
+fn rows(tab: BrowserTab) -> List<Text> { tab.texts(css(".notebook li")) }
+fn prompt_of(tab: BrowserTab) -> Text { tab.texts(css(".prompt")).join("") }
+
+test "two picks make a tape, which can be peeled off" {
+  tab = open_room(1)
+  tab.click("Plum")
+  expect prompt_of(tab) == "Which wall does Plum lead to?"
+  tab.press_in("Rose", "enter")
+  expect rows(tab) == ["A Plum to Rose Flip", "B Not used yet", "C Not used yet"]
+  expect tab.texts(css(".plan .letter")) == ["A", "A"]
+  tab.click("Peel off tape A")
+  expect rows(tab) == ["A Not used yet", "B Not used yet", "C Not used yet"]
+}
+
+test "walls of different lengths are refused, and the first stays picked" {
+  tab = open_room(1)
+  tape(tab, "Plum", "Fern")
+  expect prompt_of(tab)
+    == "Plum is 2.8 m and Fern is 4.0 m. Joined walls have to be the same length."
+  tab.click("Rose")
+  expect rows(tab)[0] == "A Plum to Rose Flip"
+}
+
+test "a pick is dropped by picking it again, by Escape, or by leaving the room" {
+  tab = open_room(1)
+  tape(tab, "Blue", "Blue")
+  tab.click("Fern")
+  tab.press("escape")
+  tab.click("Blue")
+  expect prompt_of(tab) == "Which wall does Blue lead to?"
+  enter(tab, 3)
+  expect prompt_of(tab) == "Pick two walls on the plan to tape them together."
+  expect rows(tab) == ["A Not used yet"] and tab.count(css(".plan .wall")) == 2
+}
+
+test "she can choose her own labels, and a new tape replaces those on its walls" {
+  tab = open_room(2)
+  tab.click("Use tape B next")
+  tape(tab, "Rose", "Fern")
+  tape(tab, "Gold", "Plum")
+  expect rows(tab) == ["A Gold to Plum Flip", "B Rose to Fern Flip"]
+  tape(tab, "Rose", "Gold")
+  expect rows(tab) == ["A Rose to Gold Flip", "B Not used yet"]
+}
+
+test "each room keeps its own tapes and flips" {
+  tab = open_room(9)
+  tape(tab, "Wall 8", "Wall 2")
+  tab.click("Flip tape A")
+  enter(tab, 2)
+  expect rows(tab) == ["A Not used yet", "B Not used yet"]
+  tape(tab, "Rose", "Fern")
+  expect not tab.is_checked("Flip tape A")
+  enter(tab, 9)
+  expect rows(tab)[0] == "A Wall 8 to Wall 2 Flip" and tab.is_checked("Flip tape A")
+}

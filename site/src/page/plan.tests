@@ -1,0 +1,48 @@
+import test_tabs { css, wait }
+import ../player { enter, hold, open_room, tape }
+
+with test_tabs
+
+// The third room is 5 m long, so there are 44.8 units to a meter. She starts at (-0.4, -1.2).
+test "the plan follows her and her paint through a flipped seam" {
+  tab = open_room(3)
+  expect tab.attribute(css(".you"), "transform") == "translate(-17.9 53.8) rotate(-90)"
+  expect tab.attribute(css(".you circle"), "cy") == "9"
+  hold(tab, "up", 2200ms)
+  tab.press("f")
+  expect tab.attribute(css(".you"), "transform") == "translate(17.9 51.1) rotate(-90)"
+  expect tab.attribute(css(".you circle"), "cy") == "-9"
+  expect tab.attribute(css(".splash"), "transform") == "translate(17.9 -47.5)"
+  expect tab.attribute(css(".landmark:first-child"), "transform") == "translate(49.3 -44.8)"
+}
+
+test "from the fourth room on, it shows only where she started" {
+  tab = open_room(3)
+  expect tab.count(css(".you")) == 1 and tab.count(css(".start")) == 0
+  enter(tab, 4)
+  expect tab.count(css(".you")) == 0 and tab.count(css(".start")) == 1
+}
+
+test "each key moves her the way that it says" {
+  (key, transform) = each(
+    ("a", "translate(-69.4 53.8) rotate(-90)"),
+    ("d", "translate(33.6 53.8) rotate(-90)"),
+    ("s", "translate(-17.9 105.3) rotate(-90)"),
+    ("left", "translate(-17.9 53.8) rotate(-147)"),
+    ("right", "translate(-17.9 53.8) rotate(-33)"),
+  )
+
+  tab = open_room(3)
+  hold(tab, key, 500ms)
+  expect tab.attribute(css(".you"), "transform") == transform
+}
+
+test "a ribbon's sides run straight until it's flipped, and then they cross" {
+  tab = open_room(3)
+  tape(tab, "Rose", "Fern")
+  straight = "M 8 112 C 8 22.4 8 -22.4 8 -112 L -8 -112 C -8 -22.4 -8 22.4 -8 112 Z"
+  expect tab.attribute(css(".ribbon"), "d") == straight
+  tab.click("Flip tape A")
+  crossed = "M 8 112 C 8 22.4 -8 -22.4 -8 -112 L 8 -112 C 8 -22.4 -8 22.4 -8 112 Z"
+  expect tab.attribute(css(".ribbon"), "d") == crossed
+}

@@ -1,0 +1,28 @@
+import ../rules/samples { flipped, oblong, plain, square_room }
+import ../world/levels { levels }
+
+test "a square makes the surfaces that the textbooks give" {
+  (seams, name) = each(
+    ([plain(0, 2), plain(1, 3)], "a torus"),
+    ([plain(0, 2), flipped(1, 3)], "a Klein bottle"),
+    ([flipped(0, 2), flipped(1, 3)], "a projective plane"),
+    ([plain(0, 1), plain(2, 3)], "a sphere"),
+    ([plain(0, 1), flipped(2, 3)], "a projective plane"),
+    ([flipped(0, 1), flipped(2, 3)], "a Klein bottle"),
+  )
+
+  expect Surface.made_by(square_room(seams)).name() == name
+}
+
+test "a corridor makes a tube, or with a flip a Möbius strip" {
+  (seam, name) = each((plain(0, 2), "a tube"), (flipped(0, 2), "a Möbius strip"))
+  room = Room.joined(oblong(has_open_ends: false), [seam]) else panic("refused")
+  expect Surface.made_by(room).name() == name
+}
+
+test "the nine rooms make these surfaces" {
+  expect levels.map(level => Surface.made_by(level.floor.room).name()) == [
+    "a torus", "a sphere", "a Möbius strip", "a Klein bottle", "a projective plane",
+    "a Klein bottle with 1 hole", "a Klein bottle", "Dyck's surface", "a double torus",
+  ]
+}

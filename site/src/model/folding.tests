@@ -1,0 +1,43 @@
+import vectors { vec2 }
+import ../rules/pose { Pose }
+import ../rules/samples { is_close }
+import ../world/levels { levels }
+
+test "a stitch joins the same two places that walking through the seam does" {
+  floor = levels[each(0..levels.size)].floor
+  sheet = Sheet(floor)
+  for seam in floor.room.seams {
+    for (one, other) in sheet.stitches(seam) {
+      leaving = Pose { position: sheet.points[one], facing: vec2(1.0, 0.0) }
+      expect is_close(leaving.through(floor, seam.first).position, sheet.points[other])
+    }
+  }
+}
+
+test "the facets all face up, and together cover the floor" {
+  sheet = Sheet(levels[2].floor)
+  areas = sheet.facets.map(facet => {
+    [a, b, c] = facet.corners
+    (sheet.points[b] - sheet.points[a]).cross(sheet.points[c] - sheet.points[a]) / 2.0
+  })
+
+  expect areas.all(area => area > 0.0) and areas.sum().is_near(4.2 * 5.0, 0.000_001)
+}
+
+fn widest_gap(edit folding: Folding, seam: Seam, progress: Int) -> F64 {
+  spots = folding.shape_at(F64(progress))
+  folding.sheet.stitches(seam).map(((one, other)) => (spots[one] - spots[other]).length()).max()
+    else 0.0
+}
+
+test "the paper starts flat, and each seam shuts in its turn and stays shut" {
+  floor = levels[each(0..levels.size)].floor
+  seams = floor.room.seams
+  var folding = Folding(Sheet(floor), seams)
+  expect folding.shape_at(0.0).all(spot => spot.z.abs() < 0.1)
+  for progress in 0..=seams.size {
+    for index, seam in seams {
+      expect (widest_gap(edit folding, seam, progress) < 0.1) == (index < progress)
+    }
+  }
+}

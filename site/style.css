@@ -73,6 +73,31 @@ canvas:active { cursor: grabbing }
 .tapes .spare { flex: 1; align-self: stretch; color: #75687f; text-align: start }
 .tapes .spare[aria-pressed="true"] { background: none; color: var(--ink); font-weight: 600 }
 .tape-chip { display: grid; flex: none; place-items: center; width: 1.4rem; height: 1.4rem; border-radius: 50%; color: white; font-size: 0.75rem; font-weight: 700 }
+.notebook > .primary { flex: none; margin-top: auto }
+
+dialog.verdict {
+  display: grid;
+  grid-template: minmax(0, 1fr) / minmax(0, 1fr) 23rem;
+  gap: 0;
+  width: min(64rem, 100vw - 1.5rem);
+  max-width: none;
+  height: min(39rem, 100dvh - 1.5rem);
+  max-height: none;
+  padding: 0;
+  border: 0;
+}
+
+dialog { background: var(--paper); color: var(--ink) }
+dialog::backdrop { background: #140e1ed9 }
+
+.stand { position: relative; display: grid; grid-template: minmax(0, 1fr) auto / minmax(0, 1fr); margin: 0; background: radial-gradient(#54426e, var(--night) 80%) }
+.stand canvas { width: 100%; height: 100% }
+.scrubber { display: flex; align-items: center; gap: 0.75rem; padding: 0 15% 0.75rem; color: var(--paper); font-size: 0.8125rem }
+.scrubber input { flex: 1; min-width: 0; accent-color: var(--lantern) }
+
+.findings { display: flex; flex-direction: column; gap: 1rem; margin: 0; padding: 1.5rem; overflow-y: auto }
+.outcome p { margin: 0.6rem 0 0; line-height: 1.5 }
+.choices { display: flex; justify-content: end; gap: 0.5rem; margin-top: auto }
 
 @media (hover: none) {
   .actions kbd { display: none }
@@ -85,4 +110,6 @@ canvas:active { cursor: grabbing }
   .rooms { order: 1; width: 100% }
   .rooms button { flex: 1 }
   .actions { bottom: 0.5rem }
+  dialog.verdict { grid-template: 42% minmax(0, 1fr) / minmax(0, 1fr); height: calc(100dvh - 1.5rem) }
+  .findings { gap: 0.6rem; padding: 1rem }
 }

@@ -5,6 +5,7 @@ import ./page/game
 import ./page/keys
 import ./page/notebook { Notebook }
 import ./page/room_view { RoomView }
+import ./page/verdict { Verdict }
 import ./world/levels { levels }
 
 type Command = throw_paint | wave | drop_pick
@@ -15,6 +16,7 @@ const commands = [
   shortcuts.Command { id: Command.drop_pick, label: "Let go of a picked wall", keys: "escape" },
 ]
 
+var shows_model = false
 var listener = shortcuts.Listener()
 
 fn press(event: KeyEvent) {
@@ -35,6 +37,12 @@ fn go_to_room(index: Int) {
   game.enter(index)
 }
 
+fn fold() {
+  keys.release_all()
+  answers.drop_pick()
+  @shows_model = true
+}
+
 view Page() {
   <div class="game light" on.keydown={press(event)} on.keyup={keys.release(event)}>
     <header class="masthead">
@@ -53,7 +61,10 @@ view Page() {
         </button>
       </div>
     </main>
-    <Notebook/>
+    <Notebook on.fold={fold()}/>
+    if @shows_model and answers.answer.as_room() is some(model) {
+      <Verdict level={game.level} answer={answers.answer} model={model} on.close={@shows_model = false}/>
+    }
   </div>
 }
 

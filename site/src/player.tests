@@ -36,3 +36,10 @@ pub fn tape(tab: BrowserTab, one: Str, other: Str) {
   tab.click(one)
   tab.click(other)
 }
+
+// Opens the paper model, and skips to the end of its folding.
+pub fn fold_at_once(tab: BrowserTab) {
+  tab.click("Fold the paper model")
+  tab.type("Folding", "100")
+  wait(200ms)
+}

@@ -18,7 +18,7 @@ fn measured(wall: Int) -> Text {
   "{game.level.wall_name(wall)} is {game.level.floor.edges[wall].length.to_fixed(1)} m"
 }
 
-pub view Notebook() {
+pub view Notebook(on.fold) {
   <aside class="notebook" aria-label="Notebook">
     <hgroup>
       <p class="eyebrow">"Room {game.level_index + 1} of {levels.size}"</p>
@@ -30,6 +30,7 @@ pub view Notebook() {
     <ul class="tapes" aria-label="Tapes" tabindex="-1">
       for label in answers.labels { <TapeRow label={label}/> }
     </ul>
+    <button class="primary" disabled={answers.answer.as_room() is none} on.click={on.fold()}>"Fold the paper model"</button>
   </aside>
 }
 

@@ -27,6 +27,8 @@ pub table Wash | title: Str | color: Literal {
 pub data Level {
   title: Text,
   hint: Text,
+  // What she's told once she has solved it.
+  epilogue: Text,
   floor: Floor,
   light: Light,
   // She begins here, facing north.

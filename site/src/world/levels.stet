@@ -8,6 +8,7 @@ pub const levels: List<Level> = [
   Level {
     title: "Three Tunnels",
     hint: "Someone is standing down each tunnel. Try waving. Then follow her through a doorway, and turn round to see which wall you came out of.",
+    epilogue: "That's the skin of a doughnut. There was only ever one room and one of you, and each tunnel was a different way round to the back of your head.",
     floor: floor_of(
       [open(280, 0), open(400, 77), open(400, 103), open(280, 180), open(400, 257), open(400, 283)],
       [plain(0, 3), plain(1, 4), plain(2, 5)],
@@ -20,6 +21,7 @@ pub const levels: List<Level> = [
   Level {
     title: "Round the Corner",
     hint: "This time she's standing sideways. A doorway doesn't have to lead to the wall across from it.",
+    epilogue: "A square that's folded corner to corner closes up like a samosa. Puff it full of air, and it's a ball.",
     floor: floor_of(regular(4, 480), [plain(1, 2), plain(3, 0)]),
     light: :morning,
     start: vec2(-0.2, -0.5),
@@ -29,6 +31,7 @@ pub const levels: List<Level> = [
   Level {
     title: "The Other Hand",
     hint: "You carry your lantern in your right hand. Which hand is hers in? Read the sign, walk through, and read it again.",
+    epilogue: "It has one side and one edge. See how the colored top of the paper runs into the plain underside: one lap mirrors you, and two put you right.",
     floor: floor_of(
       [open(420, 0), solid(500, 90), open(420, 180), solid(500, 270)],
       [flipped(0, 2)],
@@ -41,6 +44,7 @@ pub const levels: List<Level> = [
   Level {
     title: "Half and Half",
     hint: "From here on, the plan won't show where you are. Watch which doorways turn the lettering backward.",
+    epilogue: "One seam rolls the floor into a tube, and the flipped one joins its ends the wrong way round. Paper can only do that by passing through itself.",
     floor: floor_of(regular(4, 460), [plain(0, 2), flipped(1, 3)]),
     light: :noon,
     start: vec2(0.5, -1.0),
@@ -51,6 +55,7 @@ pub const levels: List<Level> = [
   Level {
     title: "Face to Face",
     hint: "At last she's looking your way. There's another of her who always hides behind a pillar.",
+    epilogue: "It's what you get by sewing a patch onto the edge of a Möbius strip. The one behind the pillar was you, half a turn away, so she could never step out.",
     floor: floor_of([0, 0, 90, 180, 180, 270].map(direction => open(380, direction)), [
       plain(0, 1), plain(2, 5), flipped(3, 4),
     ]),
@@ -61,6 +66,7 @@ pub const levels: List<Level> = [
   Level {
     title: "Behind Bars",
     hint: "The gates are locked, so you'll have to work it out by looking. Paint still flies between the bars, and the plan shows where it lands.",
+    epilogue: "The solid wall curls round to meet itself, and becomes the rim of the hole. You worked that out without crossing a single seam.",
     floor: floor_of([solid(380, 0)] + regular(5, 380)[1..], [plain(1, 3), flipped(2, 4)]),
     light: :morning,
     start: vec2(0.0, -0.7),
@@ -70,6 +76,7 @@ pub const levels: List<Level> = [
   Level {
     title: "Whitewash",
     hint: "Someone has painted over the names. Find your way by the tree and the sign, or leave some color of your own.",
+    epilogue: "It's the fourth room's surface again, cut open along different lines. Two rooms can be joined quite differently and still make the same shape.",
     floor: floor_of(regular(4, 480), [flipped(0, 1), flipped(2, 3)]),
     light: :noon,
     start: vec2(0.3, -0.9),
@@ -79,6 +86,7 @@ pub const levels: List<Level> = [
   Level {
     title: "Lights Out",
     hint: "Six doorways and one lamp. Throw paint through a doorway, and find it on the plan.",
+    epilogue: "Two plain seams make a handle, and the flipped one adds a Möbius strip. Walther von Dyck showed in 1888 that three Möbius strips come to the same thing.",
     floor: floor_of(regular(6, 320), [plain(1, 3), plain(2, 4), flipped(5, 0)]),
     light: :night,
     start: vec2(0.0, -0.6),
@@ -88,6 +96,7 @@ pub const levels: List<Level> = [
   Level {
     title: "The Orchard",
     hint: "Eight doorways, and a whole orchard made of one tree. You have only your paint, and each other.",
+    epilogue: "That's a doughnut with two holes. All eight corners of the room are really one corner, which is why there was room for so many trees.",
     floor: floor_of(regular(8, 280), [plain(1, 3), plain(2, 4), plain(5, 7), plain(6, 0)]),
     light: :dusk,
     start: vec2(1.0, -2.0),

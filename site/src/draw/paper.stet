@@ -1,0 +1,121 @@
+// Paints the paper model, with tape along each seam, and threads across the one that's closing.
+import browser
+import math { tau }
+import vectors { vec2, vec3 }
+import ../model/sheet { Facet, Sheet }
+import ../rules/answer { Label, Tape }
+import ../rules/floor { Point, heading }
+import ./color { Color }
+import ./polygon { Spot }
+import ./stage { Pen, trace_outline }
+
+const cream = Color("#fff6e3")
+const shade = Color("#3a2a55")
+const toward_light = vec3(-0.42, -0.62, 0.66)
+
+// How far the model has been turned on its stand, and how far above it the eye is, in radians.
+pub data Tilt { turn: F64 = 0.0, elevation: F64 = 0.95 }
+
+// `tints` has a color for each wall's wedge of the paper.
+pub data Paper { sheet: Sheet, tapes: List<Tape>, tints: List<Color> }
+
+// Each Int is one of the sheet's points. A letter goes halfway between its two.
+type Piece = facet(Facet) | tape(Int, Int, Label) | thread(Int, Int, Label) | letter(Int, Int, Label)
+
+// Each point as the eye sees it, with y pointing away, and where it is on the canvas. `unit` is a
+// hundredth of the model's radius, in pixels.
+data Picture { pen: Pen, seen: List<Spot>, pixels: List<Point>, unit: F64 }
+
+pub fn paint_paper(pen: Pen, size: Point, paper: Paper, spots: [Spot], progress: F64, tilt: Tilt) {
+  picture = Picture(pen, size, spots, tilt)
+  pen.clear_rect(0, 0, size.x, size.y)
+  pen.line_join = :round
+  pen.line_cap = :round
+  for piece in pieces(paper, progress).sorted_by(piece => -picture.depth_of(piece)) {
+    match piece {
+      :facet(facet) => picture.paint_facet(facet, paper.tints[facet.wall])
+      :tape(from, to, label) => picture.paint_line(from, to, 2.2, Color(label.color))
+      :letter(from, to, label) => picture.paint_letter(from, to, label)
+      :thread(from, to, label) => picture.paint_line(from, to, 0.6, Color(label.color).mix(cream, 0.25))
+    }
+  }
+}
+
+fn pieces(paper: Paper, progress: F64) -> List<Piece> {
+  var found = paper.sheet.facets.map(facet => Piece.facet(facet))
+  for index, tape in paper.tapes {
+    for rim in [paper.sheet.rim(tape.seam.first), paper.sheet.rim(tape.seam.second)] {
+      for step in 1..rim.size { found.push(:tape(rim[step - 1], rim[step], tape.label)) }
+      found.push(:letter(rim[(rim.size - 1) / 2], rim[rim.size / 2], tape.label))
+    }
+
+    if progress.floor() != F64(index) { continue }
+    for (from, to) in paper.sheet.stitches(tape.seam) { found.push(:thread(from, to, tape.label)) }
+  }
+
+  found
+}
+
+// The model is scaled to fill the canvas, however small it has folded.
+fn Picture.new(pen: Pen, size: Point, spots: [Spot], tilt: Tilt) -> Picture {
+  radius = spots.map(spot => spot.length()).max() else 1.0
+  unit = 0.0046 * min(size.x, size.y)
+  seen = spots.map(spot => {
+    level = spot.xy().rotate(heading(tilt.turn))
+    upright = vec2(level.y, spot.z).rotate(heading(tilt.elevation))
+    vec3(level.x, upright.x, upright.y) / radius
+  })
+
+  pixels = seen.map(spot => size / 2.0 + vec2(spot.x, -spot.z) * (100.0 * unit / (1.0 + spot.y / 5.0)))
+  Picture { pen, seen, pixels, unit }
+}
+
+// Tape counts as a little nearer than it is, or the facets that it lies on would cover it.
+fn Picture.depth_of(self, piece: Piece) -> F64 {
+  match piece {
+    :facet(facet) => facet.corners.sum(corner => @seen[corner].y) / 3.0
+    :tape(from, to, _) => min(@seen[from].y, @seen[to].y) - 0.06
+    :letter(from, to, _) => min(@seen[from].y, @seen[to].y) - 0.2
+    :thread(from, to, _) => min(@seen[from].y, @seen[to].y)
+  }
+}
+
+// Only the top of the paper is tinted, so a flipped seam shows the top running into the underside.
+fn Picture.paint_facet(self, facet: Facet, tint: Color) {
+  [a, b, c] = facet.corners
+  normal = (@seen[b] - @seen[a]).cross(@seen[c] - @seen[a]).normalize_or_zero()
+  shows_top = (@pixels[b] - @pixels[a]).cross(@pixels[c] - @pixels[a]) < 0.0
+  color = if shows_top { tint.mix(cream, if facet.ring % 2 == 0 { 0.22 } else { 0.36 }) } else { cream }
+  brightness = (if shows_top { normal } else { -normal }).dot(toward_light)
+  lit = color.mix(shade, 0.3 * (1.0 - brightness))
+  @pen.begin_path()
+  trace_outline(@pen, [@pixels[a], @pixels[b], @pixels[c], @pixels[a]])
+  @pen.fill_style = lit.css()
+  @pen.fill()
+  @stroke(0.35, lit.mix(shade, 0.08))
+}
+
+fn Picture.paint_line(self, from: Int, to: Int, width: F64, color: Color) {
+  @pen.begin_path()
+  trace_outline(@pen, [@pixels[from], @pixels[to]])
+  @stroke(width, color)
+}
+
+fn Picture.paint_letter(self, from: Int, to: Int, label: Label) {
+  middle = @pixels[from].mix(@pixels[to], 0.5)
+  @pen.begin_path()
+  @pen.arc(middle.x, middle.y, 5.5 * @unit, 0, tau)
+  @pen.fill_style = Color(label.color).css()
+  @pen.fill()
+  @stroke(0.6, cream)
+  @pen.font = "bold {6.5 * @unit}px sans-serif"
+  @pen.text_align = :center
+  @pen.fill_style = "white"
+  @pen.fill_text(label.letter, middle.x, middle.y + 2.3 * @unit)
+}
+
+fn Picture.stroke(self, width: F64, color: Color) {
+  @pen.line_width = width * @unit
+  @pen.stroke_style = color.css()
+  @pen.stroke()
+}

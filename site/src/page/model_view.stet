@@ -1,0 +1,74 @@
+// The canvas on which the paper model folds itself. It can be turned by hand, and folded and
+// unfolded with a slider.
+import browser
+import extra/gestures
+import vectors { vec2 }
+import ../draw/color { Color }
+import ../draw/paper { Paper, Tilt, paint_paper }
+import ../model/folding { Folding }
+import ../model/sheet { Sheet }
+import ../rules/answer { Answer }
+import ../world/level { Level }
+import ./frames { Frame, animate }
+
+const seconds_per_seam = 2.6
+const radians_per_second = 0.3
+const radians_per_pixel = 0.01
+
+fn paper_for(level: Level, answer: Answer) -> Paper {
+  tints = List.filled_by(level.floor.edges.size, wall => {
+    if level.wash(wall) is some(wash) { return Color(wash.color) }
+    Color(answer.tape_on(wall)?.label.color else "#4a4056").mix(Color("#ffffff"), 0.35)
+  })
+
+  Paper { sheet: Sheet(level.floor), tapes: answer.tapes, tints }
+}
+
+// `seams_shut` counts the seams that have shut so far, and stays up if she unfolds them again.
+pub view ModelView(level: Level, answer: Answer, edit seams_shut: Int) {
+  live paper = paper_for(level, answer)
+  var folding = Folding(@paper.sheet, answer.tapes.map(tape => tape.seam))
+  var percent = 0.0
+  var tilt = Tilt {}
+  var pointers = gestures.Pointers.new()
+  var is_folding = true
+  var is_spinning = not Window.matches_media("(prefers-reduced-motion: reduce)")
+
+  fn play(frame: Frame) {
+    seams = F64(answer.tapes.size)
+    if @is_folding { @percent = min(@percent + 100.0 * frame.seconds / (seconds_per_seam * seams), 100.0) }
+    if @is_spinning { @tilt.turn += radians_per_second * frame.seconds }
+    progress = seams * @percent / 100.0
+    spots = @folding.shape_at(progress)
+    paint_paper(frame.pen, vec2(frame.width, frame.height), @paper, spots, progress, @tilt)
+    @seams_shut = max(@seams_shut, progress.to_int_clamped())
+  }
+
+  fn drag(event: PointerEvent) {
+    motion = @pointers.move(event) else return
+    @is_spinning = false
+    @tilt.turn += motion.dx * radians_per_pixel
+    @tilt.elevation += motion.dy * radians_per_pixel
+  }
+
+  <div class="stand">
+    <canvas
+      id="model"
+      role="img"
+      aria-label="A paper model of the floor, with your tapes on it"
+      on.mount={await animate(element, frame => play(frame))}
+      on.pointerdown={if event.button == 0 { @pointers.press(event) }}
+      on.pointermove={drag(event)}
+      on.pointerup={@pointers.lift(event)}
+      on.pointercancel={@pointers.cancel(event)}
+    ></canvas>
+    <div class="scrubber">
+      "Flat"
+      <input type="range" aria-label="Folding" min="0" max="100" value={@percent} on.input={
+        @is_folding = false
+        @percent = value
+      }/>
+      "Folded"
+    </div>
+  </div>
+}

@@ -1,0 +1,56 @@
+// The dialog that folds her answer into a paper model, and tests each seam as it shuts.
+import widgets/dialog
+import ../model/surface { Surface }
+import ../rules/answer { Answer }
+import ../rules/room { Room }
+import ../world/level { Level }
+import ./model_view { ModelView }
+import ./notebook { TapeChip }
+
+// `model` is the room that the answer describes.
+pub view Verdict(level: Level, answer: Answer, model: Room, on.close) {
+  var seams_tested = 0
+
+  live is_right = answer.is_right_for(level.floor.room)
+  live surface = Surface.made_by(model).name()
+
+  <dialog.Dialog class="verdict" aria-label="Paper model" on.close={on.close()}>
+    <ModelView level={level} answer={answer} seams_shut={edit @seams_tested}/>
+    <div class="findings">
+      <p class="eyebrow">"Your paper model"</p>
+      <ul class="tapes" aria-label="Seams">
+        for index, tape in answer.tapes {
+          <li>
+            <TapeChip label={tape.label}/>
+            <span class="pair">
+              {level.seam_name(tape.seam)} if tape.seam.is_flipped { ", flipped" }
+            </span>
+            if index >= @seams_tested {
+              <span class="muted">"…"</span>
+            } else if tape.holds_in(level.floor.room) {
+              <span class="badge success">"Right"</span>
+            } else {
+              <span class="badge danger">"Wrong"</span>
+            }
+          </li>
+        }
+      </ul>
+      <div class="outcome" role="status">
+        if @seams_tested < answer.tapes.size {
+          <h2>"Matching up the seams…"</h2>
+        } else if @is_right {
+          <h2>"You've been walking on {@surface}."</h2>
+          <p>{level.epilogue}</p>
+        } else {
+          <h2>"That's some other room."</h2>
+          <p>
+            "Your tapes crumple the floor into {@surface}, but that isn't how this room is joined."
+          </p>
+        }
+      </div>
+      <div class="choices">
+        <button autofocus on.click={on.close()}>"Back to the room"</button>
+      </div>
+    </div>
+  </dialog.Dialog>
+}

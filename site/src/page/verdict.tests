@@ -1,0 +1,60 @@
+import test_tabs { BrowserTab, css, wait }
+import ../player { fold_at_once, open_room, tape }
+
+with test_tabs
+
+fn marks(tab: BrowserTab) -> List<Text> { tab.texts(css(".findings li > :last-child")) }
+fn headline(tab: BrowserTab) -> Text { tab.texts(css(".outcome h2")).join("") }
+
+test "the model can be folded once every doorway is taped, and tests each seam in its turn" {
+  tab = open_room(2)
+  tab.click("Use tape B next")
+  tape(tab, "Fern", "Gold")
+  expect tab.is_disabled("Fold the paper model")
+  tape(tab, "Rose", "Plum")
+  tab.click("Fold the paper model")
+  expect marks(tab) == ["…", "…"]
+  wait(3s)
+  expect marks(tab) == ["Right", "…"] and headline(tab) == "Matching up the seams…"
+  wait(3s)
+  expect marks(tab) == ["Right", "Right"] and headline(tab) == "You've been walking on a sphere."
+}
+
+test "the right walls with a missing flip are wrong, until she mends it" {
+  tab = open_room(4)
+  tape(tab, "Rose", "Fern")
+  tape(tab, "Gold", "Plum")
+  fold_at_once(tab)
+  expect marks(tab) == ["Right", "Wrong"] and headline(tab) == "That's some other room."
+  expect tab.has_text(css(".outcome"), "into a torus,")
+  tab.press("escape")
+  tab.click("Flip tape B")
+  fold_at_once(tab)
+  expect tab.texts(css(".findings .pair")) == ["Rose to Fern", "Gold to Plum, flipped"]
+  expect headline(tab) == "You've been walking on a Klein bottle."
+}
+
+test "unfolded, the paper has the walls where the plan does, and the verdict stays" {
+  tab = open_room(3)
+  tape(tab, "Rose", "Fern")
+  fold_at_once(tab)
+  tab.type("Folding", "0")
+  wait(200ms)
+  (north, south) =
+    (tab.color_at(css("#model"), 320.0, 190.0), tab.color_at(css("#model"), 345.0, 400.0))
+  expect north.g > north.r and south.r > south.g
+  expect marks(tab) == ["Wrong"]
+}
+
+test "opening the model stops her, even if a key is still down" {
+  tab = open_room(3)
+  tape(tab, "Rose", "Fern")
+  tab.key_down("up")
+  tab.click("Fold the paper model")
+  wait(500ms)
+  stopped = tab.attribute(css(".you"), "transform")
+  tab.key_up("up")
+  tab.click("Back to the room")
+  wait(500ms)
+  expect tab.attribute(css(".you"), "transform") == stopped
+}

@@ -63,7 +63,12 @@ view Page() {
     </main>
     <Notebook on.fold={fold()}/>
     if @shows_model and answers.answer.as_room() is some(model) {
-      <Verdict level={game.level} answer={answers.answer} model={model} on.close={@shows_model = false}/>
+      <Verdict
+        level={game.level}
+        answer={answers.answer}
+        model={model}
+        on.close={@shows_model = false}
+      />
     }
   </div>
 }

@@ -20,7 +20,11 @@ pub data Tilt { turn: F64 = 0.0, elevation: F64 = 0.95 }
 pub data Paper { sheet: Sheet, tapes: List<Tape>, tints: List<Color> }
 
 // Each Int is one of the sheet's points. A letter goes halfway between its two.
-type Piece = facet(Facet) | tape(Int, Int, Label) | thread(Int, Int, Label) | letter(Int, Int, Label)
+type Piece =
+  | facet(Facet)
+  | tape(Int, Int, Label)
+  | thread(Int, Int, Label)
+  | letter(Int, Int, Label)
 
 // Each point as the eye sees it, with y pointing away, and where it is on the canvas. `unit` is a
 // hundredth of the model's radius, in pixels.
@@ -34,11 +38,22 @@ pub fn paint_paper(pen: Pen, size: Point, paper: Paper, spots: [Spot], progress:
   for piece in pieces(paper, progress).sorted_by(piece => -picture.depth_of(piece)) {
     match piece {
       :facet(facet) => picture.paint_facet(facet, paper.tints[facet.wall])
-      :tape(from, to, label) => picture.paint_line(from, to, 2.2, Color(label.color))
+      :tape(from, to, label) => picture.paint_line([from, to], 2.2, Color(label.color))
       :letter(from, to, label) => picture.paint_letter(from, to, label)
-      :thread(from, to, label) => picture.paint_line(from, to, 0.6, Color(label.color).mix(cream, 0.25))
+      :thread(from, to, label) =>
+        picture.paint_line([from, to], 0.6, Color(label.color).mix(cream, 0.25))
     }
   }
+
+  // Tape on the far side shows faintly through the paper.
+  pen.global_alpha = 0.16
+  for tape in paper.tapes {
+    for wall in [tape.seam.first, tape.seam.second] {
+      picture.paint_line(paper.sheet.rim(wall), 1.2, Color(tape.label.color))
+    }
+  }
+
+  pen.global_alpha = 1
 }
 
 fn pieces(paper: Paper, progress: F64) -> List<Piece> {
@@ -66,7 +81,8 @@ fn Picture.new(pen: Pen, size: Point, spots: [Spot], tilt: Tilt) -> Picture {
     vec3(level.x, upright.x, upright.y) / radius
   })
 
-  pixels = seen.map(spot => size / 2.0 + vec2(spot.x, -spot.z) * (100.0 * unit / (1.0 + spot.y / 5.0)))
+  pixels =
+    seen.map(spot => size / 2.0 + vec2(spot.x, -spot.z) * (100.0 * unit / (1.0 + spot.y / 5.0)))
   Picture { pen, seen, pixels, unit }
 }
 
@@ -80,14 +96,14 @@ fn Picture.depth_of(self, piece: Piece) -> F64 {
   }
 }
 
-// Only the top of the paper is tinted, so a flipped seam shows the top running into the underside.
+// The top of the paper is paler, so a flipped seam shows the top running into the underside.
 fn Picture.paint_facet(self, facet: Facet, tint: Color) {
   [a, b, c] = facet.corners
   normal = (@seen[b] - @seen[a]).cross(@seen[c] - @seen[a]).normalize_or_zero()
   shows_top = (@pixels[b] - @pixels[a]).cross(@pixels[c] - @pixels[a]) < 0.0
-  color = if shows_top { tint.mix(cream, if facet.ring % 2 == 0 { 0.22 } else { 0.36 }) } else { cream }
+  color = tint.mix(cream, (if shows_top { 0.5 } else { 0.0 }) + 0.1 * F64(facet.ring % 2))
   brightness = (if shows_top { normal } else { -normal }).dot(toward_light)
-  lit = color.mix(shade, 0.3 * (1.0 - brightness))
+  lit = color.mix(shade, 0.36 * (1.0 - brightness))
   @pen.begin_path()
   trace_outline(@pen, [@pixels[a], @pixels[b], @pixels[c], @pixels[a]])
   @pen.fill_style = lit.css()
@@ -95,9 +111,9 @@ fn Picture.paint_facet(self, facet: Facet, tint: Color) {
   @stroke(0.35, lit.mix(shade, 0.08))
 }
 
-fn Picture.paint_line(self, from: Int, to: Int, width: F64, color: Color) {
+fn Picture.paint_line(self, points: [Int], width: F64, color: Color) {
   @pen.begin_path()
-  trace_outline(@pen, [@pixels[from], @pixels[to]])
+  trace_outline(@pen, points.map(point => @pixels[point]))
   @stroke(width, color)
 }
 

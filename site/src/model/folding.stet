@@ -4,12 +4,15 @@
 // opens short cuts, so some of those distances shrink, and the paper curls to keep up. It
 // stretches, and passes through itself where it has to.
 import vectors { vec3 }
-import ../draw/polygon { Spot }
+import ../draw/polygon { Spot, above }
 import ../rules/room { Seam }
+import ./forms { Form }
 import ./sheet { Sheet }
 
-const frames_per_seam = 50
-const relaxations_per_frame = 4
+const frames_per_seam = 30
+const relaxations_per_frame = 3
+const curling_frames = 10
+const form_radius = 2.4
 
 // In the rest of its time, a seam is already shut and the paper settles.
 const closing_share = 0.8
@@ -22,23 +25,34 @@ pub type Folding {
   seams: List<Seam>,
   // The distances with no seam closed, then with one, and so on.
   stages: List<Distances>,
+  goal: List<Spot>?,
   // Where the points are in each frame that has been worked out so far.
   frames: List<List<Spot>>,
 }
 
-pub fn Folding.new(sheet: Sheet, seams: [Seam]) -> Folding {
-  var distances = sheet.points.map(from => sheet.points.map(to => (to - from).length()))
+// With a form, the last seam draws the paper into that shape. Without one, it crumples.
+pub fn Folding.new(sheet: Sheet, seams: [Seam], form: Form?) -> Folding {
+  flat = sheet.points.map(point => above(point, 0.0))
+  var distances = straight_distances(flat)
   var stages: List<Distances> = [distances]
   for seam in seams {
     for (one, other) in sheet.stitches(seam) { add_short_cut(edit distances, one, other) }
     stages.push(distances)
   }
 
-  // Paper that's perfectly flat would have no reason to curl one way or the other.
-  flat = sheet.points.map(
-    point => vec3(point.x, point.y, -0.004 * point.length_squared() + 0.001 * point.x * point.y)
-  )
-  Folding { sheet, seams, stages, frames: [flat] }
+  goal = form.map(shape => shaped(sheet, shape))
+  if goal is some(spots) { stages[seams.size] = straight_distances(spots) }
+  Folding { sheet, seams, stages, goal, frames: [flat] }
+}
+
+fn straight_distances(spots: [Spot]) -> Distances {
+  spots.map(from => spots.map(to => (to - from).length_squared().sqrt()))
+}
+
+fn shaped(sheet: Sheet, form: Form) -> List<Spot> {
+  spots = centered(sheet.places.map(place => form.spot_for(place)))
+  radius = spots.map(spot => spot.length()).max() else 1.0
+  spots.map(spot => spot * (form_radius / radius))
 }
 
 fn add_short_cut(edit distances: Distances, one: Int, other: Int) {
@@ -64,12 +78,25 @@ fn Folding.add_frame(edit self) {
   previous = @frames.size - 1
   seam = previous / frames_per_seam
   elapsed = F64(previous % frames_per_seam + 1) / F64(frames_per_seam)
+  closure = eased(min(elapsed / closing_share, 1.0))
   var spots = copy @frames[previous]
-  for _ in 0..relaxations_per_frame {
-    relax(edit spots, @stages[seam], @stages[seam + 1], eased(min(elapsed / closing_share, 1.0)))
+  if previous < curling_frames { curl(edit spots) }
+  for _ in 0..relaxations_per_frame { relax(edit spots, @stages[seam], @stages[seam + 1], closure) }
+
+  // The distances alone could leave the paper snagged on itself, or inside out.
+  if seam == @seams.size - 1 and @goal is some(goal) {
+    for point, edit spot in spots { spot = spot.mix(goal[point], elapsed.powi(3)) }
   }
 
   @frames.push(centered(spots))
+}
+
+// Paper that's perfectly flat could curl either way. Upward, its seams shut in plain view. It's a
+// little lopsided, so that two corners which have to swap places don't meet head on.
+fn curl(edit spots: List<Spot>) {
+  for edit spot in spots {
+    spot.z += 0.006 * spot.xy().length_squared() + 0.001 * spot.x * spot.y
+  }
 }
 
 fn centered(spots: [Spot]) -> List<Spot> {

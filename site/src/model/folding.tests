@@ -31,9 +31,11 @@ fn widest_gap(edit folding: Folding, seam: Seam, progress: Int) -> F64 {
 }
 
 test "the paper starts flat, and each seam shuts in its turn and stays shut" {
-  floor = levels[each(0..levels.size)].floor
-  seams = floor.room.seams
-  var folding = Folding(Sheet(floor), seams)
+  set_time_limit(120s)
+  level = levels[each(0..levels.size)]
+  seams = level.floor.room.seams
+  var folding =
+    Folding(Sheet(level.floor), seams, if each(true, false) { level.form } else { none })
   expect folding.shape_at(0.0).all(spot => spot.z.abs() < 0.1)
   for progress in 0..=seams.size {
     for index, seam in seams {

@@ -5,12 +5,17 @@ import ../rules/floor { Floor, Point }
 import ../rules/room { Seam }
 
 // The work of folding grows with the square of this.
-const about_how_many_points = 260.0
+const about_how_many_points = 500.0
 
 // Three of the sheet's points, counterclockwise from above, in the wedge that leads to `wall`.
 pub data Facet { corners: [Int; 3], wall: Int, ring: Int }
 
+// A point in the wedge that leads to `wall`. Both its coordinates run from 0 to 1.
+pub data Place { wall: Int, along: F64, outward: F64 }
+
+// `places` and `points` give the same points, by wedge and in meters.
 pub type Sheet {
+  pub readonly places: List<Place>,
   pub readonly points: List<Point>,
   pub readonly facets: List<Facet>,
   pub readonly rings: Int,
@@ -20,13 +25,14 @@ pub type Sheet {
 pub fn Sheet.new(floor: Floor) -> Sheet {
   wall_count = floor.edges.size
   rings = (2.0 * about_how_many_points / F64(wall_count)).sqrt().to_int_clamped()
-  var sheet = Sheet { points: [vec2(0.0, 0.0)], facets: [], rings, wall_count }
+  center = Place { wall: 0, along: 0.0, outward: 0.0 }
+  var sheet = Sheet { places: [center], points: [vec2(0.0, 0.0)], facets: [], rings, wall_count }
   for ring in 1..=rings {
     for wall, edge in floor.edges {
       for step in 0..ring {
-        sheet.points.push(
-          edge.start().mix(edge.end(), F64(step) / F64(ring)) * (F64(ring) / F64(rings))
-        )
+        place = Place { wall, along: F64(step) / F64(ring), outward: F64(ring) / F64(rings) }
+        sheet.places.push(place)
+        sheet.points.push(edge.start().mix(edge.end(), place.along) * place.outward)
         sheet.add_facets(ring, wall, step)
       }
     }

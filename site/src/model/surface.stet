@@ -40,7 +40,7 @@ fn merge(edit groups: List<Int>, one: Int, other: Int) {
 
 pub fn Surface.name(self) -> Text {
   match (@shape, @holes) {
-    (:handles(0), 1) => "a pouch"
+    (:handles(0), 1) => "a cone"
     (:handles(0), 2) => "a tube"
     (:cross_caps(1), 1) => "a Möbius strip"
     (shape, 0) => closed_name(shape)

@@ -23,6 +23,11 @@ test "a corridor makes a tube, or with a flip a Möbius strip" {
 test "the nine rooms make these surfaces" {
   expect levels.map(level => Surface.made_by(level.floor.room).name()) == [
     "a torus", "a sphere", "a Möbius strip", "a Klein bottle", "a projective plane",
-    "a Klein bottle with 1 hole", "a Klein bottle", "Dyck's surface", "a double torus",
+    "a cone", "a Klein bottle", "Dyck's surface", "a double torus",
   ]
+}
+
+test "a solid wall leaves a hole" {
+  room = Room.joined(levels[5].floor.room.walls, [plain(1, 3), flipped(2, 4)]) else panic("refused")
+  expect Surface.made_by(room).name() == "a Klein bottle with 1 hole"
 }

@@ -1,8 +1,8 @@
 // The canvas on which the paper model folds itself. It can be turned by hand, and folded and
 // unfolded with a slider.
 import browser
-import extra/gestures
 import vectors { vec2 }
+import extra/gestures
 import ../draw/color { Color }
 import ../draw/paper { Paper, Tilt, paint_paper }
 import ../model/folding { Folding }
@@ -18,16 +18,21 @@ const radians_per_pixel = 0.01
 fn paper_for(level: Level, answer: Answer) -> Paper {
   tints = List.filled_by(level.floor.edges.size, wall => {
     if level.wash(wall) is some(wash) { return Color(wash.color) }
-    Color(answer.tape_on(wall)?.label.color else "#4a4056").mix(Color("#ffffff"), 0.35)
+    Color(answer.tape_on(wall)?.label.color else "#8d7fb5").mix(Color("#ffffff"), 0.35)
   })
 
   Paper { sheet: Sheet(level.floor), tapes: answer.tapes, tints }
 }
 
+fn folding_for(level: Level, answer: Answer) -> Folding {
+  form = if answer.is_right_for(level.floor.room) { some(level.form) } else { none }
+  Folding(Sheet(level.floor), answer.tapes.map(tape => tape.seam), form)
+}
+
 // `seams_shut` counts the seams that have shut so far, and stays up if she unfolds them again.
 pub view ModelView(level: Level, answer: Answer, edit seams_shut: Int) {
   live paper = paper_for(level, answer)
-  var folding = Folding(@paper.sheet, answer.tapes.map(tape => tape.seam))
+  var folding = folding_for(level, answer)
   var percent = 0.0
   var tilt = Tilt {}
   var pointers = gestures.Pointers.new()
@@ -36,7 +41,10 @@ pub view ModelView(level: Level, answer: Answer, edit seams_shut: Int) {
 
   fn play(frame: Frame) {
     seams = F64(answer.tapes.size)
-    if @is_folding { @percent = min(@percent + 100.0 * frame.seconds / (seconds_per_seam * seams), 100.0) }
+    if @is_folding {
+      @percent = min(@percent + 100.0 * frame.seconds / (seconds_per_seam * seams), 100.0)
+    }
+
     if @is_spinning { @tilt.turn += radians_per_second * frame.seconds }
     progress = seams * @percent / 100.0
     spots = @folding.shape_at(progress)
@@ -64,10 +72,17 @@ pub view ModelView(level: Level, answer: Answer, edit seams_shut: Int) {
     ></canvas>
     <div class="scrubber">
       "Flat"
-      <input type="range" aria-label="Folding" min="0" max="100" value={@percent} on.input={
-        @is_folding = false
-        @percent = value
-      }/>
+      <input
+        type="range"
+        aria-label="Folding"
+        min="0"
+        max="100"
+        value={@percent}
+        on.input={
+          @is_folding = false
+          @percent = value
+        }
+      />
       "Folded"
     </div>
   </div>

@@ -30,7 +30,9 @@ pub view Notebook(on.fold) {
     <ul class="tapes" aria-label="Tapes" tabindex="-1">
       for label in answers.labels { <TapeRow label={label}/> }
     </ul>
-    <button class="primary" disabled={answers.answer.as_room() is none} on.click={on.fold()}>"Fold the paper model"</button>
+    <button class="primary" disabled={answers.answer.as_room() is none} on.click={on.fold()}>
+      "Fold the paper model"
+    </button>
   </aside>
 }
 

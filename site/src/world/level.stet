@@ -1,4 +1,5 @@
 // A level is a room, what stands in it, and how much help the player gets.
+import ../model/forms { Form }
 import ../rules/floor { Floor, Point }
 import ../rules/room { Seam }
 import ./masonry { Facade, Obstacle, facades_of }
@@ -30,6 +31,7 @@ pub data Level {
   // What she's told once she has solved it.
   epilogue: Text,
   floor: Floor,
+  form: Form,
   light: Light,
   // She begins here, facing north.
   start: Point,

@@ -13,6 +13,7 @@ pub const levels: List<Level> = [
       [open(280, 0), open(400, 77), open(400, 103), open(280, 180), open(400, 257), open(400, 283)],
       [plain(0, 3), plain(1, 4), plain(2, 5)],
     ),
+    form: :doughnut,
     light: :sunset,
     start: vec2(0.0, 0.0),
     props: [prop(:tree, -1.0, 3.15), prop(:urn, 1.65, 0.0), sign("YOU ARE HERE", -1.5, -0.3, 290)],
@@ -23,6 +24,7 @@ pub const levels: List<Level> = [
     hint: "This time she's standing sideways. A doorway doesn't have to lead to the wall across from it.",
     epilogue: "A square that's folded corner to corner closes up like a samosa. Puff it full of air, and it's a ball.",
     floor: floor_of(regular(4, 480), [plain(1, 2), plain(3, 0)]),
+    form: :ball,
     light: :morning,
     start: vec2(-0.2, -0.5),
     props: [prop(:tree, 1.7, 1.7), prop(:urn, -1.7, -1.7), sign("MIND THE BEND", -1.65, 1.65, 300)],
@@ -31,11 +33,12 @@ pub const levels: List<Level> = [
   Level {
     title: "The Other Hand",
     hint: "You carry your lantern in your right hand. Which hand is hers in? Read the sign, walk through, and read it again.",
-    epilogue: "It has one side and one edge. See how the colored top of the paper runs into the plain underside: one lap mirrors you, and two put you right.",
+    epilogue: "It has one side and one edge. See how the pale top of the paper runs into its darker underside: one lap mirrors you, and two put you right.",
     floor: floor_of(
       [open(420, 0), solid(500, 90), open(420, 180), solid(500, 270)],
       [flipped(0, 2)],
     ),
+    form: :band,
     light: :dusk,
     start: vec2(-0.4, -1.2),
     props: [sign("KEEP LEFT", 1.1, 1.0, 260), prop(:lamp, -1.6, 1.9), prop(:tree, 1.5, -1.8)],
@@ -46,6 +49,7 @@ pub const levels: List<Level> = [
     hint: "From here on, the plan won't show where you are. Watch which doorways turn the lettering backward.",
     epilogue: "One seam rolls the floor into a tube, and the flipped one joins its ends the wrong way round. Paper can only do that by passing through itself.",
     floor: floor_of(regular(4, 460), [plain(0, 2), flipped(1, 3)]),
+    form: :bottle,
     light: :noon,
     start: vec2(0.5, -1.0),
     props: [
@@ -59,6 +63,7 @@ pub const levels: List<Level> = [
     floor: floor_of([0, 0, 90, 180, 180, 270].map(direction => open(380, direction)), [
       plain(0, 1), plain(2, 5), flipped(3, 4),
     ]),
+    form: :cross_cap,
     light: :sunset,
     start: vec2(0.0, -1.2),
     props: [prop(:tree, 0.0, 1.35), prop(:urn, -3.25, -1.35), sign("AFTER YOU", 3.1, 1.25, 225)],
@@ -66,8 +71,9 @@ pub const levels: List<Level> = [
   Level {
     title: "Behind Bars",
     hint: "The gates are locked, so you'll have to work it out by looking. Paint still flies between the bars, and the plan shows where it lands.",
-    epilogue: "The solid wall curls round to meet itself, and becomes the rim of the hole. You worked that out without crossing a single seam.",
-    floor: floor_of([solid(380, 0)] + regular(5, 380)[1..], [plain(1, 3), flipped(2, 4)]),
+    epilogue: "It zips up like a party hat, and the solid wall curls round to become the brim. You worked that out without crossing a single seam.",
+    floor: floor_of([solid(380, 0)] + regular(5, 380)[1..], [plain(2, 3), plain(1, 4)]),
+    form: :hat,
     light: :morning,
     start: vec2(0.0, -0.7),
     props: [prop(:tree, 0.0, 2.45), prop(:urn, 2.4, 0.8), sign("NO WAY OUT", -1.2, -1.9, 70)],
@@ -78,6 +84,7 @@ pub const levels: List<Level> = [
     hint: "Someone has painted over the names. Find your way by the tree and the sign, or leave some color of your own.",
     epilogue: "It's the fourth room's surface again, cut open along different lines. Two rooms can be joined quite differently and still make the same shape.",
     floor: floor_of(regular(4, 480), [flipped(0, 1), flipped(2, 3)]),
+    form: :twisted_ring,
     light: :noon,
     start: vec2(0.3, -0.9),
     props: [prop(:tree, -1.7, 1.7), sign("WET PAINT", 1.55, 1.45, 245)],
@@ -88,6 +95,7 @@ pub const levels: List<Level> = [
     hint: "Six doorways and one lamp. Throw paint through a doorway, and find it on the plan.",
     epilogue: "Two plain seams make a handle, and the flipped one adds a Möbius strip. Walther von Dyck showed in 1888 that three Möbius strips come to the same thing.",
     floor: floor_of(regular(6, 320), [plain(1, 3), plain(2, 4), flipped(5, 0)]),
+    form: :capped_ring,
     light: :night,
     start: vec2(0.0, -0.6),
     props: [prop(:lamp, 1.3, 2.2), sign("MIND YOUR HEAD", -2.3, 0.0, 0)],
@@ -98,6 +106,7 @@ pub const levels: List<Level> = [
     hint: "Eight doorways, and a whole orchard made of one tree. You have only your paint, and each other.",
     epilogue: "That's a doughnut with two holes. All eight corners of the room are really one corner, which is why there was room for so many trees.",
     floor: floor_of(regular(8, 280), [plain(1, 3), plain(2, 4), plain(5, 7), plain(6, 0)]),
+    form: :pretzel,
     light: :dusk,
     start: vec2(1.0, -2.0),
     props: [prop(:tree, 0.0, 0.0)],

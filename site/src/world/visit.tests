@@ -89,7 +89,7 @@ test "paint passes the bars that stop her" {
   visit.throw_paint()
   edges = levels[5].floor.edges
   expect edges[2].depth_of(visit.pose().position) < 0.26
-  expect 1.9 < edges[4].depth_of(visit.paint.splashes[0].position) < 2.0
+  expect 1.9 < edges[3].depth_of(visit.paint.splashes[0].position) < 2.0
 }
 
 test "a sixth throw takes the place of the first" {

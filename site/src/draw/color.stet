@@ -10,11 +10,14 @@ pub fn Color.new(hex: Str) -> Color {
 
 pub fn Color.mix(self, other: Color, share: F64) -> Color { self + (other - self) * share }
 
+// A browser reads this form several times faster than "rgb(…)", and a frame has thousands.
 pub fn Color.css(self, opacity: F64 = 1.0) -> Text {
-  "rgb({channel(@red)} {channel(@green)} {channel(@blue)} / {channel(opacity * 100.0)}%)"
+  "#{channel(@red)}{channel(@green)}{channel(@blue)}{channel(opacity * 255.0)}"
 }
 
-fn channel(value: F64) -> Int { value.round().to_int_clamped(0, 255) }
+const hex_bytes = List.filled_by(256, byte => byte.hex(2))
 
-expect Color("#ff8000").css() == "rgb(255 128 0 / 100%)"
-expect Color("#000000").mix(Color("#6400c8"), 0.25).css(opacity: 0.5) == "rgb(25 0 50 / 50%)"
+fn channel(value: F64) -> Str { hex_bytes[(value + 0.5).to_int_clamped(0, 255)] }
+
+expect Color("#ff8000").css() == "#ff8000ff"
+expect Color("#000000").mix(Color("#6400c8"), 0.25).css(opacity: 0.5) == "#19003280"

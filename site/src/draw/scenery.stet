@@ -26,7 +26,13 @@ const sunlight = vec2(0.8, 0.6)
 pub data Panel { outline: Polygon, color: Color }
 
 // `face` is painted in order, and `tunnel` lines this wall's half of the doorway.
-pub data WallShape { facade: Facade, name: Text?, face: List<Panel>, tunnel: List<Panel> }
+pub data WallShape {
+  facade: Facade,
+  name: Text?,
+  face: List<Panel>,
+  tunnel: List<Panel>,
+  plain_tunnel: Panel,
+}
 
 pub data Scenery {
   floor: Floor,
@@ -51,6 +57,7 @@ pub fn Scenery.new(level: Level) -> Scenery {
       name,
       face: face_of(facade, color, theme),
       tunnel: tunnel_of(facade, theme),
+      plain_tunnel: plain_tunnel_of(facade, theme),
     }
   })
 
@@ -135,6 +142,15 @@ fn tunnel_of(facade: Facade, theme: Theme) -> List<Panel> {
       color: sandstone.mix(theme.shadow, darkness),
     }
   })
+}
+
+fn plain_tunnel_of(facade: Facade, theme: Theme) -> Panel {
+  color = sandstone.mix(theme.shadow, 0.22)
+  width = facade.door_width else return Panel { outline: [], color }
+  Panel {
+    outline: arch(facade.edge, width, thickness) + arch(facade.edge, width, -0.02).reversed(),
+    color,
+  }
 }
 
 fn lit(color: Color, edge: Edge, theme: Theme) -> Color {

@@ -9,6 +9,7 @@ import ./stage { Pen, Stage, trace_outline }
 import ./theme { Theme }
 
 const nearest_depth = 0.1
+const largest_radius = 0.5
 const flame = Color("#fff3c2")
 pub const firelight = Color("#ffc966")
 
@@ -16,7 +17,7 @@ pub data Sprite { pen: Pen, theme: Theme, depth: F64 }
 
 pub fn paint_sprite(stage: Stage, position: Point, paint: fn(Sprite)) {
   seen = stage.sees(above(position, 0.0))
-  if seen.y < nearest_depth { return }
+  if seen.y < nearest_depth or not stage.may_show(position, largest_radius) { return }
   (foot, scale) = (stage.lens.project(seen), stage.lens.scale(seen.y))
   stage.pen.set_transform(scale, 0, 0, -scale, foot.x, foot.y)
   paint(Sprite { pen: stage.pen, theme: stage.theme, depth: seen.y })

@@ -2,6 +2,7 @@
 import browser
 import ../rules/floor { Point }
 import ../rules/pose { Pose }
+import ../world/sight { Span }
 import ./color { Color }
 import ./lens { Lens }
 import ./polygon { Spot, above, cut }
@@ -12,7 +13,14 @@ pub const nearest_depth = 0.04
 
 pub type Pen = CanvasRenderingContext2D
 
-pub data Stage { pen: Pen, lens: Lens, theme: Theme, eye: Pose }
+// `span` is the part of the view that this copy of the room takes up.
+pub data Stage { pen: Pen, lens: Lens, theme: Theme, eye: Pose, span: Span }
+
+// Whether anything within `radius` of a point could show.
+pub fn Stage.may_show(self, point: Point, radius: F64) -> Bool {
+  Point { x, y } = @eye.sees(point)
+  @span.left * y - 2.0 * radius < x < @span.right * y + 2.0 * radius
+}
 
 pub fn Stage.sees(self, spot: Spot) -> Spot { above(@eye.sees(spot.xy()), spot.z) }
 

@@ -8,10 +8,13 @@ import ./lettering { Board, paint_board }
 import ./scenery { WallShape, band }
 import ./stage { Stage }
 
-pub fn is_in_view(wall: WallShape, stage: Stage, span: Span) -> Bool {
+// Beyond this many meters, a tunnel's shading fades out, and it's painted as one shape.
+const detail_depth = 4.0
+
+pub fn is_in_view(wall: WallShape, stage: Stage) -> Bool {
   edge = wall.facade.edge
   [(wall.facade.start, wall.facade.end), (edge.start(), edge.end())].any(
-    ((from, to)) => span.trim(stage.eye.sees(from), stage.eye.sees(to)) is not none
+    ((from, to)) => stage.span.trim(stage.eye.sees(from), stage.eye.sees(to)) is not none
   )
 }
 
@@ -26,7 +29,12 @@ pub fn is_in_doorway(wall: WallShape, point: Point) -> Bool {
 
 pub fn paint_tunnel(wall: WallShape, stage: Stage) {
   depth = stage.depth_of(wall.facade.edge.middle)
-  for panel in wall.tunnel { stage.fill(panel.outline, panel.color, depth) }
+  plain = wall.plain_tunnel
+  plainness = (depth - detail_depth).clamp(0.0, 1.0)
+  if plainness == 1.0 { return stage.fill(plain.outline, plain.color, depth) }
+  for panel in wall.tunnel {
+    stage.fill(panel.outline, panel.color.mix(plain.color, plainness), depth)
+  }
 }
 
 pub fn paint_face(wall: WallShape, stage: Stage) {

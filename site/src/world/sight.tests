@@ -41,3 +41,9 @@ test "whatever she sees, she can reach by walking straight at it" (degrees: u16)
     expect walker.pose.is_mirrored == glimpse.eye.is_mirrored
   }
 }
+
+test "no room has so many copies in view that some are left out" {
+  level = levels[each(0..levels.size)]
+  eye = Pose { position: level.start, facing: heading(F64(each(0..12)) / 2.0) }
+  expect glimpses(level.floor, eye, wide, 30.0).size < most_glimpses
+}

@@ -1,5 +1,5 @@
 // Steps that the page's tests share.
-import test_tabs { BrowserTab, TestColor, css, open_tab, wait }
+import test_tabs { BrowserTab, TestColor, becomes_true, css, open_tab, wait }
 
 // In a test's window, the view is 940 pixels wide and 740 high.
 pub fn room_view() -> Text { css("#view") }
@@ -41,5 +41,5 @@ pub fn tape(tab: BrowserTab, one: Str, other: Str) {
 pub fn fold_at_once(tab: BrowserTab) {
   tab.click("Fold the paper model")
   tab.type("Folding", "100")
-  wait(200ms)
+  expect becomes_true(5s, () => tab.count(css(".outcome p")) > 0)
 }

@@ -64,6 +64,9 @@ fn add_short_cut(edit distances: Distances, one: Int, other: Int) {
   }
 }
 
+// The furthest progress that can be shown without holding up the page.
+pub fn Folding.within_reach(self) -> F64 { F64(@frames.size + 3) / F64(frames_per_seam) }
+
 // Where the sheet's points are when `progress` seams have been closed, which needn't be whole.
 pub fn Folding.shape_at(edit self, progress: F64) -> List<Spot> {
   last = @seams.size * frames_per_seam

@@ -36,6 +36,7 @@ pub view ModelView(level: Level, answer: Answer, edit seams_shut: Int) {
   var percent = 0.0
   var tilt = Tilt {}
   var pointers = gestures.Pointers.new()
+  var painted: (F64, Tilt)? = none
   var is_folding = true
   var is_spinning = not Window.matches_media("(prefers-reduced-motion: reduce)")
 
@@ -46,7 +47,9 @@ pub view ModelView(level: Level, answer: Answer, edit seams_shut: Int) {
     }
 
     if @is_spinning { @tilt.turn += radians_per_second * frame.seconds }
-    progress = seams * @percent / 100.0
+    progress = min(seams * @percent / 100.0, @folding.within_reach())
+    if @painted == some((progress, @tilt)) and not frame.is_blank { return }
+    @painted = (progress, @tilt)
     spots = @folding.shape_at(progress)
     paint_paper(frame.pen, vec2(frame.width, frame.height), @paper, spots, progress, @tilt)
     @seams_shut = max(@seams_shut, progress.to_int_clamped())

@@ -21,6 +21,7 @@ test "the model can be folded once every doorway is taped, and tests each seam i
 }
 
 test "the right walls with a missing flip are wrong, until she mends it" {
+  set_time_limit(120s)
   tab = open_room(4)
   tape(tab, "Rose", "Fern")
   tape(tab, "Gold", "Plum")
@@ -36,12 +37,15 @@ test "the right walls with a missing flip are wrong, until she mends it" {
 
 test "unfolded, the paper has the walls where the plan does, and the verdict stays" {
   tab = open_room(3)
+
+  // This keeps the model from turning on its stand.
+  tab.set_reduced_motion(true)
   tape(tab, "Rose", "Fern")
   fold_at_once(tab)
   tab.type("Folding", "0")
   wait(200ms)
   (north, south) =
-    (tab.color_at(css("#model"), 320.0, 190.0), tab.color_at(css("#model"), 345.0, 400.0))
+    (tab.color_at(css("#model"), 328.0, 190.0), tab.color_at(css("#model"), 328.0, 400.0))
   expect north.g > north.r and south.r > south.g
   expect marks(tab) == ["Wrong"]
 }

@@ -43,8 +43,8 @@
 
 .stage { position: relative; min-height: 0; padding: 0; background: var(--night) }
 .stage canvas { position: absolute; width: 100%; height: 100% }
-canvas { cursor: grab; touch-action: none; user-select: none }
-canvas:active { cursor: grabbing }
+#view, #model { cursor: grab; touch-action: none; user-select: none }
+#view:active, #model:active { cursor: grabbing }
 
 .actions {
   position: absolute;
@@ -97,6 +97,10 @@ dialog::backdrop { background: #140e1ed9 }
 
 .findings { display: flex; flex-direction: column; gap: 1rem; margin: 0; padding: 1.5rem; overflow-y: auto }
 .outcome p { margin: 0.6rem 0 0; line-height: 1.5 }
+.comparison { display: grid; grid-template-columns: 1fr 1fr; gap: 0.5rem }
+.comparison figure { min-width: 0; margin: 0 }
+.comparison canvas { display: block; width: 100%; height: auto; border-radius: 0.4rem }
+.comparison figcaption { margin-top: 0.3rem; font-size: 0.75rem; text-align: center }
 .choices { display: flex; justify-content: end; gap: 0.5rem; margin-top: auto }
 
 @media (hover: none) {

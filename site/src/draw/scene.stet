@@ -19,7 +19,7 @@ import ./stage { Pen, Stage }
 import ./walls { faces_eye, is_in_doorway, is_in_view, paint_face, paint_gate, paint_tunnel }
 
 // All that can change from one frame to the next.
-pub data Snapshot { figure: Figure, splashes: List<Splash> = [] }
+pub data Snapshot { figure: Figure, splashes: List<Splash> = [], shows_hands: Bool = true }
 
 pub fn paint_scene(pen: Pen, lens: Lens, scenery: Scenery, snapshot: Snapshot) {
   eye = snapshot.figure.pose
@@ -40,7 +40,7 @@ pub fn paint_scene(pen: Pen, lens: Lens, scenery: Scenery, snapshot: Snapshot) {
     pen.restore()
   }
 
-  paint_hands(stage, snapshot.figure)
+  if snapshot.shows_hands { paint_hands(stage, snapshot.figure) }
 }
 
 fn paint_room(stage: Stage, scenery: Scenery, figure: Figure) {

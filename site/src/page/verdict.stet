@@ -4,6 +4,7 @@ import ../model/surface { Surface }
 import ../rules/answer { Answer }
 import ../rules/room { Room }
 import ../world/level { Level }
+import ./comparison { Comparison }
 import ./model_view { ModelView }
 import ./notebook { TapeChip }
 
@@ -11,6 +12,8 @@ import ./notebook { TapeChip }
 pub view Verdict(level: Level, answer: Answer, model: Room, on.close) {
   var seams_tested = 0
 
+  live is_folded = @seams_tested == answer.tapes.size
+  live mistake = answer.tapes.first_where(tape => not tape.holds_in(level.floor.room))
   live is_right = answer.is_right_for(level.floor.room)
   live surface = Surface.made_by(model).name()
 
@@ -36,7 +39,7 @@ pub view Verdict(level: Level, answer: Answer, model: Room, on.close) {
         }
       </ul>
       <div class="outcome" role="status">
-        if @seams_tested < answer.tapes.size {
+        if not @is_folded {
           <h2>"Matching up the seams…"</h2>
         } else if @is_right {
           <h2>"You've been walking on {@surface}."</h2>
@@ -48,6 +51,9 @@ pub view Verdict(level: Level, answer: Answer, model: Room, on.close) {
           </p>
         }
       </div>
+      if @is_folded and @mistake is some(tape) {
+        <Comparison level={level} model={model} wall={tape.seam.first}/>
+      }
       <div class="choices">
         <button autofocus on.click={on.close()}>"Back to the room"</button>
       </div>

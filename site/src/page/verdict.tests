@@ -62,3 +62,21 @@ test "opening the model stops her, even if a key is still down" {
   wait(500ms)
   expect tab.attribute(css(".you"), "transform") == stopped
 }
+
+// She stands 0.25 m left of the doorway's middle, so a flip puts her copy 33 pixels of 360 to the
+// right.
+test "a wrong answer is shown beside the real view through that doorway" {
+  tab = open_room(3)
+  tape(tab, "Fern", "Rose")
+  fold_at_once(tab)
+  (real, modeled) = (css("figure:first-child canvas"), css("figure:last-child canvas"))
+  expect tab.texts(css("figcaption")) == ["Fern in the room", "Fern in your model"]
+  expect has_coat_at(tab, real, 213.0) and not has_coat_at(tab, modeled, 213.0)
+  expect has_coat_at(tab, modeled, 180.0) and not has_coat_at(tab, real, 180.0)
+}
+
+fn has_coat_at(tab: BrowserTab, postcard: Str, x: F64) -> Bool {
+  scale = tab.bounding_box(postcard).width / 360.0
+  color = tab.color_at(postcard, x * scale, 234.0 * scale)
+  color.r > 2 * color.g
+}

@@ -1,0 +1,33 @@
+// After a wrong answer, shows one doorway as it really looks, and as her model would have it.
+import browser
+import ../draw/lens { Lens }
+import ../draw/scene { Snapshot, paint_scene }
+import ../draw/scenery { Scenery }
+import ../rules/floor { Floor }
+import ../rules/pose { Pose }
+import ../rules/room { Room }
+import ../world/level { Level }
+import ../world/visit { Figure }
+
+pub view Comparison(level: Level, model: Room, wall: Int) {
+  <div class="comparison">
+    <Postcard level={level} wall={wall} caption="{level.wall_name(wall)} in the room"/>
+    <Postcard level={Level { ..level, floor: Floor(model) }} wall={wall} caption="{level.wall_name(wall)} in your model"/>
+  </div>
+}
+
+view Postcard(level: Level, wall: Int, caption: Str) {
+  <figure>
+    <canvas width="360" height="400" role="img" aria-label={caption} on.mount={paint(element, level, wall)}></canvas>
+    <figcaption>{caption}</figcaption>
+  </figure>
+}
+
+// She stands to one side, so that a flip moves her copy as well as its lantern.
+fn paint(canvas: HTMLCanvasElement, level: Level, wall: Int) {
+  pen = canvas.get_context("2d") else return
+  edge = level.floor.edges[wall]
+  figure = Figure { pose: Pose { position: edge.at(0.25, 1.5), facing: -edge.inward() } }
+  lens = Lens { width: F64(canvas.width), height: F64(canvas.height), spread: 1.1 }
+  paint_scene(pen, lens, Scenery(level), Snapshot { figure, shows_hands: false })
+}

@@ -40,6 +40,8 @@
 .rooms { display: flex; gap: 0.3rem }
 .rooms button { width: 2rem; min-width: 0; padding: 0.2rem 0 0; border-radius: 1rem 1rem 0.2rem 0.2rem }
 .rooms button[aria-current] { background: var(--paper); color: var(--night) }
+.rooms button.solved { background: var(--lantern); color: var(--night) }
+.rooms button.solved[aria-current] { box-shadow: 0 0 0 2px var(--night), 0 0 0 3px var(--paper) }
 
 .stage { position: relative; min-height: 0; padding: 0; background: var(--night) }
 .stage canvas { position: absolute; width: 100%; height: 100% }

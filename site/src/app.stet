@@ -1,9 +1,11 @@
 import icons { Icon }
 import widgets/shortcuts
+import widgets/tooltips
 import ./page/answers
 import ./page/game
 import ./page/keys
 import ./page/notebook { Notebook }
+import ./page/progress
 import ./page/room_view { RoomView }
 import ./page/verdict { Verdict }
 import ./world/levels { levels }
@@ -35,11 +37,13 @@ fn run(command: Command) {
 fn go_to_room(index: Int) {
   answers.drop_pick()
   game.enter(index)
+  @shows_model = false
 }
 
 fn fold() {
   keys.release_all()
   answers.drop_pick()
+  if answers.answer.is_right_for(game.level.floor.room) { progress.mark_solved(game.level_index) }
   @shows_model = true
 }
 
@@ -62,12 +66,13 @@ view Page() {
       </div>
     </main>
     <Notebook on.fold={fold()}/>
+    <tooltips.Tooltips/>
     if @shows_model and answers.answer.as_room() is some(model) {
       <Verdict
         level={game.level}
         answer={answers.answer}
         model={model}
-        on.close={@shows_model = false}
+        next_room={progress.unsolved_from(game.level_index)} on.close={@shows_model = false} on.go={go_to_room(value)}
       />
     }
   </div>
@@ -77,7 +82,9 @@ view RoomPicker() {
   <nav class="rooms" aria-label="Rooms">
     for index, level in levels key index {
       <button
-        aria-label="Room {index + 1}: {level.title}"
+        class.solved={progress.is_solved(index)}
+        data-tip={level.title}
+        aria-label="Room {index + 1}{if progress.is_solved(index) { ", solved" } else { "" }}"
         aria-current={if index == game.level_index { "step" } else { none }}
         on.click={go_to_room(index)}
       >

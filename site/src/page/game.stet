@@ -3,9 +3,10 @@ import ../draw/scenery { Scenery }
 import ../rules/floor { Point }
 import ../world/levels { levels }
 import ../world/visit { Steering, Visit }
+import ./progress
 
-pub var level_index = 0
-pub var visit = Visit(levels[0])
+pub var level_index = progress.unsolved_from(0) else 0
+pub var visit = Visit(levels[@level_index])
 
 pub live level = levels[@level_index]
 pub live scenery = Scenery(@level)

@@ -8,8 +8,8 @@ import ./comparison { Comparison }
 import ./model_view { ModelView }
 import ./notebook { TapeChip }
 
-// `model` is the room that the answer describes.
-pub view Verdict(level: Level, answer: Answer, model: Room, on.close) {
+// `model` is the room that the answer describes. `next_room` is none once every room is solved.
+pub view Verdict(level: Level, answer: Answer, model: Room, next_room: Int?, on.close, on.go: Int) {
   var seams_tested = 0
 
   live is_folded = @seams_tested == answer.tapes.size
@@ -44,6 +44,7 @@ pub view Verdict(level: Level, answer: Answer, model: Room, on.close) {
         } else if @is_right {
           <h2>"You've been walking on {@surface}."</h2>
           <p>{level.epilogue}</p>
+          if next_room is none { <p><strong>"That's all nine rooms. Everyone you met in them was you."</strong></p> }
         } else {
           <h2>"That's some other room."</h2>
           <p>
@@ -56,6 +57,9 @@ pub view Verdict(level: Level, answer: Answer, model: Room, on.close) {
       }
       <div class="choices">
         <button autofocus on.click={on.close()}>"Back to the room"</button>
+        if @is_folded and @is_right and next_room is some(index) {
+          <button class="primary" on.click={on.go(index)}>"Next room"</button>
+        }
       </div>
     </div>
   </dialog.Dialog>

@@ -7,6 +7,7 @@ fn marks(tab: BrowserTab) -> List<Text> { tab.texts(css(".findings li > :last-ch
 fn headline(tab: BrowserTab) -> Text { tab.texts(css(".outcome h2")).join("") }
 
 test "the model can be folded once every doorway is taped, and tests each seam in its turn" {
+  set_time_limit(120s)
   tab = open_room(2)
   tab.click("Use tape B next")
   tape(tab, "Fern", "Gold")

@@ -1,0 +1,56 @@
+import test_tabs { BrowserTab, css, open_blank_tab }
+import ../player { fold_at_once, open_room, tape }
+
+with test_tabs
+
+fn open_with(stored: Str) -> BrowserTab {
+  tab = open_blank_tab()
+  tab.store(:local, "progress", stored)
+  tab.visit("/")
+  tab.set_frame_rate(10)
+  tab
+}
+
+fn solved_rooms(tab: BrowserTab) -> List<Text> { tab.texts(css(".rooms .solved")) }
+
+test "only a right answer solves a room and leads on to the next" {
+  set_time_limit(120s)
+  tab = open_room(3)
+  tape(tab, "Rose", "Fern")
+  fold_at_once(tab)
+  expect tab.texts(css(".choices button")) == ["Back to the room"]
+  tab.click("Back to the room")
+  expect solved_rooms(tab).is_empty()
+  tab.click("Flip tape A")
+  fold_at_once(tab)
+  tab.click("Next room")
+  expect tab.is_visible("Half and Half") and solved_rooms(tab) == ["3"]
+}
+
+test "a room is solved once, even if she folds it twice and doesn't wait to see" {
+  tab = open_with(`{"solved":[0,1]}`)
+  tape(tab, "Fern", "Rose")
+  tab.click("Flip tape A")
+  for _ in 0..2 {
+    tab.click("Fold the paper model")
+    tab.press("escape")
+  }
+
+  expect tab.stored(:local, "progress") == `{"solved":[0,1,2]}`
+  tab.reload()
+  expect tab.is_visible("Half and Half") and solved_rooms(tab) == ["1", "2", "3"]
+}
+
+test "solving the last room that's left ends the game, whichever it is" {
+  tab = open_with(`{"solved":[0,1,3,4,5,6,7,8]}`)
+  tape(tab, "Rose", "Fern")
+  tab.click("Flip tape A")
+  fold_at_once(tab)
+  expect tab.has_text(css(".outcome"), "That's all nine rooms.")
+  expect tab.texts(css(".choices button")) == ["Back to the room"]
+}
+
+test "saved progress that makes no sense starts her in the first room" {
+  tab = open_with(each("not JSON", `{"solved":[-1,99]}`))
+  expect tab.is_visible("Three Tunnels") and solved_rooms(tab).is_empty()
+}

@@ -48,6 +48,18 @@
 #view, #model { cursor: grab; touch-action: none; user-select: none }
 #view:active, #model:active { cursor: grabbing }
 
+.coach {
+  position: absolute;
+  inset: auto 0.5rem 4rem;
+  width: fit-content;
+  margin: 0 auto;
+  padding: 0.3rem 0.9rem;
+  border-radius: 1rem;
+  background: #fbf5e9e6;
+  font-size: 0.8125rem;
+  pointer-events: none;
+}
+
 .actions {
   position: absolute;
   inset: auto 0 1rem;
@@ -89,6 +101,12 @@ dialog.verdict {
   border: 0;
 }
 
+dialog.help { width: min(38rem, 100vw - 1.5rem); max-width: none; line-height: 1.5 }
+.help h2 + p { margin-top: 0 }
+.help li + li { margin-top: 0.5rem }
+.keys { display: grid; grid-template-columns: repeat(auto-fit, minmax(14rem, 1fr)); gap: 0 2rem }
+.keys dl { margin: 0 }
+
 dialog { background: var(--paper); color: var(--ink) }
 dialog::backdrop { background: #140e1ed9 }
 
@@ -106,7 +124,7 @@ dialog::backdrop { background: #140e1ed9 }
 .choices { display: flex; justify-content: end; gap: 0.5rem; margin-top: auto }
 
 @media (hover: none) {
-  .actions kbd { display: none }
+  .actions kbd, .coach span, .keys { display: none }
 }
 
 @media (max-width: 52rem) and (orientation: portrait), (max-width: 38rem) {
@@ -115,7 +133,9 @@ dialog::backdrop { background: #140e1ed9 }
   .masthead h1 { font-size: 1.15rem }
   .rooms { order: 1; width: 100% }
   .rooms button { flex: 1 }
-  .actions { bottom: 0.5rem }
+  .actions { justify-content: start; inset: auto 0.5rem 0.5rem }
+  .actions kbd { display: none }
+  .coach { inset: 0.5rem 0.5rem auto }
   dialog.verdict { grid-template: 42% minmax(0, 1fr) / minmax(0, 1fr); height: calc(100dvh - 1.5rem) }
   .findings { gap: 0.6rem; padding: 1rem }
 }

@@ -1,8 +1,10 @@
+// Lays out the page, and sends each key and button to the part that it's for.
 import icons { Icon }
 import widgets/shortcuts
 import widgets/tooltips
 import ./page/answers
 import ./page/game
+import ./page/help { Help }
 import ./page/keys
 import ./page/notebook { Notebook }
 import ./page/progress
@@ -18,6 +20,7 @@ const commands = [
   shortcuts.Command { id: Command.drop_pick, label: "Let go of a picked wall", keys: "escape" },
 ]
 
+var shows_help = false
 var shows_model = false
 var listener = shortcuts.Listener()
 
@@ -47,34 +50,61 @@ fn fold() {
   @shows_model = true
 }
 
+fn open_help() {
+  keys.release_all()
+  @shows_help = true
+}
+
 view Page() {
   <div class="game light" on.keydown={press(event)} on.keyup={keys.release(event)}>
     <header class="masthead">
       <h1>"The Back of Your Head"</h1>
       <RoomPicker/>
+      <button on.click={open_help()}>"How to play"</button>
     </header>
     <main class="stage">
       <RoomView/>
-      <div class="actions">
-        <button aria-label="Throw paint" on.click={run(:throw_paint)}>
-          <span class="drop" style.background-color={game.visit.paint.next.color}></span>
-          "Throw paint"<shortcuts.KeyCaps keys="f"/>
-        </button>
-        <button aria-label="Wave" on.click={run(:wave)}>
-          <Icon name={icons.hand}/>"Wave"<shortcuts.KeyCaps keys="e"/>
-        </button>
-      </div>
+      if not game.has_moved {
+        <p class="coach">
+          "Drag to look around, and click or tap to walk."<span>" Or use the arrow keys."</span>
+        </p>
+      }
+      <Actions/>
     </main>
     <Notebook on.fold={fold()}/>
     <tooltips.Tooltips/>
+    if @shows_help {
+      <Help on.close={@shows_help = false}><shortcuts.Sheet commands={commands}/></Help>
+    }
     if @shows_model and answers.answer.as_room() is some(model) {
       <Verdict
         level={game.level}
         answer={answers.answer}
         model={model}
-        next_room={progress.unsolved_from(game.level_index)} on.close={@shows_model = false} on.go={go_to_room(value)}
+        next_room={progress.unsolved_from(game.level_index)}
+        on.close={@shows_model = false}
+        on.go={go_to_room(value)}
       />
     }
+  </div>
+}
+
+view Actions() {
+  <div class="actions">
+    <button aria-label="Throw paint" on.click={run(:throw_paint)}>
+      <span class="drop" style.background-color={game.visit.paint.next.color}></span>
+      "Throw paint"<shortcuts.KeyCaps keys="f"/>
+    </button>
+    <button aria-label="Wave" on.click={run(:wave)}>
+      <Icon name={icons.hand}/>"Wave"<shortcuts.KeyCaps keys="e"/>
+    </button>
+    <button
+      aria-label="Start over"
+      data-tip="Go back to the start, and wash off the paint"
+      on.click={game.enter(game.level_index)}
+    >
+      <Icon name={icons.rotate_ccw}/>
+    </button>
   </div>
 }
 

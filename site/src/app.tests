@@ -1,5 +1,5 @@
-import test_tabs { BrowserTab, wait }
-import ./player { enter, hold, open_room, pixel, room_view, sees_coat }
+import test_tabs { BrowserTab, css, wait }
+import ./player { enter, hold, open_room, pixel, room_view, sees_coat, tape }
 
 with test_tabs
 
@@ -103,4 +103,46 @@ test "when she waves, her own sleeve comes up, and so does her mirror image's ot
   expect sleeves.all(((x, y)) => sees_coat(tab, x, y))
   wait(2s)
   expect not sleeves.any(((x, y)) => sees_coat(tab, x, y))
+}
+
+test "the first screen says how to move, until she has" {
+  tab = open_room(1)
+  expect tab.count(css(".coach")) == 1
+  hold(tab, "up", 600ms)
+  expect tab.count(css(".coach")) == 0
+}
+
+test "starting over washes off the paint and unmirrors her, but keeps her tapes" {
+  tab = open_room(3)
+  tape(tab, "Rose", "Fern")
+  tab.press("f")
+  hold(tab, "down", 1s)
+  expect tab.count(css(".splash")) == 1 and tab.name_of(room_view()) != "The room"
+  tab.click("Start over")
+  expect tab.count(css(".splash")) == 0 and tab.name_of(room_view()) == "The room"
+  expect tab.is_visible("Rose to Fern")
+}
+
+test "keys do nothing while the help is open" {
+  tab = open_room(1)
+  tab.click("How to play")
+  tab.press("f")
+  tab.click("Got it")
+  expect tab.count(css(".splash")) == 0
+  tab.press("f")
+  expect tab.count(css(".splash")) == 1
+}
+
+test "the page fits a phone" {
+  tab = open_room(9)
+  tab.resize(360, 740)
+  tape(tab, "Wall 1", "Wall 5")
+  expect not tab.overflows_horizontally(css("html"))
+}
+
+test "random use breaks nothing" {
+  set_time_limit(120s)
+  tab = open_room(3)
+  tab.set_frame_rate(2)
+  tab.run_random_steps(40)
 }

@@ -87,7 +87,9 @@
 .tapes .spare { flex: 1; align-self: stretch; color: #75687f; text-align: start }
 .tapes .spare[aria-pressed="true"] { background: none; color: var(--ink); font-weight: 600 }
 .tape-chip { display: grid; flex: none; place-items: center; width: 1.4rem; height: 1.4rem; border-radius: 50%; color: white; font-size: 0.75rem; font-weight: 700 }
+/* The main button stays in view when its panel has to scroll. */
 .notebook > .primary { flex: none; margin-top: auto }
+.notebook > .primary:enabled { position: sticky; bottom: 0 }
 
 dialog.verdict {
   display: grid;
@@ -117,11 +119,12 @@ dialog::backdrop { background: #140e1ed9 }
 
 .findings { display: flex; flex-direction: column; gap: 1rem; margin: 0; padding: 1.5rem; overflow-y: auto }
 .outcome p { margin: 0.6rem 0 0; line-height: 1.5 }
+.findings > * { flex: none }
 .comparison { display: grid; grid-template-columns: 1fr 1fr; gap: 0.5rem }
 .comparison figure { min-width: 0; margin: 0 }
 .comparison canvas { display: block; width: 100%; height: auto; border-radius: 0.4rem }
 .comparison figcaption { margin-top: 0.3rem; font-size: 0.75rem; text-align: center }
-.choices { display: flex; justify-content: end; gap: 0.5rem; margin-top: auto }
+.choices { position: sticky; bottom: 0; display: flex; justify-content: end; gap: 0.5rem; margin-top: auto }
 
 @media (hover: none) {
   .actions kbd, .coach span, .keys { display: none }

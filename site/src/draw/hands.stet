@@ -26,8 +26,13 @@ fn right_hand(sprite: Sprite, figure: Figure) {
   sprite.line([fist, lantern + vec2(0.0, 0.07)], 0.007, iron)
   sprite.lantern(lantern, 0.056, iron)
   sprite.line([fist, fist + vec2(0.07, -0.015)], 0.044, skin)
-  sprite.oval(fist, 0.036, 0.031, skin)
-  cuff = fist + vec2(0.05, -0.01)
+  sprite.oval(fist, 0.038, 0.028, skin)
+  for across in [-0.028, -0.01, 0.008, 0.026] {
+    knuckle = fist + vec2(across, -0.004)
+    sprite.line([knuckle, knuckle + vec2(-0.003, -0.024)], 0.017, skin)
+  }
+
+  cuff = fist + vec2(0.052, -0.006)
   sprite.shape(
     [cuff + vec2(0.012, 0.034), vec2(0.0, 0.245), vec2(0.0, 0.15), cuff - vec2(0.012, 0.034)],
     sleeve,

@@ -7,7 +7,7 @@ import ./level { Furniture, Level, Prop }
 pub const levels: List<Level> = [
   Level {
     title: "Three Tunnels",
-    hint: "Someone is standing down each tunnel. Try waving. Then follow her through a doorway, and turn round to see which wall you came out of.",
+    hint: "Someone is standing down each tunnel. Try waving. Then work out which walls are joined: follow her through a doorway, and look back to see where you came out.",
     epilogue: "That's the skin of a doughnut. There was only ever one room and one of you, and each tunnel was a different way round to the back of your head.",
     floor: floor_of(
       [open(280, 0), open(400, 77), open(400, 103), open(280, 180), open(400, 257), open(400, 283)],

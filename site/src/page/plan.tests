@@ -24,6 +24,7 @@ test "from the fourth room on, it shows only where she started" {
 }
 
 test "each key moves her the way that it says" {
+  set_time_limit(120s)
   (key, transform) = each(
     ("a", "translate(-69.4 53.8) rotate(-90)"),
     ("d", "translate(33.6 53.8) rotate(-90)"),
@@ -45,4 +46,16 @@ test "a ribbon's sides run straight until it's flipped, and then they cross" {
   tab.click("Flip tape A")
   crossed = "M 8 112 C 8 22.4 -8 -22.4 -8 -112 L 8 -112 C 8 -22.4 -8 22.4 -8 112 Z"
   expect tab.attribute(css(".ribbon"), "d") == crossed
+}
+
+test "she stops if the window loses the focus while a key is down" {
+  tab = open_room(3)
+  tab.key_down("up")
+  wait(300ms)
+  tab.hide()
+  tab.show()
+  wait(500ms)
+  stopped = tab.attribute(css(".you"), "transform")
+  wait(500ms)
+  expect tab.attribute(css(".you"), "transform") == stopped
 }

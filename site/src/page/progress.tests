@@ -1,5 +1,5 @@
 import test_tabs { BrowserTab, css, open_blank_tab }
-import ../player { fold_at_once, open_room, tape }
+import ../player { enter, fold_at_once, open_room, tape }
 
 with test_tabs
 
@@ -53,4 +53,35 @@ test "solving the last room that's left ends the game, whichever it is" {
 test "saved progress that makes no sense starts her in the first room" {
   tab = open_with(each("not JSON", `{"solved":[-1,99]}`))
   expect tab.is_visible("Three Tunnels") and solved_rooms(tab).is_empty()
+}
+
+const solutions = [
+  "Plum-Rose,Rust-Gold,Blue-Fern",
+  "Rose-Plum,Fern-Gold",
+  "Fern~Rose",
+  "Plum~Gold,Fern-Rose",
+  "Rust~Plum,Blue-Fern,Gold-Rose",
+  "Rust-Gold,Plum-Fern",
+  "Wall 4~Wall 3,Wall 2~Wall 1",
+  "Wall 1~Wall 6,Wall 5-Wall 3,Wall 4-Wall 2",
+  "Wall 1-Wall 7,Wall 8-Wall 6,Wall 5-Wall 3,Wall 4-Wall 2",
+]
+
+// In a solution, a tilde marks a flipped seam.
+test "every room can be solved from its plan" {
+  set_time_limit(120s)
+  tab = open_room(1)
+  for index, solution in solutions {
+    enter(tab, index + 1)
+    for position, seam in solution.split(',').list() {
+      walls = seam.replace("~", "-")
+      (one, other) = walls.cut('-')
+      tape(tab, one, other else "")
+      if seam.has('~') { tab.click("Flip tape {["A", "B", "C", "D"][position]}") }
+    }
+
+    tab.click("Fold the paper model")
+    tab.press("escape")
+    expect solved_rooms(tab).size == index + 1
+  }
 }

@@ -1,6 +1,6 @@
 // Paints the visitor from any side. She carries a lantern in her right hand and waves with her
 // left, so her mirror image is easy to tell from her.
-import math { pi, tau }
+import math { pi }
 import vectors { vec2 }
 import ../rules/floor { Point }
 import ../rules/pose { Pose }

@@ -1,20 +1,16 @@
 // Paints all that she sees. Each copy of the room is painted within its own strip of the canvas,
 // the furthest first, and the nearer walls then cover all but what shows through their doorways.
 import browser
-import ../rules/pose { Pose }
-import ../rules/floor { Point }
-import ../world/level { Level, Prop }
+import ../world/level { Prop }
 import ../world/paint { Splash }
-import ../world/sight { Span, glimpses }
+import ../world/sight { glimpses }
 import ../world/visit { Figure }
 import ./figure { paint_figure }
 import ./ground { Ground, paint_bare_floor }
 import ./hands { paint_hands }
 import ./lens { Lens }
-import ./polygon { Polygon, above, puddle }
 import ./props { paint_prop }
 import ./scenery { Scenery }
-import ./sprite { firelight }
 import ./stage { Pen, Stage }
 import ./walls { faces_eye, is_in_doorway, is_in_view, paint_face, paint_gate, paint_tunnel }
 

@@ -2,7 +2,6 @@
 import browser
 import ../rules/floor { Point }
 import ../world/masonry { thickness }
-import ../world/sight { Span }
 import ./figure { iron }
 import ./lettering { Board, paint_board }
 import ./scenery { WallShape, band }

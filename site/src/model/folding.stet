@@ -21,7 +21,6 @@ const closing_share = 0.8
 type Distances = List<List<F64>>
 
 pub type Folding {
-  pub readonly sheet: Sheet,
   seams: List<Seam>,
   // The distances with no seam closed, then with one, and so on.
   stages: List<Distances>,
@@ -42,7 +41,7 @@ pub fn Folding.new(sheet: Sheet, seams: [Seam], form: Form?) -> Folding {
 
   goal = form.map(shape => shaped(sheet, shape))
   if goal is some(spots) { stages[seams.size] = straight_distances(spots) }
-  Folding { sheet, seams, stages, goal, frames: [flat] }
+  Folding { seams, stages, goal, frames: [flat] }
 }
 
 fn straight_distances(spots: [Spot]) -> Distances {

@@ -24,22 +24,21 @@ test "the facets all face up, and together cover the floor" {
   expect areas.all(area => area > 0.0) and areas.sum().is_near(4.2 * 5.0, 0.000_001)
 }
 
-fn widest_gap(edit folding: Folding, seam: Seam, progress: Int) -> F64 {
+fn widest_gap(edit folding: Folding, stitches: [(Int, Int)], progress: Int) -> F64 {
   spots = folding.shape_at(F64(progress))
-  folding.sheet.stitches(seam).map(((one, other)) => (spots[one] - spots[other]).length()).max()
-    else 0.0
+  stitches.map(((one, other)) => (spots[one] - spots[other]).length()).max() else 0.0
 }
 
 test "the paper starts flat, and each seam shuts in its turn and stays shut" {
   set_time_limit(120s)
   level = levels[each(0..levels.size)]
   seams = level.floor.room.seams
-  var folding =
-    Folding(Sheet(level.floor), seams, if each(true, false) { level.form } else { none })
+  sheet = Sheet(level.floor)
+  var folding = Folding(sheet, seams, if each(true, false) { level.form } else { none })
   expect folding.shape_at(0.0).all(spot => spot.z.abs() < 0.1)
   for progress in 0..=seams.size {
     for index, seam in seams {
-      expect (widest_gap(edit folding, seam, progress) < 0.1) == (index < progress)
+      expect (widest_gap(edit folding, sheet.stitches(seam), progress) < 0.1) == (index < progress)
     }
   }
 }

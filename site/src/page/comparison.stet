@@ -12,13 +12,23 @@ import ../world/visit { Figure }
 pub view Comparison(level: Level, model: Room, wall: Int) {
   <div class="comparison">
     <Postcard level={level} wall={wall} caption="{level.wall_name(wall)} in the room"/>
-    <Postcard level={Level { ..level, floor: Floor(model) }} wall={wall} caption="{level.wall_name(wall)} in your model"/>
+    <Postcard
+      level={Level { ..level, floor: Floor(model) }}
+      wall={wall}
+      caption="{level.wall_name(wall)} in your model"
+    />
   </div>
 }
 
 view Postcard(level: Level, wall: Int, caption: Str) {
   <figure>
-    <canvas width="360" height="400" role="img" aria-label={caption} on.mount={paint(element, level, wall)}></canvas>
+    <canvas
+      width="360"
+      height="400"
+      role="img"
+      aria-label={caption}
+      on.mount={paint(element, level, wall)}
+    ></canvas>
     <figcaption>{caption}</figcaption>
   </figure>
 }

@@ -6,15 +6,31 @@ import widgets/shortcuts { KeyCaps }
 pub view Help(children: view(), on.close) {
   <dialog.Dialog class="help" aria-label="How to play" on.close={on.close()}>
     <h2>"There's only one room"</h2>
-    <p>"Each doorway leads back in through another, in a wall of the same length. Everyone that you see is you. Work out which walls are joined."</p>
+    <p>
+      "Each doorway leads back in through another, in a wall of the same length. Everyone that you see is you. Work out which walls are joined."
+    </p>
     <ol>
-      <li><strong>"Explore. "</strong>"Drag to look around, and click or tap to walk. Throw paint, and see where else it turns up."</li>
-      <li><strong>"Watch for flips. "</strong>"Beyond a flipped seam, the lettering runs the other way, and your double has her lantern in her left hand. A second flip puts it right."</li>
-      <li><strong>"Tape and fold. "</strong>"Pair up the walls on the plan, mark the flips, and fold the paper model. It doesn't matter which tape goes where."</li>
+      <li>
+        <strong>"Explore. "</strong>
+        "Drag to look around, and click or tap to walk. Throw paint, and see where else it turns up."
+      </li>
+      <li>
+        <strong>"Watch for flips. "</strong>
+        "Beyond a flipped seam, the lettering runs the other way, and your double has her lantern in her left hand. A second flip puts it right."
+      </li>
+      <li>
+        <strong>"Tape and fold. "</strong>
+        "Pair up the walls on the plan, mark the flips, and fold the paper model. It doesn't matter which tape goes where."
+      </li>
     </ol>
     <div class="keys">
       <dl class="shortcuts">
-        <div><dt>"Walk"</dt><dd><KeyCaps keys="up"/><KeyCaps keys="down"/>" or "<KeyCaps keys="w"/><KeyCaps keys="s"/></dd></div>
+        <div>
+          <dt>"Walk"</dt>
+          <dd>
+            <KeyCaps keys="up"/><KeyCaps keys="down"/>" or "<KeyCaps keys="w"/><KeyCaps keys="s"/>
+          </dd>
+        </div>
         <div><dt>"Turn"</dt><dd><KeyCaps keys="left"/><KeyCaps keys="right"/></dd></div>
         <div><dt>"Step sideways"</dt><dd><KeyCaps keys="a"/><KeyCaps keys="d"/></dd></div>
       </dl>

@@ -3,7 +3,6 @@ import browser
 import extra/gestures
 import ../draw/lens { Lens }
 import ../draw/scene { Snapshot, paint_scene }
-import ../world/visit { Figure }
 import ./frames { Frame, animate }
 import ./game
 import ./keys

@@ -44,7 +44,9 @@ pub view Verdict(level: Level, answer: Answer, model: Room, next_room: Int?, on.
         } else if @is_right {
           <h2>"You've been walking on {@surface}."</h2>
           <p>{level.epilogue}</p>
-          if next_room is none { <p><strong>"That's all nine rooms. Everyone you met in them was you."</strong></p> }
+          if next_room is none {
+            <p><strong>"That's all nine rooms. Everyone you met in them was you."</strong></p>
+          }
         } else {
           <h2>"That's some other room."</h2>
           <p>

@@ -1,6 +1,7 @@
 import vectors { vec2 }
+import ../rules/floor { Floor }
 import ../rules/pose { Pose }
-import ../rules/samples { is_close }
+import ../rules/samples { flipped, is_close, plain, square_room }
 import ../world/levels { levels }
 
 test "a stitch joins the same two places that walking through the seam does" {
@@ -40,5 +41,15 @@ test "the paper starts flat, and each seam shuts in its turn and stays shut" {
     for index, seam in seams {
       expect (widest_gap(edit folding, sheet.stitches(seam), progress) < 0.1) == (index < progress)
     }
+  }
+}
+
+test "every answer that a square room allows folds shut" {
+  (a, b, c) = each((1, 2, 3), (2, 1, 3), (3, 1, 2))
+  seams = [each(plain(0, a), flipped(0, a)), each(plain(b, c), flipped(b, c))]
+  sheet = Sheet(Floor(square_room(seams)))
+  var folding = Folding(sheet, seams, none)
+  for seam in seams {
+    expect widest_gap(edit folding, sheet.stitches(seam), 2) < 0.1
   }
 }

@@ -46,6 +46,16 @@ pub fn Answer.peel(edit self, label: Label) {
 }
 
 pub fn Answer.set_flipped(edit self, label: Label, is_flipped: Bool) {
+  claim @tapes.size == (old @tapes).size
+  claim every at, tape in old @tapes {
+    @tapes[at]
+      == if tape.label == label {
+        Tape { label, seam: Seam { ..tape.seam, is_flipped } }
+      } else {
+        tape
+      }
+  }
+
   index = @tapes.find_where(tape => tape.label == label) else return
   @tapes[index].seam.is_flipped = is_flipped
 }
@@ -62,6 +72,10 @@ pub fn Answer.tape_on(self, wall: Int) -> Tape? {
 pub fn Answer.as_room(self) -> Room? {
   claim (result is not none) == every wall in 0..@walls.size {
     if @walls[wall].is_open { @tapes.any(tape => tape.seam.touches(wall)) }
+  }
+
+  claim if result is some(room) {
+    room.walls == @walls and room.seams == @tapes.map(tape => tape.seam)
   }
 
   Room.joined(@walls, @tapes.map(tape => tape.seam))

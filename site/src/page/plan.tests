@@ -59,3 +59,9 @@ test "she stops if the window loses the focus while a key is down" {
   wait(500ms)
   expect tab.attribute(css(".you"), "transform") == stopped
 }
+
+test "the wall that she starts out facing is at the top, and the one to her right is on the right" {
+  tab = open_room(2)
+  expect tab.bounding_box("Fern").y < tab.bounding_box("Rose").y
+  expect tab.bounding_box("Gold").x > tab.bounding_box("Plum").x
+}

@@ -81,3 +81,12 @@ fn has_coat_at(tab: BrowserTab, postcard: Str, x: F64) -> Bool {
   color = tab.color_at(postcard, x * scale, 234.0 * scale)
   color.r > 2 * color.g
 }
+
+test "the right answer to the third room ends as a band, with a hole in the middle" {
+  tab = open_room(3)
+  tape(tab, "Rose", "Fern")
+  tab.click("Flip tape A")
+  fold_at_once(tab)
+  opacities = [150.0, 328.0, 506.0].map(x => tab.color_at(css("#model"), x, 290.0).a)
+  expect opacities == [255, 0, 255]
+}

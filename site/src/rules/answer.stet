@@ -19,19 +19,30 @@ pub type Answer { pub readonly walls: List<Wall>, pub readonly tapes: List<Tape>
   }
 
 fn Tape.is_apart_from(self, other: Tape) -> Bool {
+  spec shares_a_wall = any wall in [@seam.first, @seam.second] {
+    wall == other.seam.first or wall == other.seam.second
+  }
+
+  claim result == not (@label == other.label or shares_a_wall)
+
   @label != other.label and @seam.is_apart_from(other.seam)
 }
 
-pub fn Answer.new(walls: [Wall]) -> Answer { Answer { walls, tapes: [] } }
+pub fn Answer.new(walls: [Wall]) -> Answer {
+  claim result.walls == walls and result.tapes.is_empty()
+
+  Answer { walls, tapes: [] }
+}
 
 // Puts a tape on, in place of any that has its label or one of its walls. Returns false if those
 // walls can't be joined.
 pub fn Answer.stick(edit self, tape: Tape) -> Bool {
   claim result == tape.seam.fits(@walls)
-  claim if result { @tapes.has(tape) } else { identical(self, old self) }
-  claim every other in old @tapes {
-    if other.is_apart_from(tape) { @tapes.has(other) }
-  }
+  claim @walls == old @walls
+
+  // The tapes that aren't in its way stay, and no other appears.
+  spec kept = (old @tapes).filter(other => other.is_apart_from(tape))
+  claim if result { @tapes == kept + [tape] } else { identical(self, old self) }
 
   if not tape.seam.fits(@walls) { return false }
   @tapes.retain(other => other.is_apart_from(tape))
@@ -40,12 +51,14 @@ pub fn Answer.stick(edit self, tape: Tape) -> Bool {
 }
 
 pub fn Answer.peel(edit self, label: Label) {
+  claim @walls == old @walls
   claim @tapes == (old @tapes).filter(tape => tape.label != label)
 
   @tapes.retain(tape => tape.label != label)
 }
 
 pub fn Answer.set_flipped(edit self, label: Label, is_flipped: Bool) {
+  claim @walls == old @walls
   claim @tapes.size == (old @tapes).size
   claim every at, tape in old @tapes {
     @tapes[at]

@@ -26,6 +26,10 @@ pub fn Seam.leads(self, wall: Int, exit: Exit) -> Bool {
 
 // Whether the seam joins two different open walls of equal length.
 pub fn Seam.fits(self, walls: [Wall]) -> Bool {
+  // The claims of rooms and answers rest on this, and would all hold if it refused every seam.
+  spec are_open = every wall in [@first, @second] { 0 <= wall < walls.size and walls[wall].is_open }
+  claim result == (are_open and @first != @second and walls[@first].length == walls[@second].length)
+
   first = walls.get(@first) else return false
   second = walls.get(@second) else return false
   @first != @second and first.is_open and second.is_open and first.length == second.length

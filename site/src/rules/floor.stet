@@ -29,8 +29,13 @@ fn Edge.is_beside(self, point: Point) -> Bool {
 
 // It has an edge for each of the room's walls, and its center is at the origin.
 pub type Floor { pub readonly room: Room, pub readonly edges: List<Edge> }
+  claim @edges.size == @room.walls.size
 
-pub fn Floor.new(room: Room) -> Floor { Floor { room, edges: edges_of(room.walls) } }
+pub fn Floor.new(room: Room) -> Floor {
+  claim result.room == room
+
+  Floor { room, edges: edges_of(room.walls) }
+}
 
 fn edges_of(walls: [Wall]) -> List<Edge> {
   var edges = List<Edge>(), corner = vec2(0.0, 0.0), total = vec2(0.0, 0.0)

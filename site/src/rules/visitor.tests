@@ -1,5 +1,6 @@
 import vectors { vec2 }
-import ./samples { is_close, klein_bottle }
+import ./room { Room }
+import ./samples { flipped, is_close, klein_bottle, oblong }
 
 fn walk(edit visitor: Visitor, meters: Int) {
   for _ in 0..meters * 3 {
@@ -30,4 +31,11 @@ test "a step onto the seam itself stops just short of it" {
   var visitor = Visitor(Floor(klein_bottle()), vec2(1.9, 0.0), vec2(1.0, 0.0))
   visitor.step_to(vec2(2.0, 0.0))
   expect 1.999 < visitor.pose.position.x.abs() < 2.0
+}
+
+test "a step behind a solid wall isn't a crossing" {
+  room = Room.joined(oblong(has_open_ends: false), [flipped(0, 2)]) else panic("refused")
+  var visitor = Visitor(Floor(room), vec2(2.9, 0.0), vec2(1.0, 0.0))
+  visitor.step_to(vec2(3.1, 0.0))
+  expect visitor.route.is_empty()
 }

@@ -16,17 +16,41 @@ pub data Glimpse { eye: Pose, span: Span, route: List<Int> }
 // The first glimpse is of the room that she's in, and each comes before those that are seen
 // through it. Doorways that are further ahead than `reach` are left out.
 pub fn glimpses(floor: Floor, eye: Pose, span: Span, reach: F64) -> List<Glimpse> {
+  claim result.size > 0 and result[0].is_own_room(eye, span)
+  claim every later in 1..result.size {
+    any earlier in 0..later { result[later].is_beyond(result[earlier], floor) }
+  }
+
+  // Unless the list is full, no doorway that's in view is left without the copy beyond it.
+  claim if result.size < most_glimpses {
+    every near in result { near.is_followed_in(result, facades_of(floor), reach) }
+  }
+
   // A copy is her mirror image exactly when it lies beyond an odd number of flipped seams.
   claim every seen in result { seen.obeys_flips(floor, eye) }
 
   facades = facades_of(floor)
   var found: List<Glimpse> = [Glimpse { eye, span, route: [] }], next = 0
   while next < found.size < most_glimpses {
+    invariant found.size > 0 and found[0].is_own_room(eye, span)
+    invariant every later in 1..found.size {
+      any earlier in 0..later { found[later].is_beyond(found[earlier], floor) }
+    }
+
+    invariant every done in 0..next { found[done].is_followed_in(found, facades, reach) }
     invariant every seen in found { seen.obeys_flips(floor, eye) }
 
     near = copy found[next]
     next += 1
     for wall, facade in facades {
+      invariant found.size > 0 and found[0].is_own_room(eye, span)
+      invariant 0 < next <= found.size and identical(near, found[next - 1])
+      invariant every later in 1..found.size {
+        any earlier in 0..later { found[later].is_beyond(found[earlier], floor) }
+      }
+
+      invariant every done in 0..next - 1 { found[done].is_followed_in(found, facades, reach) }
+      invariant near.is_followed_in(found, facades[..wall], reach)
       invariant every seen in found { seen.obeys_flips(floor, eye) }
 
       opening = near.opening_in(facade, reach) else continue
@@ -39,6 +63,27 @@ pub fn glimpses(floor: Floor, eye: Pose, span: Span, reach: F64) -> List<Glimpse
   }
 
   found
+}
+
+spec fn Glimpse.is_own_room(self, viewer: Pose, view: Span) -> Bool {
+  identical(@eye, viewer) and identical(@span, view) and @route.is_empty()
+}
+
+// Whether this is what lies through one of `near`'s open walls.
+spec fn Glimpse.is_beyond(self, near: Glimpse, floor: Floor) -> Bool {
+  wall = @route.last() else return false
+  floor.room.exit(wall) is not none
+    and @route == near.route + [wall]
+    and identical(@eye, near.eye.through(floor, wall))
+}
+
+// Whether `found` has a copy beyond each of these walls whose doorway shows in this glimpse.
+spec fn Glimpse.is_followed_in(self, found: [Glimpse], facades: [Facade], reach: F64) -> Bool {
+  every wall, facade in facades {
+    if @opening_in(facade, reach) is not none {
+      any far in found { far.route == @route + [wall] }
+    }
+  }
 }
 
 spec fn Glimpse.obeys_flips(self, floor: Floor, viewer: Pose) -> Bool {

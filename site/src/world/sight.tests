@@ -2,7 +2,9 @@ import vectors { vec2 }
 import ../rules/floor { heading }
 import ../rules/samples { is_close, klein_bottle }
 import ../rules/visitor { Visitor }
+import ./level { Level }
 import ./levels { levels }
+import ./visit { Visit }
 
 const narrow = Span { left: -0.01, right: 0.01 }
 const wide = Span { left: -1.15, right: 1.15 }
@@ -46,4 +48,45 @@ test "no room has so many copies in view that some are left out" {
   level = levels[each(0..levels.size)]
   eye = Pose { position: level.start, facing: heading(F64(each(0..12)) / 2.0) }
   expect glimpses(level.floor, eye, wide, 30.0).size < most_glimpses
+}
+
+// Where a few turns and walks leave her. She may be mirrored, or standing in a doorway.
+fn after_wandering(level: Level, moves: [(i8, i8)]) -> Pose {
+  var visit = Visit(level)
+  for (turn, forward) in moves { visit.nudge(F64(turn) / 40.0, F64(forward) / 25.0) }
+  visit.pose()
+}
+
+// The doorways that she'd pass through by walking 10 m along a slope, or until she met the stone.
+fn doorways_along(floor: Floor, eye: Pose, slope: F64) -> List<Int> {
+  direction = (eye.facing + eye.right() * slope).normalize_or_zero()
+  var walker = Visitor(floor, eye.position, direction), passed = List<Int>()
+  for _ in 0..50 {
+    Pose { position, facing, .. } = copy walker.pose
+    walker.step_to(position + facing * 0.2)
+    wall = walker.route.get(passed.size) else continue
+    edge = floor.edges[wall]
+    crossing = position - facing * (edge.depth_of(position) / facing.dot(edge.inward()))
+    width = facades_of(floor)[wall].door_width else panic("she left by a solid wall")
+    if (crossing - edge.middle).length() > width / 2.0 { break }
+    passed.push(wall)
+  }
+
+  passed
+}
+
+test "wherever she stands, she sees each copy that she could walk straight to" (
+  moves: [(i8, i8); 4],
+) {
+  level = levels[each(0..levels.size)]
+  eye = after_wandering(level, moves)
+  seen = glimpses(level.floor, eye, wide, 30.0)
+  expect seen.size < most_glimpses
+  for slope in [-1.1, -0.7, -0.3, 0.01, 0.3, 0.7, 1.1] {
+    // A line that grazes a jamb could go either way, and a sliver of a copy isn't painted.
+    route = doorways_along(level.floor, eye, slope - 0.003)
+    if route != doorways_along(level.floor, eye, slope + 0.003) { continue }
+    in_line = seen.filter(glimpse => glimpse.span.left < slope < glimpse.span.right)
+    for count in 0..=route.size { expect in_line.get(count)?.route == route[..count] }
+  }
 }

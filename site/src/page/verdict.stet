@@ -13,7 +13,7 @@ pub view Verdict(level: Level, answer: Answer, model: Room, next_room: Int?, on.
   var seams_tested = 0
 
   live is_folded = @seams_tested == answer.tapes.size
-  live mistake = answer.tapes.first_where(tape => not tape.holds_in(level.floor.room))
+  live mistaken_wall = answer.mistaken_wall(level.floor.room)
   live is_right = answer.is_right_for(level.floor.room)
   live surface = Surface.made_by(model).name()
 
@@ -54,8 +54,8 @@ pub view Verdict(level: Level, answer: Answer, model: Room, next_room: Int?, on.
           </p>
         }
       </div>
-      if @is_folded and @mistake is some(tape) {
-        <Comparison level={level} model={model} wall={tape.seam.first}/>
+      if @is_folded and @mistaken_wall is some(wall) {
+        <Comparison level={level} model={model} wall={wall}/>
       }
       <div class="choices">
         <button autofocus on.click={on.close()}>"Back to the room"</button>

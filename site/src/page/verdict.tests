@@ -29,11 +29,13 @@ test "the right walls with a missing flip are wrong, until she mends it" {
   fold_at_once(tab)
   expect marks(tab) == ["Right", "Wrong"] and headline(tab) == "That's some other room."
   expect tab.has_text(css(".outcome"), "into a torus,")
+  expect tab.texts(css("figcaption")) == ["Gold in the room", "Gold in your model"]
   tab.press("escape")
   tab.click("Flip tape B")
   fold_at_once(tab)
   expect tab.texts(css(".findings .pair")) == ["Rose to Fern", "Gold to Plum, flipped"]
   expect headline(tab) == "You've been walking on a Klein bottle."
+  expect tab.count(css("figcaption")) == 0
 }
 
 test "unfolded, the paper has the walls where the plan does, and the verdict stays" {
@@ -74,6 +76,18 @@ test "a wrong answer is shown beside the real view through that doorway" {
   expect tab.texts(css("figcaption")) == ["Fern in the room", "Fern in your model"]
   expect has_coat_at(tab, real, 213.0) and not has_coat_at(tab, modeled, 213.0)
   expect has_coat_at(tab, modeled, 180.0) and not has_coat_at(tab, real, 180.0)
+}
+
+test "the doorway that's shown is one that she got wrong, even between two that she got right" {
+  set_time_limit(120s)
+  tab = open_room(1)
+  tape(tab, "Rose", "Plum")
+  tape(tab, "Rust", "Gold")
+  tape(tab, "Fern", "Blue")
+  tab.click("Flip tape B")
+  fold_at_once(tab)
+  expect marks(tab) == ["Right", "Wrong", "Right"]
+  expect tab.texts(css("figcaption")) == ["Rust in the room", "Rust in your model"]
 }
 
 fn has_coat_at(tab: BrowserTab, postcard: Str, x: F64) -> Bool {

@@ -96,7 +96,17 @@ pub fn Answer.as_room(self) -> Room? {
 
 // Whether the room really has this tape's seam.
 pub fn Tape.holds_in(self, room: Room) -> Bool {
+  spec backward = Seam { ..@seam, first: @seam.second, second: @seam.first }
+  claim result == (room.seams.has(@seam) or room.seams.has(backward))
+
   room.exit(@seam.first) == Exit { partner: @seam.second, is_flipped: @seam.is_flipped }
+}
+
+// A doorway that she has taped wrongly, if there is one.
+pub fn Answer.mistaken_wall(self, room: Room) -> Int? {
+  claim (result is none) == @tapes.all(tape => tape.holds_in(room))
+
+  @tapes.first_where(tape => not tape.holds_in(room))?.seam.first
 }
 
 spec fn Answer.says(self, wall: Int, exit: Exit) -> Bool {
@@ -126,4 +136,13 @@ pub proof fn labels_do_not_matter(one: Answer, other: Answer, room: Room) {
   }
 
   claim one.is_right_for(room) == other.is_right_for(room)
+}
+
+// A finished answer is wrong exactly when it has a doorway to show, and that's never one that her
+// model has right.
+pub proof fn a_wrong_answer_shows_a_wrong_doorway(answer: Answer, room: Room, model: Room) {
+  require answer.walls == room.walls and answer.as_room() == model
+
+  claim (answer.mistaken_wall(room) is none) == answer.is_right_for(room)
+  claim if answer.mistaken_wall(room) is some(wall) { model.exit(wall) != room.exit(wall) }
 }

@@ -12,6 +12,9 @@ import ./page/room_view { RoomView }
 import ./page/verdict { Verdict }
 import ./world/levels { levels }
 
+// No handler or task can save a room as solved without showing a right answer for it.
+claim never uses Storage.set except [progress.mark_solved]
+
 type Command = throw_paint | wave | drop_pick
 
 const commands = [
@@ -46,7 +49,10 @@ fn go_to_room(index: Int) {
 fn fold() {
   keys.release_all()
   answers.drop_pick()
-  if answers.answer.is_right_for(game.level.floor.room) { progress.mark_solved(game.level_index) }
+  if answers.answer.is_right_for(game.level.floor.room) {
+    progress.mark_solved(game.level_index, answers.answer)
+  }
+
   @shows_model = true
 }
 

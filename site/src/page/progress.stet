@@ -1,6 +1,7 @@
 // Which rooms she has solved. The browser keeps this between visits.
 import json { Json }
 import storage
+import ../rules/answer { Answer }
 import ../world/levels { levels }
 
 data Progress { solved: List<Int> = [] }
@@ -10,7 +11,9 @@ live saved = storage.slot("progress", Progress {})
 
 pub fn is_solved(index: Int) -> Bool { @saved.value.solved.has(index) }
 
-pub fn mark_solved(index: Int) {
+pub fn mark_solved(index: Int, answer: Answer) {
+  proved require answer.is_right_for(levels[index].floor.room)
+
   @saved.change(it => {
     if not it.solved.has(index) { it.solved.push(index) }
   })

@@ -55,6 +55,27 @@ test "saved progress that makes no sense starts her in the first room" {
   expect tab.is_visible("Three Tunnels") and solved_rooms(tab).is_empty()
 }
 
+test "once every room is solved, the page opens at the first" {
+  tab = open_with(`{"solved":[0,1,2,3,4,5,6,7,8]}`)
+  expect tab.is_visible("Three Tunnels") and solved_rooms(tab).size == 9
+}
+
+test "two tabs that each solve a room keep both" {
+  set_time_limit(120s)
+  (one, other) = (open_room(2), open_room(3))
+  tape(one, "Rose", "Plum")
+  tape(one, "Fern", "Gold")
+  tape(other, "Rose", "Fern")
+  other.click("Flip tape A")
+  for tab in [one, other] {
+    tab.click("Fold the paper model")
+    tab.press("escape")
+  }
+
+  one.reload()
+  expect solved_rooms(one) == ["2", "3"] and solved_rooms(other) == ["2", "3"]
+}
+
 const solutions = [
   "Plum-Rose,Rust-Gold,Blue-Fern",
   "Rose-Plum,Fern-Gold",

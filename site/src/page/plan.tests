@@ -38,6 +38,14 @@ test "each key moves her the way that it says" {
   expect tab.attribute(css(".you"), "transform") == transform
 }
 
+test "once she's mirrored, a step to her own right goes left on the plan" {
+  set_time_limit(120s)
+  tab = open_room(3)
+  hold(tab, "up", 2200ms)
+  hold(tab, "d", 500ms)
+  expect tab.attribute(css(".you"), "transform") == "translate(-33.6 51.1) rotate(-90)"
+}
+
 test "a ribbon's sides run straight until it's flipped, and then they cross" {
   tab = open_room(3)
   tape(tab, "Rose", "Fern")
@@ -58,6 +66,13 @@ test "she stops if the window loses the focus while a key is down" {
   stopped = tab.attribute(css(".you"), "transform")
   wait(500ms)
   expect tab.attribute(css(".you"), "transform") == stopped
+}
+
+test "a key that's part of one of the browser's shortcuts doesn't move her" {
+  tab = open_room(3)
+  tab.key_down("ctrl")
+  hold(tab, "s", 500ms)
+  expect tab.attribute(css(".you"), "transform") == "translate(-17.9 53.8) rotate(-90)"
 }
 
 test "the wall that she starts out facing is at the top, and the one to her right is on the right" {

@@ -25,6 +25,32 @@ test "she walks to the place that she's sent to, and then stands quite still" {
   expect visit.figure() == resting
 }
 
+// A lap of the third room is 5 m, and crosses one flipped seam. She ends each lap facing north, so
+// her right is east or west by turns.
+test "every control goes by her own right and left, mirrored or not" {
+  (laps, east) = each((0.0, 1.0), (1.0, -1.0), (2.0, 1.0))
+  var lapped = Visit(levels[2])
+  lapped.nudge(0.0, 5.0 * laps)
+  start = lapped.pose().position
+  right = each(1.0, -1.0)
+  var stepped = copy lapped, turned = copy lapped, dragged = copy lapped, sent = copy lapped
+
+  run(edit stepped, 0.2, Steering { right })
+  run(edit stepped, 1.0)
+  expect (stepped.pose().position - start - vec2(0.46 * right * east, 0.0)).length() < 0.01
+
+  run(edit turned, 0.5, Steering { turn: right })
+  run(edit turned, 1.0)
+  dragged.nudge(right, 0.0)
+  after_a_radian = vec2(1.0.sin() * right * east, 1.0.cos())
+  expect is_close(turned.pose().facing, after_a_radian)
+  expect is_close(dragged.pose().facing, after_a_radian)
+
+  sent.head_for(vec2(right, 1.0))
+  run(edit sent, 3.0)
+  expect (sent.pose().position - start - vec2(right * east, 1.0)).length() < 0.12
+}
+
 test "steering or dragging calls off an errand" {
   var visit = Visit(levels[0])
   visit.head_for(vec2(0.0, 3.0))

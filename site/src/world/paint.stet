@@ -18,11 +18,17 @@ pub table Pigment | title: Str | color: Literal {
 pub data Splash { key pigment: Pigment, position: Point, spread: F64 = 0.0 }
 
 pub type Paint { pub readonly splashes: List<Splash>, pub readonly next: Pigment }
+  claim every later in 0..@splashes.size {
+    every earlier in 0..later { @splashes[earlier].pigment != @splashes[later].pigment }
+  }
 
 pub fn Paint.new() -> Paint { Paint { splashes: [], next: :pink } }
 
 // Once every color has been used, the oldest splash dries up to make room.
 pub fn Paint.spill(edit self, position: Point) {
+  spec kept = (old @splashes).filter(splash => splash.pigment != old @next)
+  claim identical(@splashes, kept + [Splash { pigment: old @next, position }])
+
   pigment = @next
   @splashes.retain(splash => splash.pigment != pigment)
   @splashes.push(Splash { pigment, position })

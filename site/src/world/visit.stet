@@ -107,6 +107,9 @@ fn approach(value: F64, goal: F64, most: F64) -> F64 { goal.clamp(value - most, 
 
 // The paint flies straight ahead, through any seam in its way.
 pub fn Visit.throw_paint(edit self) {
+  // It's the paint that crosses, so a throw never moves her or mirrors her.
+  claim identical(@visitor, old @visitor)
+
   var drop = copy @visitor
   slide(edit drop, vec2(0.0, throw_distance), body_radius, @level.obstacles_to_paint())
 

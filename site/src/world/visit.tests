@@ -109,6 +109,35 @@ test "paint lands ahead of her, or on the far side of a flipped seam, and she st
   expect is_close(visit.pose().position, vec2(-0.4, 1.5)) and not visit.pose().is_mirrored
 }
 
+// The seam is 2.5 m north of the center, and a throw is 2.2 m. So these would land 10 cm short of
+// it, and 10 cm beyond it.
+test "paint on a threshold runs into the room, on the side of the seam where it fell" {
+  (walk, landing) = each((1.4, vec2(-0.4, 2.03)), (1.6, vec2(0.4, -2.03)))
+  var visit = Visit(levels[2])
+  visit.nudge(0.0, walk)
+  visit.throw_paint()
+  expect (visit.paint.splashes[0].position - landing).length() < 0.001
+}
+
+test "wherever she throws it, a splash lies wholly on the floor" (moves: [(i8, i8); 5]) {
+  level = levels[each(0..levels.size)]
+  var visit = Visit(level)
+  for (turn, forward) in moves {
+    visit.nudge(F64(turn) / 40.0, F64(forward) / 25.0)
+    visit.throw_paint()
+  }
+
+  run(edit visit, 0.3)
+  expect visit.paint.splashes.map(splash => splash.spread) == [1.0; 5]
+  for splash in visit.paint.splashes {
+    for point in splash.outline() {
+      expect level.floor.edges.all(edge => edge.depth_of(point) > 0.1)
+    }
+
+    expect visit.obstacles.all(obstacle => obstacle.distance_to(splash.position) > 0.0)
+  }
+}
+
 test "paint passes the bars that stop her" {
   var visit = Visit(levels[5])
   visit.nudge(0.5, 5.0)

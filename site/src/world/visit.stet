@@ -42,6 +42,8 @@ pub fn Visit.new(level: Level) -> Visit {
 pub fn Visit.pose(self) -> Pose { @visitor.pose }
 
 pub fn Visit.advance(edit self, seconds: F64, steering: Steering) {
+  claim @visitor.route.starts_with((old @visitor).route)
+
   if steering != Steering {} { @errand = none }
   wanted = if @errand is none { steering } else { @follow_errand(seconds) }
   @motion = Steering {
@@ -59,6 +61,8 @@ pub fn Visit.advance(edit self, seconds: F64, steering: Steering) {
 
 // Turns and moves her at once, as a drag does.
 pub fn Visit.nudge(edit self, turn: F64, forward: F64) {
+  claim @visitor.route.starts_with((old @visitor).route)
+
   @errand = none
   @visitor.turn(turn)
   @walk(vec2(0.0, forward))

@@ -49,6 +49,23 @@ test "one flipped seam turns the lettering backward, and a second restores it" {
   expect differences(lettering(tab, 3.36), at_first) <= 2
 }
 
+fn sees_flame(tab: BrowserTab, x: F64, y: F64) -> Bool {
+  color = pixel(tab, x, y)
+  color.r > 240 and color.g > 215 and color.g > color.b + 30
+}
+
+// Her mirror image stands at x = 535, and the copy beyond that one at x = 470.
+test "beyond one flip her lantern is in the left hand, and beyond two the right, on every lap" {
+  set_time_limit(120s)
+  tab = open_room(3)
+  for lap in 0..2 {
+    if lap > 0 { hold(tab, "up", 2200ms) }
+    expect sees_flame(tab, 844.0, 670.0)
+    expect sees_flame(tab, 499.0, 398.0) and not sees_flame(tab, 571.0, 398.0)
+    expect sees_flame(tab, 486.0, 369.0) and not sees_flame(tab, 453.0, 369.0)
+  }
+}
+
 test "a click on a doorway walks her through it, and entering again starts her over" {
   tab = open_room(3)
   tab.click(room_view())

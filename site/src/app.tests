@@ -49,6 +49,14 @@ test "one flipped seam turns the lettering backward, and a second restores it" {
   expect differences(lettering(tab, 3.36), at_first) <= 2
 }
 
+// The test above would pass if all lettering began backward. This row crosses the sign's word LEFT
+// below its middle, where the E and the F have only their stems.
+test "before any flip, a sign reads forward" {
+  tab = open_room(3)
+  is_inked = [731.0, 741.0, 754.0, 764.0].map(x => pixel(tab, x, 451.0).g < 140)
+  expect is_inked == [true, false, true, false]
+}
+
 fn sees_flame(tab: BrowserTab, x: F64, y: F64) -> Bool {
   color = pixel(tab, x, y)
   color.r > 240 and color.g > 215 and color.g > color.b + 30

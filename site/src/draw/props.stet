@@ -58,13 +58,17 @@ fn urn(sprite: Sprite) {
   for x in [-0.19, -0.1, 0.0, 0.1, 0.19] { sprite.disc(vec2(x, 0.51), 0.024, porcelain) }
 }
 
-// A sign has the same words on both of its sides.
 fn paint_sign(stage: Stage, position: Point, words: Str, facing: Point) {
   paint_sprite(stage, position, sprite => {
     sprite.turned_shape(ground, [(0.02, 0.9), (0.02, 0.05), (0.13, 0.0), (0.0, -0.02)], iron)
   })
 
-  is_in_front = (stage.eye.position - position).dot(facing) > 0.0
-  board = Board { position, height: 0.95, facing: if is_in_front { facing } else { -facing } }
+  board = sign_board(position, facing, stage.eye.position)
   paint_board(stage.without_gloom(), board, words.split(' ').list().map(word => Text(word)), 0.16)
+}
+
+// A sign has the same words on both of its sides.
+fn sign_board(position: Point, facing: Point, reader: Point) -> Board {
+  is_in_front = (reader - position).dot(facing) > 0.0
+  Board { position, height: 0.95, facing: if is_in_front { facing } else { -facing } }
 }

@@ -1,6 +1,6 @@
 // Paints a wall's face, and the tunnel through it.
 import browser
-import ../rules/floor { Point }
+import ../rules/floor { Edge, Point }
 import ../world/masonry { thickness }
 import ./figure { iron }
 import ./lettering { Board, paint_board }
@@ -40,14 +40,12 @@ pub fn paint_face(wall: WallShape, stage: Stage) {
   depth = stage.depth_of(wall.facade.edge.middle)
   for panel in wall.face { stage.fill(panel.outline, panel.color, depth) }
   if wall.name is some(name) {
-    edge = wall.facade.edge
-    paint_board(
-      stage,
-      Board { position: edge.at(0.0, thickness), height: 2.92, facing: edge.inward() },
-      [name],
-      0.27,
-    )
+    paint_board(stage, name_plate(wall.facade.edge), [name], 0.27)
   }
+}
+
+fn name_plate(edge: Edge) -> Board {
+  Board { position: edge.at(0.0, thickness), height: 2.92, facing: edge.inward() }
 }
 
 // A gate stands on the seam itself. Its bars are low, so that she can see over them.

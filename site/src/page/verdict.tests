@@ -76,6 +76,13 @@ test "a wrong answer is shown beside the real view through that doorway" {
   expect tab.texts(css("figcaption")) == ["Fern in the room", "Fern in your model"]
   expect has_coat_at(tab, real, 213.0) and not has_coat_at(tab, modeled, 213.0)
   expect has_coat_at(tab, modeled, 180.0) and not has_coat_at(tab, real, 180.0)
+
+  // Through Fern, the far wall is Fern again. Through Rose, it would be pink.
+  for postcard in [real, modeled] {
+    scale = tab.bounding_box(postcard).width / 360.0
+    far_wall = tab.color_at(postcard, 112.0 * scale, 115.0 * scale)
+    expect far_wall.g > far_wall.r
+  }
 }
 
 test "the doorway that's shown is one that she got wrong, even between two that she got right" {

@@ -123,7 +123,7 @@ test "when she waves, her own sleeve comes up, and so does her mirror image's ot
   tab = open_room(3)
   sleeves = [(105.0, 690.0), (563.0, 350.0)]
   expect not sleeves.any(((x, y)) => sees_coat(tab, x, y))
-  tab.click("Wave")
+  if each(true, false) { tab.press("e") } else { tab.click("Wave") }
   wait(600ms)
   expect sleeves.all(((x, y)) => sees_coat(tab, x, y))
   wait(2s)

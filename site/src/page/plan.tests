@@ -1,5 +1,5 @@
 import test_tabs { css, wait }
-import ../player { enter, hold, open_room, tape }
+import ../player { enter, hold, open_room, room_view, tape }
 
 with test_tabs
 
@@ -44,6 +44,26 @@ test "once she's mirrored, a step to her own right goes left on the plan" {
   hold(tab, "up", 2200ms)
   hold(tab, "d", 500ms)
   expect tab.attribute(css(".you"), "transform") == "translate(-33.6 51.1) rotate(-90)"
+}
+
+// A drag down the whole view is 5 m, so this one is a meter.
+test "dragging down walks her forward" {
+  tab = open_room(3)
+  tab.point_at(room_view(), 470.0, 300.0)
+  tab.pointer_down()
+  tab.point_at(room_view(), 470.0, 448.0)
+  tab.pointer_up()
+  expect tab.attribute(css(".you"), "transform") == "translate(-17.9 9) rotate(-90)"
+}
+
+// That pixel is half a meter to the left for each meter ahead, which is a turn of 27 degrees.
+test "a click to her left sends her to her left" {
+  tab = open_room(3)
+  tab.point_at(room_view(), 265.0, 600.0)
+  tab.pointer_down()
+  tab.pointer_up()
+  wait(1s)
+  expect tab.attribute(css(".you"), "transform")?.ends_with("rotate(-117)") == true
 }
 
 test "a ribbon's sides run straight until it's flipped, and then they cross" {

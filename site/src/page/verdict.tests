@@ -53,6 +53,25 @@ test "unfolded, the paper has the walls where the plan does, and the verdict sta
   expect marks(tab) == ["Wrong"]
 }
 
+test "a drag turns the model on its stand" {
+  set_time_limit(120s)
+  tab = open_room(3)
+  tab.set_reduced_motion(true)
+  tape(tab, "Rose", "Fern")
+  tab.click("Fold the paper model")
+  tab.type("Folding", "0")
+
+  // This is half a turn, which brings the pink south wall to the top.
+  tab.point_at(css("#model"), 150.0, 300.0)
+  tab.pointer_down()
+  tab.point_at(css("#model"), 464.0, 300.0)
+  tab.pointer_up()
+  wait(200ms)
+  (top, bottom) =
+    (tab.color_at(css("#model"), 328.0, 190.0), tab.color_at(css("#model"), 328.0, 400.0))
+  expect top.r > top.g and bottom.g > bottom.r
+}
+
 test "opening the model stops her, even if a key is still down" {
   tab = open_room(3)
   tape(tab, "Rose", "Fern")

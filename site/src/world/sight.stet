@@ -32,24 +32,21 @@ pub fn glimpses(floor: Floor, eye: Pose, span: Span, reach: F64) -> List<Glimpse
   facades = facades_of(floor)
   var found: List<Glimpse> = [Glimpse { eye, span, route: [] }], next = 0
   while next < found.size < most_glimpses {
-    invariant found.size > 0 and found[0].is_own_room(eye, span)
+    // Every doorway of the glimpses before `next` has been looked through.
+    invariant every done in 0..next { found[done].is_followed_in(found, facades, reach) }
     invariant every later in 1..found.size {
       any earlier in 0..later { found[later].is_beyond(found[earlier], floor) }
     }
 
-    invariant every done in 0..next { found[done].is_followed_in(found, facades, reach) }
     invariant every seen in found { seen.obeys_flips(floor, eye) }
 
     near = copy found[next]
     next += 1
     for wall, facade in facades {
-      invariant found.size > 0 and found[0].is_own_room(eye, span)
-      invariant 0 < next <= found.size and identical(near, found[next - 1])
       invariant every later in 1..found.size {
         any earlier in 0..later { found[later].is_beyond(found[earlier], floor) }
       }
 
-      invariant every done in 0..next - 1 { found[done].is_followed_in(found, facades, reach) }
       invariant near.is_followed_in(found, facades[..wall], reach)
       invariant every seen in found { seen.obeys_flips(floor, eye) }
 

@@ -59,3 +59,13 @@ test "each room keeps its own tapes and flips" {
   enter(tab, 9)
   expect rows(tab)[0] == "A Wall 8 to Wall 2 Flip" and tab.is_checked("Flip tape A")
 }
+
+test "tapes and flips outlast a reload" {
+  tab = open_room(1)
+  tab.click("Use tape C next")
+  tape(tab, "Plum", "Rose")
+  tab.click("Flip tape C")
+  tab.reload()
+  expect rows(tab) == ["A Not used yet", "B Not used yet", "C Plum to Rose Flip"]
+  expect tab.is_checked("Flip tape C")
+}

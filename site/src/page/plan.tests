@@ -100,3 +100,13 @@ test "the wall that she starts out facing is at the top, and the one to her righ
   expect tab.bounding_box("Fern").y < tab.bounding_box("Rose").y
   expect tab.bounding_box("Gold").x > tab.bounding_box("Plum").x
 }
+
+test "paint stays in its own room while she looks into another" {
+  tab = open_room(3)
+  tab.press("f")
+  enter(tab, 2)
+  expect tab.count(css(".splash")) == 0
+  enter(tab, 3)
+  expect tab.count(css(".splash")) == 1
+  expect tab.attribute(css(".splash"), "transform") == "translate(-17.9 -44.8)"
+}

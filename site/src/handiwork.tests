@@ -1,0 +1,60 @@
+// Nothing that she makes in the page is lost, unless she takes it away herself.
+import test_tabs { BrowserTab, css }
+import ./player { enter, open_room, tape }
+
+with test_tabs
+
+// The second and fourth rooms have these same walls, so a tape would fit in the wrong one.
+const wall_names = ["Rose", "Gold", "Fern", "Plum"]
+
+type WallIndex = Int where 0 <= it < 4
+type Making = stick(WallIndex, WallIndex) | flip | peel | throw | start_over
+type Leaving = change_room | enter_again | reload | change_tab
+
+// All that the page shows of what she has made in this room.
+fn handiwork(tab: BrowserTab) -> List<Text?> {
+  var shown = tab.texts(css(".notebook li")).map(row => some(row))
+  shown.push(tab.attribute(css(".drop"), "style"))
+  for place in 1..=tab.count(css(".ribbon")) {
+    shown.push(tab.attribute(css(".ribbon:nth-of-type({place})"), "d"))
+  }
+
+  for place in 1..=tab.count(css(".splash")) {
+    splash = css(".splash:nth-of-type({place})")
+    shown.extend([tab.attribute(splash, "fill"), tab.attribute(splash, "transform")])
+  }
+
+  shown
+}
+
+fn make(tab: BrowserTab, making: Making) {
+  match making {
+    :stick(one, other) => tape(tab, wall_names[one], wall_names[other])
+    :flip => if tab.is_visible("Flip tape A") { tab.click("Flip tape A") }
+    :peel => if tab.is_visible("Peel off tape A") { tab.click("Peel off tape A") }
+    :throw => tab.press("f")
+    :start_over => tab.click("Start over")
+  }
+}
+
+test "however she comes back to a room, its tapes and paint are as she left them" (
+  rounds: [(Making, Making, Leaving); 4],
+) {
+  set_time_limit(120s)
+  tabs = [open_room(4), open_room(2)]
+  var left = [handiwork(tabs[0]), handiwork(tabs[1])], tab = 0, room = 0
+  for (first, second, leaving) in rounds {
+    make(tabs[tab], first)
+    make(tabs[tab], second)
+    left[room] = handiwork(tabs[tab])
+    match leaving {
+      :change_room => room = 1 - room
+      :enter_again => {}
+      :reload => tabs[tab].reload()
+      :change_tab => tab = 1 - tab
+    }
+
+    enter(tabs[tab], [4, 2][room])
+    expect handiwork(tabs[tab]) == left[room]
+  }
+}

@@ -10,10 +10,11 @@ import ./page/notebook { Notebook }
 import ./page/progress
 import ./page/room_view { RoomView }
 import ./page/verdict { Verdict }
+import ./rules/answer { Answer }
 import ./world/levels { levels }
 
-// No handler or task can save a room as solved without showing a right answer for it.
-claim never uses Storage.set except [progress.mark_solved]
+// A handler can save a room as solved only by mark_solved, which has to be shown a right answer.
+claim never uses Storage.set except [progress.mark_solved, answers.revise]
 
 type Command = throw_paint | wave | drop_pick
 
@@ -24,8 +25,10 @@ const commands = [
 ]
 
 var shows_help = false
-var shows_model = false
 var listener = shortcuts.Listener()
+
+// The answer whose model is open. It's a copy, since another tab may change the tapes meanwhile.
+var folded: Answer? = none
 
 fn press(event: KeyEvent) {
   keys.press(event)
@@ -43,7 +46,7 @@ fn run(command: Command) {
 fn go_to_room(index: Int) {
   answers.drop_pick()
   game.enter(index)
-  @shows_model = false
+  @folded = none
 }
 
 fn fold() {
@@ -53,7 +56,7 @@ fn fold() {
     progress.mark_solved(game.level_index, answers.answer)
   }
 
-  @shows_model = true
+  @folded = answers.answer
 }
 
 fn open_help() {
@@ -82,13 +85,13 @@ view Page() {
     if @shows_help {
       <Help on.close={@shows_help = false}><shortcuts.Sheet commands={commands}/></Help>
     }
-    if @shows_model and answers.answer.as_room() is some(model) {
+    if @folded is some(answer) and answer.as_room() is some(model) {
       <Verdict
         level={game.level}
-        answer={answers.answer}
+        answer={answer}
         model={model}
         next_room={progress.unsolved_from(game.level_index)}
-        on.close={@shows_model = false}
+        on.close={@folded = none}
         on.go={go_to_room(value)}
       />
     }

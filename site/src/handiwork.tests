@@ -57,4 +57,7 @@ test "however she comes back to a room, its tapes and paint are as she left them
     enter(tabs[tab], [4, 2][room])
     expect handiwork(tabs[tab]) == left[room]
   }
+
+  // She never folded, so saving her work can't have solved a room.
+  expect tabs[tab].stored(:local, "progress") is none
 }

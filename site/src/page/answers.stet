@@ -1,10 +1,14 @@
-// The answer that she's working on in each room.
+// The answer that she's working on in each room. The browser keeps these between visits.
+import json { Json }
+import storage
 import ../rules/answer { Answer, Label, Tape }
 import ../rules/room { Seam }
-import ../world/levels { levels }
 import ./game
 
-var answers = levels.map(level => Answer(level.floor.room.walls))
+data SavedTapes { rooms: Map<Int, List<Tape>> = Map() }
+SavedTapes is Json
+
+live saved = storage.slot("tapes", SavedTapes {})
 
 // The first wall of a pair, while she's choosing the second.
 pub var picked_wall: Int? = none
@@ -15,7 +19,10 @@ pub var misfit_wall: Int? = none
 // The tape that she has asked to use next.
 pub var chosen_label: Label? = none
 
-pub live answer = @answers[game.level_index]
+pub live answer = Answer.restored(
+  game.level.floor.room.walls,
+  (@saved.value.rooms.get(game.level_index) else []).filter(tape => @labels.has(tape.label)),
+)
 
 // A room has one tape for each of its seams.
 pub live labels = List.filled_by(game.level.floor.room.seams.size, index => Label.all[index])
@@ -26,12 +33,9 @@ pub fn pick(wall: Int) {
     return
   }
 
+  if wall == first { return drop_pick() }
   tape = Tape { label: label_for(first, wall), seam: Seam { first, second: wall } }
-  if wall == first or @answers[game.level_index].stick(tape) {
-    drop_pick()
-  } else {
-    @misfit_wall = wall
-  }
+  if revise(draft => draft.stick(tape)) { drop_pick() } else { @misfit_wall = wall }
 }
 
 // Unless she has chosen one, it's the first tape that will be free once these two walls are bare.
@@ -51,8 +55,17 @@ pub fn choose(label: Label) {
   @chosen_label = if @chosen_label == label { none } else { label }
 }
 
-pub fn peel(label: Label) { @answers[game.level_index].peel(label) }
+pub fn peel(label: Label) { revise(draft => draft.peel(label)) }
 
 pub fn set_flipped(label: Label, is_flipped: Bool) {
-  @answers[game.level_index].set_flipped(label, is_flipped)
+  revise(draft => draft.set_flipped(label, is_flipped))
+}
+
+// Changes this room's answer, and saves it.
+pub fn revise<Outcome>(change: fn(edit Answer) -> Outcome) -> Outcome {
+  var draft = copy @answer
+  outcome = change(edit draft)
+  room = game.level_index
+  @saved.change(it => it.rooms[room] = copy draft.tapes)
+  outcome
 }

@@ -1,3 +1,4 @@
+import json
 import test_tabs { BrowserTab, css }
 import ../player { enter, open_room, tape }
 
@@ -68,4 +69,29 @@ test "tapes and flips outlast a reload" {
   tab.reload()
   expect rows(tab) == ["A Not used yet", "B Not used yet", "C Plum to Rose Flip"]
   expect tab.is_checked("Flip tape C")
+}
+
+// The first room has three tapes, and its walls 0 and 1 differ in length.
+test "saved tapes that break the room's rules are left off, and the others stay" {
+  tab = open_room(1)
+  tapes = [("a", 0, 99), ("b", 2, 5), ("c", 0, 1), ("d", 0, 3)].map(
+    ((label, first, second)) => json.fill(
+      `{"label":?,"seam":{"first":?,"second":?}}`,
+      label,
+      first,
+      second,
+    )
+  )
+
+  tab.store(:local, "tapes", `{"rooms":[[0,[` + tapes.join(",") + "]]]}")
+  expect rows(tab) == ["A Not used yet", "B Fern to Blue Flip", "C Not used yet"]
+}
+
+test "she can go on taping when the browser has no room to save" {
+  tab = open_room(2)
+  tab.set_storage_full(true)
+  tape(tab, "Rose", "Fern")
+  tape(tab, "Gold", "Plum")
+  expect rows(tab) == ["A Rose to Fern Flip", "B Gold to Plum Flip"]
+  expect tab.is_visible("Your changes couldn't be saved on this device.")
 }

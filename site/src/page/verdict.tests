@@ -130,3 +130,12 @@ test "the right answer to the third room ends as a band, with a hole in the midd
   opacities = [150.0, 328.0, 506.0].map(x => tab.color_at(css("#model"), x, 290.0).a)
   expect opacities == [255, 0, 255]
 }
+
+test "the verdict is on the answer that she folded, even if another tab changes the tapes" {
+  set_time_limit(120s)
+  (tab, other) = (open_room(3), open_room(3))
+  tape(tab, "Rose", "Fern")
+  fold_at_once(tab)
+  other.click(each("Flip tape A", "Peel off tape A"))
+  expect marks(tab) == ["Wrong"] and headline(tab) == "That's some other room."
+}

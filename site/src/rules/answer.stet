@@ -1,4 +1,5 @@
 // The player's answer is a few labeled tapes, each of which joins two walls on her plan.
+import json { Json }
 import ./room { Exit, Room, Seam, Wall }
 
 // The largest room has four seams.
@@ -10,6 +11,7 @@ pub table Label | letter: Str | color: Literal {
 }
 
 pub data Tape { key label: Label, seam: Seam }
+pub Tape is Json
 
 // An answer may be unfinished or wrong, but it never breaks the rules of a room.
 pub type Answer { pub readonly walls: List<Wall>, pub readonly tapes: List<Tape> }
@@ -48,6 +50,27 @@ pub fn Answer.stick(edit self, tape: Tape) -> Bool {
   @tapes.retain(other => other.is_apart_from(tape))
   @tapes.push(tape)
   true
+}
+
+// Saved tapes may have been changed by hand, so any that breaks a rule is left off.
+pub fn Answer.restored(walls: [Wall], tapes: [Tape]) -> Answer {
+  claim result.walls == walls
+
+  // Any answer that she could have made comes back whole.
+  claim every made: Answer {
+    if made.walls == walls and made.tapes == tapes { result.tapes == tapes }
+  }
+
+  var answer = Answer(walls)
+  for at, tape in tapes {
+    invariant every made: Answer {
+      if made.walls == walls and made.tapes == tapes { answer.tapes == tapes[..at] }
+    }
+
+    _ = answer.stick(tape)
+  }
+
+  answer
 }
 
 pub fn Answer.peel(edit self, label: Label) {

@@ -1,4 +1,5 @@
 // A room is a ring of walls, and the seams that join its open walls in pairs.
+import json { Json }
 
 // A wall's length is a whole number of centimeters, so that two can be compared exactly. Its
 // direction is in degrees counterclockwise from east, and the room lies on its left.
@@ -7,6 +8,7 @@ pub data Wall { length: Int, direction: Int, is_open: Bool = true }
 // Whoever walks into one of these two walls comes out of the other, and is mirrored if the seam is
 // flipped. Any turn follows from where the walls stand, so it needs no field.
 pub data Seam { first: Int, second: Int, is_flipped: Bool = false }
+pub Seam is Json
 
 // A seam, as it's seen from one of its walls.
 pub data Exit { partner: Int, is_flipped: Bool }

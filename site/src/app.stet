@@ -14,7 +14,7 @@ import ./rules/answer { Answer }
 import ./world/levels { levels }
 
 // A handler can save a room as solved only by mark_solved, which has to be shown a right answer.
-claim never uses Storage.set except [progress.mark_solved, answers.revise]
+claim never uses Storage.set except [progress.mark_solved, answers.revise, game.save_paint]
 
 type Command = throw_paint | wave | drop_pick
 
@@ -110,7 +110,7 @@ view Actions() {
     <button
       aria-label="Start over"
       data-tip="Go back to the start, and wash off the paint"
-      on.click={game.enter(game.level_index)}
+      on.click={game.start_over()}
     >
       <Icon name={icons.rotate_ccw}/>
     </button>

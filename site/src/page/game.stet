@@ -1,12 +1,21 @@
-// Which room she's in, and what she's doing there.
+// Which room she's in, and what she's doing there. The browser keeps her paint between visits.
+import json { Json }
+import storage
 import ../draw/scenery { Scenery }
 import ../rules/floor { Point }
 import ../world/levels { levels }
+import ../world/paint { Paint, Pigment, Splash }
 import ../world/visit { Steering, Visit }
 import ./progress
 
+data SavedSplash { pigment: Pigment, x: F64, y: F64 }
+data SavedPaint { rooms: Map<Int, List<SavedSplash>> = Map() }
+SavedPaint is Json
+
+live saved = storage.slot("paint", SavedPaint {}, on.outside_change: take_in_saved_paint())
+
 pub var level_index = progress.unsolved_from(0) else 0
-pub var visit = Visit(levels[@level_index])
+pub var visit = Visit(levels[@level_index], paint: saved_paint(@level_index))
 
 // Whether she has found out how to get about.
 pub var has_moved = false
@@ -16,7 +25,12 @@ pub live scenery = Scenery(@level)
 
 pub fn enter(index: Int) {
   @level_index = index
-  @visit = Visit(levels[index])
+  @visit = Visit(levels[index], paint: saved_paint(index))
+}
+
+pub fn start_over() {
+  @visit = Visit(@level)
+  save_paint()
 }
 
 pub fn advance(seconds: F64, steering: Steering) {
@@ -27,4 +41,29 @@ pub fn advance(seconds: F64, steering: Steering) {
 pub fn nudge(turn: F64, forward: F64) { @visit.nudge(turn, forward) }
 pub fn head_for(place: Point) { @visit.head_for(place) }
 pub fn wave() { @visit.wave() }
-pub fn throw_paint() { @visit.throw_paint() }
+
+pub fn throw_paint() {
+  @visit.throw_paint()
+  save_paint()
+}
+
+pub fn save_paint() {
+  room = @level_index
+  splashes = @visit.paint.splashes.map(splash => {
+    Point { x, y } = splash.position
+    SavedSplash { pigment: splash.pigment, x, y }
+  })
+
+  @saved.change(it => it.rooms[room] = copy splashes)
+}
+
+fn saved_paint(room: Int) -> Paint {
+  splashes = @saved.value.rooms.get(room) else return Paint()
+  Paint.restored(splashes.map(splash => {
+    SavedSplash { pigment, x, y } = splash
+    Splash { pigment, position: Point { x, y } }
+  }))
+}
+
+// Without this, her next throw would save over what she threw in another tab.
+fn take_in_saved_paint() { @visit.paint = saved_paint(@level_index) }

@@ -110,3 +110,11 @@ test "paint stays in its own room while she looks into another" {
   expect tab.count(css(".splash")) == 1
   expect tab.attribute(css(".splash"), "transform") == "translate(-17.9 -44.8)"
 }
+
+test "two tabs that throw paint in one room keep each other's" {
+  set_time_limit(120s)
+  (one, other) = (open_room(1), open_room(1))
+  for tab in [one, other, one] { tab.press("f") }
+  other.reload()
+  expect one.count(css(".splash")) == 3 and other.count(css(".splash")) == 3
+}

@@ -24,6 +24,18 @@ pub type Paint { pub readonly splashes: List<Splash>, pub readonly next: Pigment
 
 pub fn Paint.new() -> Paint { Paint { splashes: [], next: :pink } }
 
+// Puts back splashes that were saved, the oldest first. They have finished spreading.
+pub fn Paint.restored(splashes: [Splash]) -> Paint {
+  var paint = Paint()
+  for splash in splashes {
+    paint.next = splash.pigment
+    paint.spill(splash.position)
+  }
+
+  paint.advance(spreading_seconds)
+  paint
+}
+
 // Once every color has been used, the oldest splash dries up to make room.
 pub fn Paint.spill(edit self, position: Point) {
   spec kept = (old @splashes).filter(splash => splash.pigment != old @next)

@@ -24,7 +24,7 @@ data Errand { turn: F64, distance: F64 }
 
 pub type Visit {
   pub readonly visitor: Visitor,
-  pub readonly paint: Paint = Paint(),
+  pub paint: Paint,
   level: Level,
   obstacles: List<Obstacle>,
   // This follows the player's steering a moment late, so that she starts and stops smoothly.
@@ -34,9 +34,9 @@ pub type Visit {
   wave_seconds_left: F64 = 0.0,
 }
 
-pub fn Visit.new(level: Level) -> Visit {
+pub fn Visit.new(level: Level, take paint: Paint = Paint()) -> Visit {
   visitor = Visitor(level.floor, level.start, vec2(0.0, 1.0))
-  Visit { visitor, level, obstacles: level.obstacles_to_walking() }
+  Visit { visitor, paint, level, obstacles: level.obstacles_to_walking() }
 }
 
 pub fn Visit.pose(self) -> Pose { @visitor.pose }

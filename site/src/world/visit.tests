@@ -153,3 +153,15 @@ test "a sixth throw takes the place of the first" {
   expect visit.paint.splashes.map(splash => splash.pigment)
     == [:cyan, :lime, :violet, :orange, :pink]
 }
+
+test "restored paint is as it was once it had spread, down to which color comes next" {
+  var visit = Visit(levels[0])
+  for _ in 0..each(0..12) {
+    visit.nudge(1.0, 0.5)
+    visit.throw_paint()
+  }
+
+  restored = Paint.restored(visit.paint.splashes)
+  run(edit visit, 0.3)
+  expect restored == visit.paint
+}

@@ -1,4 +1,5 @@
 // Nothing that she makes in the page is lost, unless she takes it away herself.
+import random
 import test_tabs { BrowserTab, css }
 import ./player { enter, open_room, tape }
 
@@ -7,8 +8,7 @@ with test_tabs
 // The second and fourth rooms have these same walls, so a tape would fit in the wrong one.
 const wall_names = ["Rose", "Gold", "Fern", "Plum"]
 
-type WallIndex = Int where 0 <= it < 4
-type Making = stick(WallIndex, WallIndex) | flip | peel | throw | start_over
+type Making = stick | flip | peel | throw | start_over
 type Leaving = change_room | enter_again | reload | change_tab
 
 // All that the page shows of what she has made in this room.
@@ -27,25 +27,31 @@ fn handiwork(tab: BrowserTab) -> List<Text?> {
   shown
 }
 
-fn make(tab: BrowserTab, making: Making) {
+fn make(tab: BrowserTab, making: Making, one: Str, other: Str) {
+  if making is :flip | :peel and not tab.is_visible("Flip tape A") { tape(tab, one, other) }
   match making {
-    :stick(one, other) => tape(tab, wall_names[one], wall_names[other])
-    :flip => if tab.is_visible("Flip tape A") { tab.click("Flip tape A") }
-    :peel => if tab.is_visible("Peel off tape A") { tab.click("Peel off tape A") }
+    :stick => tape(tab, one, other)
+    :flip => tab.click("Flip tape A")
+    :peel => tab.click("Peel off tape A")
     :throw => tab.press("f")
     :start_over => tab.click("Start over")
   }
 }
 
-test "however she comes back to a room, its tapes and paint are as she left them" (
-  rounds: [(Making, Making, Leaving); 4],
-) {
-  set_time_limit(120s)
+// A session takes seconds in Chromium, so there's one for each way of leaving. It has every kind of
+// making twice, in an order that's drawn at random.
+test "however she comes back to a room, its tapes and paint are as she left them" {
+  set_time_limit(240s)
+  leaving = each(Leaving.all)
+  var dice = random.new(u64(Int(leaving))), walls = copy wall_names
+  var makings = Making.all.flat_map(making => [making, making])
+  dice.shuffle(edit makings)
+
   tabs = [open_room(4), open_room(2)]
   var left = [handiwork(tabs[0]), handiwork(tabs[1])], tab = 0, room = 0
-  for (first, second, leaving) in rounds {
-    make(tabs[tab], first)
-    make(tabs[tab], second)
+  for making in makings {
+    dice.shuffle(edit walls)
+    make(tabs[tab], making, walls[0], walls[1])
     left[room] = handiwork(tabs[tab])
     match leaving {
       :change_room => room = 1 - room

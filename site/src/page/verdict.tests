@@ -53,13 +53,20 @@ test "unfolded, the paper has the walls where the plan does, and the verdict sta
   expect marks(tab) == ["Wrong"]
 }
 
-test "a drag turns the model on its stand" {
-  set_time_limit(120s)
+// The third room's model, lying flat and still.
+fn open_flat_model() -> BrowserTab {
   tab = open_room(3)
   tab.set_reduced_motion(true)
   tape(tab, "Rose", "Fern")
   tab.click("Fold the paper model")
   tab.type("Folding", "0")
+  wait(200ms)
+  tab
+}
+
+test "a drag turns the model on its stand" {
+  set_time_limit(120s)
+  tab = open_flat_model()
 
   // This is half a turn, which brings the pink south wall to the top.
   tab.point_at(css("#model"), 150.0, 300.0)
@@ -70,6 +77,19 @@ test "a drag turns the model on its stand" {
   (top, bottom) =
     (tab.color_at(css("#model"), 328.0, 190.0), tab.color_at(css("#model"), 328.0, 400.0))
   expect top.r > top.g and bottom.g > bottom.r
+}
+
+test "the keyboard can turn the model over, to see its underside" {
+  set_time_limit(120s)
+  tab = open_flat_model()
+  top = tab.color_at(css("#model"), 328.0, 400.0)
+
+  // The model comes just before the slider.
+  tab.press_in("Folding", "shift+tab")
+  for _ in 0..8 { tab.press("up") }
+  wait(200ms)
+  underside = tab.color_at(css("#model"), 328.0, 190.0)
+  expect underside.r > underside.g and underside.g < top.g - 30
 }
 
 test "opening the model stops her, even if a key is still down" {

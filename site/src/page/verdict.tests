@@ -1,4 +1,4 @@
-import test_tabs { BrowserTab, css, wait }
+import test_tabs { BrowserTab, TestColor, css, wait }
 import ../player { fold_at_once, open_room, tape }
 
 with test_tabs
@@ -90,6 +90,29 @@ test "the keyboard can turn the model over, to see its underside" {
   wait(200ms)
   underside = tab.color_at(css("#model"), 328.0, 190.0)
   expect underside.r > underside.g and underside.g < top.g - 30
+}
+
+fn model_colors(tab: BrowserTab) -> List<TestColor> {
+  wait(200ms)
+  [200.0, 328.0, 456.0].flat_map(x => [190.0, 400.0].map(y => tab.color_at(css("#model"), x, y)))
+}
+
+test "whichever way a drag turns the model, an arrow key turns it back" {
+  set_time_limit(120s)
+  tab = open_flat_model()
+  at_first = model_colors(tab)
+  for (key, x, y) in [
+    ("left", 400.0, 300.0), ("right", 200.0, 300.0), ("up", 300.0, 400.0), ("down", 300.0, 200.0),
+  ] {
+    tab.point_at(css("#model"), 300.0, 300.0)
+    tab.pointer_down()
+    tab.point_at(css("#model"), x, y)
+    tab.pointer_up()
+    expect model_colors(tab) != at_first
+    tab.press_in("Folding", "shift+tab")
+    for _ in 0..4 { tab.press(key) }
+    expect model_colors(tab) == at_first
+  }
 }
 
 test "opening the model stops her, even if a key is still down" {

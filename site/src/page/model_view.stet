@@ -1,5 +1,5 @@
-// The canvas on which the paper model folds itself. It can be turned by hand, and folded and
-// unfolded with a slider.
+// The canvas on which the paper model folds itself. A drag or the arrow keys turn it, and a slider
+// folds and unfolds it.
 import browser
 import vectors { vec2 }
 import extra/gestures
@@ -14,6 +14,7 @@ import ./frames { Frame, animate }
 const seconds_per_seam = 2.6
 const radians_per_second = 0.3
 const radians_per_pixel = 0.01
+const pixels_per_ten_presses = 250.0
 
 fn paper_for(level: Level, answer: Answer) -> Paper {
   tints = List.filled_by(level.floor.edges.size, wall => {
@@ -57,17 +58,30 @@ pub view ModelView(level: Level, answer: Answer, edit seams_shut: Int) {
 
   fn drag(event: PointerEvent) {
     motion = @pointers.move(event) else return
+    turn(motion.dx, motion.dy)
+  }
+
+  // A key's motion is for scrolling a picture, which moves it against the arrow.
+  fn press(event: KeyEvent) {
+    motion = gestures.key(event, pixels_per_ten_presses, pixels_per_ten_presses) else return
+    event.prevent_default()
+    turn(-motion.dx, -motion.dy)
+  }
+
+  fn turn(pixels_right: F64, pixels_down: F64) {
     @is_spinning = false
-    @tilt.turn += motion.dx * radians_per_pixel
-    @tilt.elevation += motion.dy * radians_per_pixel
+    @tilt.turn += pixels_right * radians_per_pixel
+    @tilt.elevation += pixels_down * radians_per_pixel
   }
 
   <div class="stand">
     <canvas
       id="model"
       role="img"
-      aria-label="A paper model of the floor, with your tapes on it"
+      aria-label="A paper model of the floor, with your tapes on it. The arrow keys turn it."
+      tabindex="0"
       on.mount={await animate(element, frame => play(frame))}
+      on.keydown={press(event)}
       on.pointerdown={if event.button == 0 { @pointers.press(event) }}
       on.pointermove={drag(event)}
       on.pointerup={@pointers.lift(event)}

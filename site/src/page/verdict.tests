@@ -59,6 +59,9 @@ fn open_flat_model() -> BrowserTab {
   tab.set_reduced_motion(true)
   tape(tab, "Rose", "Fern")
   tab.click("Fold the paper model")
+
+  // Setting the slider to where it already is wouldn't stop the folding.
+  wait(300ms)
   tab.type("Folding", "0")
   wait(200ms)
   tab

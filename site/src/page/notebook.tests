@@ -95,3 +95,14 @@ test "she can go on taping when the browser has no room to save" {
   expect rows(tab) == ["A Rose to Fern Flip", "B Gold to Plum Flip"]
   expect tab.is_visible("Your changes couldn't be saved on this device.")
 }
+
+test "a key that's held a moment too long doesn't pick the second wall again" {
+  tab = open_room(2)
+  tab.press_in("Rose", "space")
+  tab.focus("Fern")
+  tab.key_down("space")
+  tab.key_repeat("space")
+  tab.key_up("space")
+  tape(tab, "Gold", "Plum")
+  expect rows(tab) == ["A Rose to Fern Flip", "B Gold to Plum Flip"]
+}

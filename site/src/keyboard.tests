@@ -1,0 +1,25 @@
+// What someone who has only a keyboard needs from every control.
+import test_tabs { css, open_tab }
+import ./player { enter, tape }
+
+with test_tabs
+
+// What the page shows after one long press on a control, in a browser of its own.
+fn after_holding(control: Str, key: Str, repeats: Int) -> (Text, Int) {
+  tab = open_tab("/", browser: "held {repeats}")
+  tab.set_frame_rate(2)
+  enter(tab, 3)
+  if control != "Use tape A next" { tape(tab, "Rose", "Fern") }
+  tab.focus(control)
+  tab.key_down(key)
+  for _ in 0..repeats { tab.key_repeat(key) }
+  tab.key_up(key)
+  (tab.screen(), tab.count(css(".splash")))
+}
+
+test "holding a key on a control does just what pressing it does" {
+  set_time_limit(120s)
+  control = each("Rose", "Use tape A next", "Flip tape A", "Throw paint")
+  key = each("enter", "space")
+  expect after_holding(control, key, 1) == after_holding(control, key, 0)
+}

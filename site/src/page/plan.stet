@@ -81,8 +81,8 @@ view PlanWall(wall: Int, edge: Edge) {
         aria-label={@name}
         aria-pressed={answers.picked_wall == wall}
         on.click={answers.pick(wall)}
-        on.keydown.enter={answers.pick(wall)}
-        on.keydown.space.prevent={answers.pick(wall)}
+        on.keydown.enter={if not event.repeat { answers.pick(wall) }}
+        on.keydown.space.prevent={if not event.repeat { answers.pick(wall) }}
       >
         <rect
           class="target"

@@ -1,6 +1,6 @@
 // What someone who has only a keyboard needs from every control.
-import test_tabs { css, open_tab }
-import ./player { enter, tape }
+import test_tabs { BrowserTab, css, open_tab }
+import ./player { enter, open_room, tape }
 
 with test_tabs
 
@@ -22,4 +22,19 @@ test "holding a key on a control does just what pressing it does" {
   control = each("Rose", "Use tape A next", "Flip tape A", "Throw paint")
   key = each("enter", "space")
   expect after_holding(control, key, 1) == after_holding(control, key, 0)
+}
+
+// The last room has the most tapes. The focus is left on its last wall.
+fn open_taped_orchard() -> BrowserTab {
+  tab = open_room(9)
+  for wall in 1..8 by 2 { tape(tab, "Wall {wall}", "Wall {wall + 1}") }
+  tab
+}
+
+test "on a small laptop, the button that folds doesn't hide the switch that has the focus" {
+  tab = open_taped_orchard()
+  tab.resize(1280, 600)
+  for _ in 0..5 { tab.press("tab") }
+  expect tab.is_focused("Flip tape C")
+  expect not tab.bounding_box("Flip tape C").overlaps(tab.bounding_box("Fold the paper model"))
 }

@@ -38,3 +38,20 @@ test "on a small laptop, the button that folds doesn't hide the switch that has 
   expect tab.is_focused("Flip tape C")
   expect not tab.bounding_box("Flip tape C").overlaps(tab.bounding_box("Fold the paper model"))
 }
+
+test "in a window of any height, Tab brings each of the notebook's controls into plain sight" {
+  set_time_limit(120s)
+  (width, height) = each((1280, 640), (1280, 560), (900, 440), (667, 320), (360, 640))
+  tab = open_taped_orchard()
+  tab.resize(width, height)
+  tab.focus("Start over")
+
+  // There are eight walls, and then a switch and a button for each of four tapes.
+  for _ in 0..16 {
+    tab.press("tab")
+    focused = tab.bounding_box(css(".notebook :focus"))
+    middle = focused.y + focused.height / 2.0
+    expect max(tab.bounding_box(css(".notebook")).y, 0.0) < middle < F64(height)
+    expect not focused.overlaps(tab.bounding_box("Fold the paper model"))
+  }
+}

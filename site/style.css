@@ -87,7 +87,8 @@
 .tapes .spare { flex: 1; align-self: stretch; color: #75687f; text-align: start }
 .tapes .spare[aria-pressed="true"] { background: none; color: var(--ink); font-weight: 600 }
 .tape-chip { display: grid; flex: none; place-items: center; width: 1.4rem; height: 1.4rem; border-radius: 50%; color: white; font-size: 0.75rem; font-weight: 700 }
-/* The main button stays in view when its panel has to scroll. */
+/* The main button stays in view when its panel has to scroll, and the focus is scrolled clear of it. */
+.notebook { scroll-padding-bottom: 3.75rem }
 .notebook > .primary { flex: none; margin-top: auto }
 .notebook > .primary:enabled { position: sticky; bottom: 0 }
 

@@ -158,6 +158,15 @@ test "keys do nothing while the help is open" {
   expect tab.count(css(".splash")) == 1
 }
 
+test "she doesn't walk on through a flipped seam while the help hides the room" {
+  tab = open_room(3)
+  tab.click(room_view())
+  tab.click("How to play")
+  wait(3s)
+  tab.click("Got it")
+  expect tab.name_of(room_view()) == "The room"
+}
+
 test "the page fits a phone" {
   tab = open_room(9)
   tab.resize(360, 740)

@@ -167,6 +167,25 @@ test "she doesn't walk on through a flipped seam while the help hides the room" 
   expect tab.name_of(room_view()) == "The room"
 }
 
+test "however she's moving, either dialog brings her to rest" {
+  set_time_limit(120s)
+  tab = open_room(3)
+  tape(tab, "Rose", "Fern")
+  match each(some("up"), some("left"), none) {
+    some(key) => tab.key_down(key)
+    none => tab.tap(room_view())
+  }
+
+  at_first = tab.attribute(css(".you"), "transform")
+  wait(300ms)
+  tab.click(each("How to play", "Fold the paper model"))
+  wait(300ms)
+  at_rest = tab.attribute(css(".you"), "transform")
+  tab.press("escape")
+  wait(300ms)
+  expect at_rest != at_first and tab.attribute(css(".you"), "transform") == at_rest
+}
+
 test "the page fits a phone" {
   tab = open_room(9)
   tab.resize(360, 740)

@@ -49,8 +49,14 @@ fn go_to_room(index: Int) {
   @folded = none
 }
 
-fn fold() {
+// A dialog hides the room, and she shouldn't cross a seam unseen.
+fn stand_still() {
   keys.release_all()
+  game.call_off_errand()
+}
+
+fn fold() {
+  stand_still()
   answers.drop_pick()
   if answers.answer.is_right_for(game.level.floor.room) {
     progress.mark_solved(game.level_index, answers.answer)
@@ -60,7 +66,7 @@ fn fold() {
 }
 
 fn open_help() {
-  keys.release_all()
+  stand_still()
   @shows_help = true
 }
 

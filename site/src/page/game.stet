@@ -40,6 +40,7 @@ pub fn advance(seconds: F64, steering: Steering) {
 
 pub fn nudge(turn: F64, forward: F64) { @visit.nudge(turn, forward) }
 pub fn head_for(place: Point) { @visit.head_for(place) }
+pub fn call_off_errand() { @visit.call_off_errand() }
 pub fn wave() { @visit.wave() }
 
 pub fn throw_paint() {

@@ -73,6 +73,8 @@ pub fn Visit.head_for(edit self, place: Point) {
   @errand = Errand { turn: place.x.atan2(place.y), distance: place.length() }
 }
 
+pub fn Visit.call_off_errand(edit self) { @errand = none }
+
 fn Visit.follow_errand(edit self, seconds: F64) -> Steering {
   Errand { turn, distance } = @errand else return Steering {}
   if turn != 0.0 {

@@ -21,6 +21,15 @@ test "the orange tree stands on the left, as it does in the level" {
   expect (color.r, color.g, color.b) == (197, 101, 64)
 }
 
+// She stands in Rose and looks along the wall toward Gold. The jamb runs from x = 380 to x = 543.
+test "from inside a doorway, the next one doesn't show through the stone" {
+  set_time_limit(120s)
+  tab = open_room(5)
+  for (key, time) in [("a", 800ms), ("s", 300ms), ("right", 800ms)] { hold(tab, key, time) }
+  expect pixel(tab, 445.0, 220.0) == pixel(tab, 400.0, 220.0)
+  expect pixel(tab, 445.0, 220.0) != pixel(tab, 370.0, 220.0)
+}
+
 // Which points are inked, in a row across the name plate over the third room's doorway. Its middle
 // is 0.4 m to her right, and `depth` ahead.
 fn lettering(tab: BrowserTab, depth: F64) -> List<Bool> {

@@ -12,7 +12,7 @@ import ./lens { Lens }
 import ./props { paint_prop }
 import ./scenery { Scenery }
 import ./stage { Pen, Stage }
-import ./walls { faces_eye, is_in_doorway, is_in_view, paint_face, paint_gate, paint_tunnel }
+import ./walls { faces_eye, is_in_doorway, is_in_view, paint_face, paint_gate, paint_tunnel, tunnels_in_front }
 
 // All that can change from one frame to the next.
 pub data Snapshot { figure: Figure, splashes: List<Splash> = [], shows_hands: Bool = true }
@@ -55,8 +55,9 @@ fn paint_room(stage: Stage, scenery: Scenery, figure: Figure) {
   }
 
   paint_standing(stage, scenery.props, if is_behind_face { none } else { figure })
-  for wall in scenery.walls {
-    if not faces_eye(wall, stage) and is_in_view(wall, stage) { paint_tunnel(wall, stage) }
+  for index in tunnels_in_front(scenery.walls, stage.eye.position) {
+    wall = scenery.walls[index]
+    if is_in_view(wall, stage) { paint_tunnel(wall, stage) }
   }
 }
 

@@ -26,6 +26,11 @@ pub fn is_in_doorway(wall: WallShape, point: Point) -> Bool {
   wall.facade.edge.depth_of(point) <= thickness
 }
 
+// Which walls' tunnels lie between the eye and the room, in the order to paint them.
+pub fn tunnels_in_front(walls: [WallShape], eye: Point) -> List<Int> {
+  List.filled_by(walls.size, index => index).filter(index => is_in_doorway(walls[index], eye))
+}
+
 pub fn paint_tunnel(wall: WallShape, stage: Stage) {
   depth = stage.depth_of(wall.facade.edge.middle)
   plain = wall.plain_tunnel

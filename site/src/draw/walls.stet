@@ -26,9 +26,13 @@ pub fn is_in_doorway(wall: WallShape, point: Point) -> Bool {
   wall.facade.edge.depth_of(point) <= thickness
 }
 
-// Which walls' tunnels lie between the eye and the room, in the order to paint them.
+// Which walls' tunnels lie between the eye and the room, in the order to paint them. There can be
+// two on one line of sight, where two walls are in line.
 pub fn tunnels_in_front(walls: [WallShape], eye: Point) -> List<Int> {
-  List.filled_by(walls.size, index => index).filter(index => is_in_doorway(walls[index], eye))
+  List
+    .filled_by(walls.size, index => index)
+    .filter(index => is_in_doorway(walls[index], eye))
+    .sorted_by(index => -(walls[index].facade.edge.middle - eye).length())
 }
 
 pub fn paint_tunnel(wall: WallShape, stage: Stage) {

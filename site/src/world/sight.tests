@@ -1,4 +1,5 @@
 import vectors { vec2 }
+import ../draw/lens { Lens }
 import ../rules/floor { heading }
 import ../rules/samples { is_close, klein_bottle }
 import ../rules/visitor { Visitor }
@@ -48,6 +49,12 @@ test "no room has so many copies in view that some are left out" {
   level = levels[each(0..levels.size)]
   eye = Pose { position: level.start, facing: heading(F64(each(0..12)) / 2.0) }
   expect glimpses(level.floor, eye, wide, 30.0).size < most_glimpses
+}
+
+test "no copies are left out when she looks along the fifth room's wall on a 32:9 screen" {
+  eye = Pose { position: vec2(-2.8, -1.7), facing: heading(-0.036) }
+  view = Lens { width: 4780.0, height: 1280.0 }.span()
+  expect glimpses(levels[4].floor, eye, view, 30.0).size < most_glimpses
 }
 
 // Where a few turns and walks leave her. She may be mirrored, or standing in a doorway.

@@ -97,3 +97,13 @@ test "wherever she stands, she sees each copy that she could walk straight to" (
     for count in 0..=route.size { expect in_line.get(count)?.route == route[..count] }
   }
 }
+
+test "in a window of any shape, there's room for every copy that's in view" (
+  width: u16,
+  height: u16,
+  moves: [(i8, i8); 4],
+) {
+  level = levels[each(0..levels.size)]
+  view = Lens { width: F64(width) + 1.0, height: F64(height) + 1.0 }.span()
+  expect glimpses(level.floor, after_wandering(level, moves), view, 30.0).size < most_glimpses
+}

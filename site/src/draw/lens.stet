@@ -7,11 +7,16 @@ import ./polygon { Spot }
 const eye_height = 1.45
 const furthest_pick = 5.0
 
+// A wider view has more copies in it, so a very long, low window zooms in instead.
+const widest_spread = 8.0
+
 // The canvas's size, in its own pixels. The view is at least `spread` meters wide for each meter
 // ahead, which by default takes in the first room's three tunnels.
 pub data Lens { width: F64, height: F64, spread: F64 = 2.3 }
 
-fn Lens.focal_length(self) -> F64 { min(@width / @spread, @height * 0.85) }
+fn Lens.focal_length(self) -> F64 {
+  (@height * 0.85).clamp(@width / widest_spread, @width / @spread)
+}
 
 pub fn Lens.horizon(self) -> F64 { (@height * 0.46).round() }
 

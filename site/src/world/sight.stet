@@ -4,7 +4,8 @@ import ../rules/floor { Floor, Point }
 import ../rules/pose { Pose, has_odd_flips }
 import ./masonry { Facade, facades_of }
 
-const most_glimpses = 90
+// The widest view has about 140 copies in it at most.
+const most_glimpses = 200
 const thinnest_span = 0.004
 
 // A wedge of the view. Each side is a slope: how far to the right it lies for each meter ahead.

@@ -12,7 +12,9 @@ import ./lens { Lens }
 import ./props { paint_prop }
 import ./scenery { Scenery }
 import ./stage { Pen, Stage }
-import ./walls { faces_eye, is_in_doorway, is_in_view, paint_face, paint_gate, paint_tunnel, tunnels_in_front }
+import ./walls {
+  faces_eye, is_in_doorway, is_in_view, paint_face, paint_gate, paint_tunnel, tunnels_in_front,
+}
 
 // All that can change from one frame to the next.
 pub data Snapshot { figure: Figure, splashes: List<Splash> = [], shows_hands: Bool = true }

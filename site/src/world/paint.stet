@@ -40,6 +40,7 @@ pub fn Paint.restored(splashes: [Splash]) -> Paint {
 pub fn Paint.spill(edit self, position: Point) {
   spec kept = (old @splashes).filter(splash => splash.pigment != old @next)
   claim identical(@splashes, kept + [Splash { pigment: old @next, position }])
+  claim Int(@next) == (Int(old @next) + 1) % 5
 
   pigment = @next
   @splashes.retain(splash => splash.pigment != pigment)
@@ -48,6 +49,12 @@ pub fn Paint.spill(edit self, position: Point) {
 }
 
 pub fn Paint.advance(edit self, seconds: F64) {
+  // Time only spreads the splashes, and never moves one or takes one away.
+  claim @next == old @next and @splashes.size == (old @splashes).size
+  claim every at, splash in old @splashes {
+    @splashes[at].pigment == splash.pigment and identical(@splashes[at].position, splash.position)
+  }
+
   for edit splash in @splashes {
     splash.spread = min(splash.spread + seconds / spreading_seconds, 1.0)
   }

@@ -1,3 +1,4 @@
+import random
 import vectors { vec2 }
 import ../rules/floor { Floor }
 import ../rules/pose { Pose }
@@ -51,5 +52,26 @@ test "every answer that a square room allows folds shut" {
   var folding = Folding(sheet, seams, none)
   for seam in seams {
     expect widest_gap(edit folding, sheet.stitches(seam), 2) < 0.1
+  }
+}
+
+test "in each room, an answer that's drawn at random folds shut" {
+  set_time_limit(120s)
+  index = each(0..levels.size)
+  walls = levels[index].floor.room.walls
+  var dice = random.new(u64(index))
+  var open = List.filled_by(walls.size, wall => wall).filter(wall => walls[wall].is_open)
+  dice.shuffle(edit open)
+  open.sort_by(wall => walls[wall].length)
+  seams = List.filled_by(open.size / 2, pair => Seam {
+    first: open[2 * pair],
+    second: open[2 * pair + 1],
+    is_flipped: dice.below(2) == 1,
+  })
+
+  sheet = Sheet(levels[index].floor)
+  var folding = Folding(sheet, seams, none)
+  for seam in seams {
+    expect widest_gap(edit folding, sheet.stitches(seam), seams.size) < 0.1
   }
 }

@@ -111,7 +111,7 @@ fn slide(edit visitor: Visitor, move: Point, radius: F64, obstacles: [Obstacle])
 
 fn approach(value: F64, goal: F64, most: F64) -> F64 { goal.clamp(value - most, value + most) }
 
-// The paint flies straight ahead, through any seam in its way.
+// The paint goes where she would if she walked ahead: through any seam, and along any obstacle.
 pub fn Visit.throw_paint(edit self) {
   // It's the paint that crosses, so a throw never moves her or mirrors her.
   claim identical(@visitor, old @visitor)

@@ -13,7 +13,8 @@ import ./page/verdict { Verdict }
 import ./rules/answer { Answer }
 import ./world/levels { levels }
 
-// A handler can save a room as solved only by mark_solved, which has to be shown a right answer.
+// Only these three save anything, and mark_solved has to be shown a right answer. That the other
+// two leave the solved rooms alone is only tested.
 claim never uses Storage.set except [progress.mark_solved, answers.revise, game.save_paint]
 
 type Command = throw_paint | wave | drop_pick

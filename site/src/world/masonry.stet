@@ -1,8 +1,12 @@
 // Gives each wall a thickness and a doorway, and keeps people out of the stone.
 import ../rules/floor { Edge, Floor, Point }
+import ../rules/pose { Pose }
 
 // Each wall reaches this far into the room, so a doorway is a tunnel that's twice as deep.
 pub const thickness = 0.22
+
+// This is too little to see, and more than any error in rounding.
+pub const hair = 0.000_000_001
 
 const widest_door = 2.3
 const narrowest_pier = 0.5
@@ -59,6 +63,18 @@ pub fn pushed_clear(point: Point, radius: F64, obstacles: [Obstacle]) -> Point? 
 
 pub fn Obstacle.distance_to(self, point: Point) -> F64 {
   (point - @nearest_to(point)).length() - @radius
+}
+
+// How far straight ahead of a pose this begins, if it's in the way at all. That's exact for a round
+// obstacle or a thin one, and there's no other kind.
+pub fn Obstacle.distance_ahead_of(self, pose: Pose) -> F64? {
+  (start, end) = (pose.sees(@start), pose.sees(@end))
+  share = if start.x == end.x { 0.0 } else { (start.x / (start.x - end.x)).clamp(0.0, 1.0) }
+  Point { x, y } = start.mix(end, share)
+
+  // Without the hair, a line could slip through the corner where two of these meet.
+  if y < 0.0 or x.abs() > @radius + hair { return none }
+  y - max(@radius * @radius - x * x, 0.0).sqrt()
 }
 
 fn Obstacle.nearest_to(self, point: Point) -> Point {

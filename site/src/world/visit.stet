@@ -4,13 +4,13 @@ import ../rules/floor { Point }
 import ../rules/pose { Pose }
 import ../rules/visitor { Visitor }
 import ./level { Level }
-import ./masonry { Obstacle, pushed_clear, thickness }
+import ./masonry { Obstacle, pushed_clear }
 import ./paint { Paint }
+import ./throwing { landing_place }
 
 const body_radius = 0.25
 const walking_speed = 2.3
 const turning_speed = 2.0
-const throw_distance = 2.2
 const wave_seconds = 1.8
 
 // A move is made in steps that are too short to carry anything into the stone.
@@ -94,38 +94,28 @@ fn Visit.follow_errand(edit self, seconds: F64) -> Steering {
 }
 
 fn Visit.walk(edit self, move: Point) {
-  slide(edit @visitor, move, body_radius, @obstacles)
+  slide(edit @visitor, move, @obstacles)
   @meters_walked += move.length()
 }
 
 // Moves someone by `move`, as she sees it, through any seams and along any obstacles.
-fn slide(edit visitor: Visitor, move: Point, radius: F64, obstacles: [Obstacle]) {
+fn slide(edit visitor: Visitor, move: Point, obstacles: [Obstacle]) {
   steps = (move.length() / longest_step).ceil()
   for _ in 0..steps.to_int_clamped() {
     pose = visitor.pose
     ahead = pose.position + (pose.right() * move.x + pose.facing * move.y) / steps
-    clear = pushed_clear(ahead, radius, obstacles) else return
+    clear = pushed_clear(ahead, body_radius, obstacles) else return
     visitor.step_to(clear)
   }
 }
 
 fn approach(value: F64, goal: F64, most: F64) -> F64 { goal.clamp(value - most, value + most) }
 
-// The paint goes where she would if she walked ahead: through any seam, and along any obstacle.
 pub fn Visit.throw_paint(edit self) {
   // It's the paint that crosses, so a throw never moves her or mirrors her.
   claim identical(@visitor, old @visitor)
 
-  var drop = copy @visitor
-  slide(edit drop, vec2(0.0, throw_distance), body_radius, @level.obstacles_to_paint())
-
-  // It runs off a threshold, so that it's plainly on one side of the seam.
-  var landing = drop.pose.position
-  for edge in @level.floor.edges {
-    landing += edge.inward() * max(thickness + body_radius - edge.depth_of(landing), 0.0)
-  }
-
-  @paint.spill(landing)
+  @paint.spill(landing_place(@visitor, @level))
 }
 
 // A wave that has begun is left to finish, so that her hand never jumps.

@@ -5,7 +5,7 @@ import widgets/tooltips
 import ./page/answers
 import ./page/game
 import ./page/help { Help }
-import ./page/keys
+import ./page/keys { Command }
 import ./page/notebook { Notebook }
 import ./page/progress
 import ./page/room_view { RoomView }
@@ -17,23 +17,16 @@ import ./world/levels { levels }
 // two leave the solved rooms alone is only tested.
 claim never uses Storage.set except [progress.mark_solved, answers.revise, game.save_paint]
 
-type Command = throw_paint | wave | drop_pick
-
-const commands = [
-  shortcuts.Command { id: Command.throw_paint, label: "Throw paint", keys: "f" },
-  shortcuts.Command { id: Command.wave, label: "Wave", keys: "e" },
-  shortcuts.Command { id: Command.drop_pick, label: "Let go of a picked wall", keys: "escape" },
-]
-
 var shows_help = false
-var listener = shortcuts.Listener()
 
 // The answer whose model is open. It's a copy, since another tab may change the tapes meanwhile.
 var folded: Answer? = none
 
 fn press(event: KeyEvent) {
   keys.press(event)
-  if not event.repeat and @listener.press(event, commands) is some(command) { run(command) }
+  command = keys.command_for(event) else return
+  event.prevent_default()
+  run(command)
 }
 
 fn run(command: Command) {
@@ -90,7 +83,7 @@ view Page() {
     <Notebook on.fold={fold()}/>
     <tooltips.Tooltips/>
     if @shows_help {
-      <Help on.close={@shows_help = false}><shortcuts.Sheet commands={commands}/></Help>
+      <Help on.close={@shows_help = false}><shortcuts.Sheet commands={keys.commands}/></Help>
     }
     if @folded is some(answer) and answer.as_room() is some(model) {
       <Verdict

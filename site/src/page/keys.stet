@@ -1,5 +1,6 @@
 // The keys that steer her for as long as they're held. They're known by where they are on the
 // keyboard, so that W, A, S and D keep their shape in any layout.
+import widgets/shortcuts
 import ../world/visit { Steering }
 
 type Move = forward | back | left | right | turn_left | turn_right
@@ -12,6 +13,20 @@ table move_for(code: Str) -> Move? {
   "ArrowLeft"           => :turn_left
   "ArrowRight"          => :turn_right
   else                  => none
+}
+
+pub type Command = throw_paint | wave | drop_pick
+
+pub const commands = [
+  shortcuts.Command { id: Command.throw_paint, label: "Throw paint", keys: "f" },
+  shortcuts.Command { id: Command.wave, label: "Wave", keys: "e" },
+  shortcuts.Command { id: Command.drop_pick, label: "Let go of a picked wall", keys: "escape" },
+]
+
+pub fn command_for(event: KeyEvent) -> Command? {
+  if event.repeat { return none }
+  pressed = try shortcuts.keys_of(event)
+  commands.first_where(command => command.keys == pressed)?.id
 }
 
 var held = Map<Text, Move>()

@@ -1,6 +1,6 @@
 // What someone who has only a keyboard needs from every control.
-import test_tabs { BrowserTab, css, open_tab }
-import ./player { enter, open_room, tape }
+import test_tabs { BrowserTab, css, open_tab, wait }
+import ./player { enter, open_room, sees_coat, tape }
 
 with test_tabs
 
@@ -54,4 +54,39 @@ test "in a window of any height, Tab brings each of the notebook's controls into
     expect max(tab.bounding_box(css(".notebook")).y, 0.0) < middle < F64(height)
     expect not focused.overlaps(tab.bounding_box("Fold the paper model"))
   }
+}
+
+// Whether she has neither thrown paint nor raised her sleeve to wave.
+fn is_at_rest(tab: BrowserTab) -> Bool {
+  wait(600ms)
+  tab.count(css(".splash")) == 0 and not sees_coat(tab, 105.0, 690.0)
+}
+
+test "F and E do nothing with Ctrl, Alt or Meta down, or behind either dialog" {
+  set_time_limit(120s)
+  tab = open_room(3)
+  tape(tab, "Rose", "Fern")
+  for keys in ["ctrl+f", "ctrl+e", "alt+f", "alt+e", "meta+f", "meta+e"] { tab.press(keys) }
+  expect is_at_rest(tab)
+  for opener in ["How to play", "Fold the paper model"] {
+    tab.click(opener)
+    for key in ["f", "e"] { tab.press(key) }
+
+    // This takes the focus off the dialog's button.
+    tab.click(css("dialog h2"))
+    for key in ["f", "e"] { tab.press(key) }
+    expect is_at_rest(tab)
+    tab.press("escape")
+  }
+
+  tab.press(each("f", "e"))
+  expect not is_at_rest(tab)
+}
+
+test "holding F throws one splash" {
+  tab = open_room(3)
+  tab.key_down("f")
+  for _ in 0..3 { tab.key_repeat("f") }
+  tab.key_up("f")
+  expect tab.count(css(".splash")) == 1
 }

@@ -24,6 +24,14 @@ pub const commands = [
 ]
 
 pub fn command_for(event: KeyEvent) -> Command? {
+  // Whatever it types, F's place throws and E's waves, once for each press.
+  spec is_fresh = not event.repeat and not event.ctrl and not event.alt and not event.meta
+  claim (result == :throw_paint) == (is_fresh and event.code == "KeyF")
+  claim (result == :wave) == (is_fresh and event.code == "KeyE")
+
+  // No key does two things.
+  claim result is none or move_for(event.code) is none
+
   if event.repeat { return none }
   pressed = try shortcuts.keys_of(event)
   commands.first_where(command => command.keys == pressed)?.id

@@ -83,7 +83,7 @@ view Page() {
     <Notebook on.fold={fold()}/>
     <tooltips.Tooltips/>
     if @shows_help {
-      <Help on.close={@shows_help = false}><shortcuts.Sheet commands={keys.commands}/></Help>
+      <Help on.close={@shows_help = false}/>
     }
     if @folded is some(answer) and answer.as_room() is some(model) {
       <Verdict

@@ -2,8 +2,7 @@
 import widgets/dialog
 import widgets/shortcuts { KeyCaps }
 
-// `children` lists the page's shortcuts.
-pub view Help(children: view(), on.close) {
+pub view Help(on.close) {
   <dialog.Dialog class="help" aria-label="How to play" on.close={on.close()}>
     <h2>"There's only one room"</h2>
     <p>
@@ -34,7 +33,11 @@ pub view Help(children: view(), on.close) {
         <div><dt>"Turn"</dt><dd><KeyCaps keys="left"/><KeyCaps keys="right"/></dd></div>
         <div><dt>"Step sideways"</dt><dd><KeyCaps keys="a"/><KeyCaps keys="d"/></dd></div>
       </dl>
-      children()
+      <dl class="shortcuts">
+        <div><dt>"Throw paint"</dt><dd><KeyCaps keys="f"/></dd></div>
+        <div><dt>"Wave"</dt><dd><KeyCaps keys="e"/></dd></div>
+        <div><dt>"Let go of a picked wall"</dt><dd><KeyCaps keys="escape"/></dd></div>
+      </dl>
     </div>
     <div class="choices"><button class="primary" on.click={on.close()}>"Got it"</button></div>
   </dialog.Dialog>

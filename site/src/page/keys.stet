@@ -1,6 +1,5 @@
-// The keys that steer her for as long as they're held. They're known by where they are on the
-// keyboard, so that W, A, S and D keep their shape in any layout.
-import widgets/shortcuts
+// What each key does. They're known by where they are on the keyboard, so that they keep their
+// places in any layout. Those that steer her do so for as long as they're held.
 import ../world/visit { Steering }
 
 type Move = forward | back | left | right | turn_left | turn_right
@@ -17,12 +16,6 @@ table move_for(code: Str) -> Move? {
 
 pub type Command = throw_paint | wave | drop_pick
 
-pub const commands = [
-  shortcuts.Command { id: Command.throw_paint, label: "Throw paint", keys: "f" },
-  shortcuts.Command { id: Command.wave, label: "Wave", keys: "e" },
-  shortcuts.Command { id: Command.drop_pick, label: "Let go of a picked wall", keys: "escape" },
-]
-
 pub fn command_for(event: KeyEvent) -> Command? {
   // Whatever it types, F's place throws and E's waves, once for each press.
   spec is_fresh = not event.repeat and not event.ctrl and not event.alt and not event.meta
@@ -32,10 +25,17 @@ pub fn command_for(event: KeyEvent) -> Command? {
   // No key does two things.
   claim result is none or move_for(event.code) is none
 
-  if event.repeat { return none }
-  pressed = try shortcuts.keys_of(event)
-  commands.first_where(command => command.keys == pressed)?.id
+  if event.repeat or is_for_browser(event) or move_for(event.code) is not none { return none }
+  match event.code {
+    "KeyF" => :throw_paint
+    "KeyE" => :wave
+    // Escape goes by its name, since people move it to other keys.
+    _ if event.key == "Escape" and not event.shift => :drop_pick
+    else => none
+  }
 }
+
+fn is_for_browser(event: KeyEvent) -> Bool { event.ctrl or event.meta or event.alt }
 
 var held = Map<Text, Move>()
 
@@ -50,8 +50,8 @@ fn strength(move: Move) -> F64 {
 }
 
 pub fn press(event: KeyEvent) {
-  // These are the browser's shortcuts, and on a Mac they hide the release of any other key.
-  if event.ctrl or event.meta or event.alt { return release_all() }
+  // On a Mac, the browser's shortcuts hide the release of any other key.
+  if is_for_browser(event) { return release_all() }
   move = move_for(event.code) else return
   event.prevent_default()
   @held[event.code] = move

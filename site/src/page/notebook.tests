@@ -106,3 +106,17 @@ test "a key that's held a moment too long doesn't pick the second wall again" {
   tape(tab, "Gold", "Plum")
   expect rows(tab) == ["A Rose to Fern Flip", "B Gold to Plum Flip"]
 }
+
+test "taping the same two walls again keeps their flip, in either order and with any letter" {
+  tab = open_room(4)
+  tape(tab, "Gold", "Plum")
+  tab.click("Flip tape A")
+  tape(tab, "Plum", "Gold")
+  expect rows(tab) == ["A Plum to Gold Flip", "B Not used yet"] and tab.is_checked("Flip tape A")
+  tab.click("Use tape B next")
+  tape(tab, "Gold", "Plum")
+  expect rows(tab) == ["A Not used yet", "B Gold to Plum Flip"] and tab.is_checked("Flip tape B")
+  tape(tab, "Gold", "Rose")
+  expect rows(tab) == ["A Gold to Rose Flip", "B Not used yet"]
+  expect not tab.is_checked("Flip tape A")
+}

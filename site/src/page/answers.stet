@@ -2,7 +2,6 @@
 import json { Json }
 import storage
 import ../rules/answer { Answer, Label, Tape }
-import ../rules/room { Seam }
 import ./game
 
 data SavedTapes { rooms: Map<Int, List<Tape>> = Map() }
@@ -34,8 +33,8 @@ pub fn pick(wall: Int) {
   }
 
   if wall == first { return drop_pick() }
-  tape = Tape { label: label_for(first, wall), seam: Seam { first, second: wall } }
-  if revise(draft => draft.stick(tape)) { drop_pick() } else { @misfit_wall = wall }
+  label = label_for(first, wall)
+  if revise(draft => draft.join(label, first, wall)) { drop_pick() } else { @misfit_wall = wall }
 }
 
 // Unless she has chosen one, it's the first tape that will be free once these two walls are bare.

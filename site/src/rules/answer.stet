@@ -52,6 +52,29 @@ pub fn Answer.stick(edit self, tape: Tape) -> Bool {
   true
 }
 
+// Tapes together the two walls that she has picked. Returns false if they can't be joined.
+pub fn Answer.join(edit self, label: Label, first: Int, second: Int) -> Bool {
+  claim result == Seam { first, second }.fits(@walls)
+  claim @walls == old @walls
+
+  // The tape is flipped exactly when those two walls already had a flipped one.
+  spec is_flipped = (old self).says(first, Exit { partner: second, is_flipped: true })
+  spec joined = Tape { label, seam: Seam { first, second, is_flipped } }
+  spec kept = (old @tapes).filter(other => other.is_apart_from(joined))
+  claim if result { @tapes == kept + [joined] } else { identical(self, old self) }
+
+  // Whichever walls she picks, no pair that stays together has its flip changed.
+  claim every before in old @tapes {
+    every after in @tapes {
+      if after.seam.touches(before.seam.first) and after.seam.touches(before.seam.second) {
+        after.seam.is_flipped == before.seam.is_flipped
+      }
+    }
+  }
+
+  @stick(Tape { label, seam: Seam { first, second } })
+}
+
 // Saved tapes may have been changed by hand, so any that breaks a rule is left off.
 pub fn Answer.restored(walls: [Wall], tapes: [Tape]) -> Answer {
   claim result.walls == walls

@@ -58,8 +58,8 @@ pub fn Answer.join(edit self, label: Label, first: Int, second: Int) -> Bool {
   claim @walls == old @walls
 
   // The tape is flipped exactly when those two walls already had a flipped one.
-  spec is_flipped = (old self).says(first, Exit { partner: second, is_flipped: true })
-  spec joined = Tape { label, seam: Seam { first, second, is_flipped } }
+  spec was_flipped = (old self).says(first, Exit { partner: second, is_flipped: true })
+  spec joined = Tape { label, seam: Seam { first, second, is_flipped: was_flipped } }
   spec kept = (old @tapes).filter(other => other.is_apart_from(joined))
   claim if result { @tapes == kept + [joined] } else { identical(self, old self) }
 
@@ -72,7 +72,11 @@ pub fn Answer.join(edit self, label: Label, first: Int, second: Int) -> Bool {
     }
   }
 
-  @stick(Tape { label, seam: Seam { first, second } })
+  is_flipped = @tapes.any(tape => {
+    tape.seam.is_flipped and tape.seam.touches(first) and tape.seam.touches(second)
+  })
+
+  @stick(Tape { label, seam: Seam { first, second, is_flipped } })
 }
 
 // Saved tapes may have been changed by hand, so any that breaks a rule is left off.

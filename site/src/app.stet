@@ -1,5 +1,6 @@
 // Lays out the page, and sends each key and button to the part that it's for.
 import icons { Icon }
+import storage
 import widgets/shortcuts
 import widgets/tooltips
 import ./page/answers
@@ -10,12 +11,17 @@ import ./page/notebook { Notebook }
 import ./page/progress
 import ./page/room_view { RoomView }
 import ./page/verdict { Verdict }
+import ./page/work
 import ./rules/answer { Answer }
 import ./world/levels { levels }
 
-// Only these three save anything, and mark_solved has to be shown a right answer. That the other
-// two leave the solved rooms alone is only tested.
-claim never uses Storage.set except [progress.mark_solved, answers.revise, game.save_paint]
+// Only folding marks a room as solved, and mark_solved has to be shown a right answer.
+claim never uses progress.mark_solved except [fold]
+
+// Nothing goes round it. All else is saved to a slot by work.save, and only progress.stet can open
+// the slot of solved rooms. It keeps that private, and package.stet bars it from work.save.
+claim never uses Storage.set except [progress.mark_solved, work.save]
+claim before storage.slot(key) { key != "progress" or progress.nothing_solved called }
 
 var shows_help = false
 

@@ -3,6 +3,7 @@ import json { Json }
 import storage
 import ../rules/answer { Answer, Label, Tape }
 import ./game
+import ./work
 
 data SavedTapes { rooms: Map<Int, List<Tape>> = Map() }
 SavedTapes is Json
@@ -61,10 +62,10 @@ pub fn set_flipped(label: Label, is_flipped: Bool) {
 }
 
 // Changes this room's answer, and saves it.
-pub fn revise<Outcome>(change: fn(edit Answer) -> Outcome) -> Outcome {
+fn revise<Outcome>(change: fn(edit Answer) -> Outcome) -> Outcome {
   var draft = copy @answer
   outcome = change(edit draft)
   room = game.level_index
-  @saved.change(it => it.rooms[room] = copy draft.tapes)
+  work.save(@saved, it => it.rooms[room] = copy draft.tapes)
   outcome
 }

@@ -7,6 +7,7 @@ import ../world/levels { levels }
 import ../world/paint { Paint, Pigment, Splash }
 import ../world/visit { Steering, Visit }
 import ./progress
+import ./work
 
 data SavedSplash { pigment: Pigment, x: F64, y: F64 }
 data SavedPaint { rooms: Map<Int, List<SavedSplash>> = Map() }
@@ -48,14 +49,14 @@ pub fn throw_paint() {
   save_paint()
 }
 
-pub fn save_paint() {
+fn save_paint() {
   room = @level_index
   splashes = @visit.paint.splashes.map(splash => {
     Point { x, y } = splash.position
     SavedSplash { pigment: splash.pigment, x, y }
   })
 
-  @saved.change(it => it.rooms[room] = copy splashes)
+  work.save(@saved, it => it.rooms[room] = copy splashes)
 }
 
 fn saved_paint(room: Int) -> Paint {

@@ -7,7 +7,10 @@ import ../world/levels { levels }
 data Progress { solved: List<Int> = [] }
 Progress is Json
 
-live saved = storage.slot("progress", Progress {})
+live saved = storage.slot("progress", nothing_solved())
+
+// Keep this private. A claim in app.stet lets only its caller open a slot on that key.
+fn nothing_solved() -> Progress { Progress {} }
 
 pub fn is_solved(index: Int) -> Bool { @saved.value.solved.has(index) }
 

@@ -27,6 +27,36 @@ test "only a right answer solves a room and leads on to the next" {
   expect tab.is_visible("Half and Half") and solved_rooms(tab) == ["3"]
 }
 
+test "neither paint nor a right answer solves a room until she folds it" {
+  set_time_limit(120s)
+  tab = open_room(6)
+  for _ in 0..6 { tab.press("f") }
+  tape(tab, "Fern", "Plum")
+  tape(tab, "Gold", "Rust")
+  tab.reload()
+  expect solved_rooms(tab).is_empty()
+  enter(tab, 6)
+  tab.click("Fold the paper model")
+  tab.press("escape")
+  expect solved_rooms(tab) == ["6"]
+}
+
+// This is how the page has saved them so far.
+test "the tapes, paint and solved rooms that a browser already holds are kept" {
+  tab = open_blank_tab()
+  tab.store(:local, "progress", `{"solved":[0,1]}`)
+  tab.store(
+    :local,
+    "tapes",
+    `{"rooms":[[2,[{"label":"a","seam":{"first":0,"second":2,"is_flipped":true}}]]]}`,
+  )
+  tab.store(:local, "paint", `{"rooms":[[2,[{"pigment":"pink","x":-0.4,"y":1.0}]]]}`)
+  tab.visit("/")
+  expect solved_rooms(tab) == ["1", "2"]
+  expect tab.is_visible("Rose to Fern") and tab.is_checked("Flip tape A")
+  expect tab.attribute(css(".splash"), "transform") == "translate(-17.9 -44.8)"
+}
+
 test "a room is solved once, even if she folds it twice and doesn't wait to see" {
   tab = open_with(`{"solved":[0,1]}`)
   tape(tab, "Fern", "Rose")

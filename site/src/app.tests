@@ -1,5 +1,7 @@
 import test_tabs { BrowserTab, css, wait }
+import vectors { vec2 }
 import ./player { enter, hold, open_room, pixel, room_view, sees_coat, tape }
+import ./rules/floor { Point }
 
 with test_tabs
 
@@ -30,40 +32,70 @@ test "from inside a doorway, the next one doesn't show through the stone" {
   expect pixel(tab, 445.0, 220.0) != pixel(tab, 370.0, 220.0)
 }
 
-// Which points are inked, in a row across the name plate over the third room's doorway. Its middle
-// is 0.4 m to her right, and `depth` ahead.
-fn lettering(tab: BrowserTab, depth: F64) -> List<Bool> {
-  scale = 408.7 / depth
-  List.filled_by(25, step => {
-    across = 0.4 + 0.034 * F64(step - 12)
-    pixel(tab, 470.0 + across * scale, 340.0 - 1.43 * scale).g < 120
-  })
+// A line of lettering in the third room, as she sees it: x is to her right, and y is ahead of her.
+// `along` points the way that it's read, and `size` is the height of an em, in meters.
+data Line { middle: Point, along: Point, baseline: F64, size: F64 }
+
+fn Line.darkness_at(self, tab: BrowserTab, across: F64, up: F64) -> Int {
+  place = @middle + @along * (across * @size)
+  scale = 408.7 / place.y
+  255 - pixel(tab, 470.0 + place.x * scale, 340.0 + (1.45 - @baseline - up * @size) * scale).g
 }
 
-fn differences(one: [Bool], other: [Bool]) -> Int {
-  List.filled_by(one.size, index => one[index] != other[index]).count(differs => differs)
+// How many ems a capital's stem is past the middle of its letter. Whatever the font, the stem is
+// the one column that's inked at every height.
+fn Line.stem_of(self, tab: BrowserTab, letter: F64) -> F64 {
+  columns = List.filled_by(19, step => F64(step - 9) / 30.0)
+  columns.max_by(
+    column => [0.1, 0.22, 0.5].map(up => @darkness_at(tab, letter + column, up)).min() else 0
+  ) else panic("there are columns")
+}
+
+// Whether each of these letters begins with its stem, as an E, an F or an L does.
+fn Line.has_stems_first(self, tab: BrowserTab, letters: [F64]) -> Bool {
+  letters.all(letter => @stem_of(tab, letter) < -0.05)
+}
+
+// Of the capitals that these tests meet, only an F has nothing low down after its stem.
+fn Line.has_f_at(self, tab: BrowserTab, letter: F64) -> Bool {
+  is_open = List
+    .filled_by(8, step => F64(step + 2) / 30.0)
+    .all(column => @darkness_at(tab, letter + column, 0.15) < 100)
+  is_open and @has_stems_first(tab, [letter])
+}
+
+type Way = forward | backward
+
+// Which ways the name plate over the doorway can be read as FERN. It's `depth` ahead of her.
+fn ways_to_read_plate(tab: BrowserTab, depth: F64) -> List<Way> {
+  Way.all.filter(way => {
+    along = vec2(if way == :forward { 1.0 } else { -1.0 }, 0.0)
+    plate = Line { middle: vec2(0.4, depth), along, baseline: 2.826, size: 0.27 }
+    plate.has_f_at(tab, -1.245) and plate.has_stems_first(tab, [-0.495])
+  })
 }
 
 // Each walk is 6 cm longer than the room.
 test "one flipped seam turns the lettering backward, and a second restores it" {
   set_time_limit(120s)
   tab = open_room(3)
-  at_first = lettering(tab, 3.48)
-  expect differences(at_first, at_first.reversed()) >= 8
+  expect ways_to_read_plate(tab, 3.48) == [:forward]
   hold(tab, "up", 2200ms)
   expect tab.name_of(room_view()) == "The room, with its signs reading backward"
-  expect differences(lettering(tab, 3.42), at_first.reversed()) <= 2
+  expect ways_to_read_plate(tab, 3.42) == [:backward]
   hold(tab, "w", 2200ms)
   expect tab.name_of(room_view()) == "The room"
-  expect differences(lettering(tab, 3.36), at_first) <= 2
+  expect ways_to_read_plate(tab, 3.36) == [:forward]
 }
 
-// The test above would pass if all lettering began backward. This row crosses the sign's word LEFT
-// below its middle, where the E and the F have only their stems.
+// In the sign's word LEFT, three letters begin with their stems, and the last has its in the
+// middle.
 test "before any flip, a sign reads forward" {
+  set_time_limit(120s)
   tab = open_room(3)
-  is_inked = [731.0, 741.0, 754.0, 764.0].map(x => pixel(tab, x, 451.0).g < 140)
-  expect is_inked == [true, false, true, false]
+  word = Line { middle: vec2(1.5, 2.2), along: vec2(0.985, -0.174), baseline: 0.814, size: 0.16 }
+  expect word.has_stems_first(tab, [-1.125, -0.375]) and word.has_f_at(tab, 0.375)
+  expect word.stem_of(tab, 1.125).abs() < 0.11
 }
 
 fn sees_flame(tab: BrowserTab, x: F64, y: F64) -> Bool {

@@ -1,4 +1,4 @@
-import test_tabs { BrowserTab, TestColor, css, wait }
+import test_tabs { BrowserTab, TestColor, css, role, wait }
 import ../player { fold_at_once, open_room, tape }
 
 with test_tabs
@@ -184,4 +184,15 @@ test "the verdict is on the answer that she folded, even if another tab changes 
   fold_at_once(tab)
   other.click(each("Flip tape A", "Peel off tape A"))
   expect marks(tab) == ["Wrong"] and headline(tab) == "That's some other room."
+}
+
+test "in a 1280 by 800 window, both pictures of a doorway are large enough to compare" {
+  set_time_limit(120s)
+  tab = open_room(4)
+  tape(tab, "Rose", "Fern")
+  tape(tab, "Gold", "Plum")
+  fold_at_once(tab)
+  for picture in ["Gold in the room", "Gold in your model"] {
+    expect tab.bounding_box(role(:img, picture)).width >= 260.0
+  }
 }

@@ -1,5 +1,7 @@
 // Steps that the page's tests share.
 import test_tabs { BrowserTab, TestColor, becomes_true, css, open_tab, wait }
+import ./rules/answer { Label }
+import ./world/levels { levels }
 
 // In a test's window, the view is 940 pixels wide and 740 high.
 pub fn room_view() -> Text { css("#view") }
@@ -42,4 +44,19 @@ pub fn fold_at_once(tab: BrowserTab) {
   tab.click("Fold the paper model")
   tab.type("Folding", "100")
   expect becomes_true(5s, () => tab.count(css(".outcome p")) > 0)
+}
+
+// Folds an answer that has the room's own pairs, in its order, but every flip wrong.
+pub fn open_wrong_model(number: Int) -> BrowserTab {
+  (tab, level) = (open_room(number), levels[number - 1])
+
+  // This keeps the model from turning on its stand.
+  tab.set_reduced_motion(true)
+  for index, seam in level.floor.room.seams {
+    tape(tab, level.wall_name(seam.first), level.wall_name(seam.second))
+    if not seam.is_flipped { tab.click("Flip tape {Label.all[index].letter}") }
+  }
+
+  fold_at_once(tab)
+  tab
 }

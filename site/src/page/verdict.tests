@@ -1,5 +1,5 @@
-import test_tabs { BrowserTab, TestColor, css, role, wait }
-import ../player { fold_at_once, open_room, tape }
+import test_tabs { BoundingBox, BrowserTab, TestColor, css, role, wait }
+import ../player { fold_at_once, open_room, open_wrong_model, tape }
 
 with test_tabs
 
@@ -194,5 +194,50 @@ test "in a 1280 by 800 window, both pictures of a doorway are large enough to co
   fold_at_once(tab)
   for picture in ["Gold in the room", "Gold in your model"] {
     expect tab.bounding_box(role(:img, picture)).width >= 260.0
+  }
+}
+
+fn lies_within(inner: BoundingBox, outer: BoundingBox) -> Bool {
+  fits_across = outer.x <= inner.x and inner.x + inner.width <= outer.x + outer.width
+  fits_across and outer.y <= inner.y and inner.y + inner.height <= outer.y + outer.height
+}
+
+fn expect_apart(tab: BrowserTab, selector: Str) {
+  boxes = tab.bounding_boxes(css(selector))
+  for index, box in boxes { expect not boxes[..index].any(other => other.overlaps(box)) }
+}
+
+// The dialog is in the window, and nothing in it lies over anything else or sticks out sideways.
+fn expect_tidy(tab: BrowserTab, width: Int, height: Int) {
+  whole_window = BoundingBox { x: 0.0, y: 0.0, width: F64(width), height: F64(height) }
+  frame = tab.bounding_box(css(".verdict"))
+  expect lies_within(frame, whole_window)
+  parts = "#model, .scrubber, .findings, .choices button"
+  expect tab.bounding_boxes(css(parts)).all(box => lies_within(box, frame))
+  expect_apart(tab, parts)
+  expect_apart(tab, ".findings :is(.eyebrow, li > *, .outcome > *, canvas, figcaption)")
+  expect not tab.overflows_horizontally(css(".verdict, .findings"))
+}
+
+// Whether the findings' matches can be seen whole, as they're scrolled now.
+fn shows_whole(tab: BrowserTab, selector: Str) -> Bool {
+  panel = tab.bounding_box(css(".findings"))
+  tab.bounding_boxes(css(".findings {selector}")).all(box => lies_within(box, panel))
+}
+
+test "in every room, a wrong answer fits a 1280 by 800 window, and can all be read on a phone" {
+  set_time_limit(240s)
+  tab = open_wrong_model(each(1..=9))
+  expect tab.bounding_boxes(css("figure canvas")).all(box => box.width >= 260.0)
+  expect shows_whole(tab, "> *")
+  expect_tidy(tab, 1280, 800)
+
+  for (width, height) in [(390, 844), (360, 640), (320, 568), (844, 390), (667, 320)] {
+    tab.resize(width, height)
+    tab.scroll_by(css(".findings"), 0.0, -1000.0)
+    expect_tidy(tab, width, height)
+    expect shows_whole(tab, "li")
+    tab.scroll_by(css(".findings"), 0.0, 1000.0)
+    expect shows_whole(tab, "figure")
   }
 }

@@ -92,13 +92,14 @@
 .notebook > .primary { flex: none; margin-top: auto }
 .notebook > .primary:enabled { position: sticky; bottom: 0 }
 
+/* It has room for a wrong answer's pictures from the start, so its size doesn't give the verdict away. */
 dialog.verdict {
   display: grid;
-  grid-template: minmax(0, 1fr) / minmax(0, 1fr) 23rem;
+  grid-template: "stand findings" minmax(0, 1fr) "stand choices" auto / minmax(0, 1fr) clamp(23rem, 48%, 37rem);
   gap: 0;
-  width: min(64rem, 100vw - 1.5rem);
+  width: min(78rem, 100vw - 1.5rem);
   max-width: none;
-  height: min(39rem, 100dvh - 1.5rem);
+  height: min(47rem, 100dvh - 1.5rem);
   max-height: none;
   padding: 0;
   border: 0;
@@ -113,13 +114,13 @@ dialog.help { width: min(38rem, 100vw - 1.5rem); max-width: none; line-height: 1
 dialog { background: var(--paper); color: var(--ink) }
 dialog::backdrop { background: #140e1ed9 }
 
-.stand { position: relative; display: grid; grid-template: minmax(0, 1fr) auto / minmax(0, 1fr); margin: 0; background: radial-gradient(#54426e, var(--night) 80%) }
+.stand { grid-area: stand; position: relative; display: grid; grid-template: minmax(0, 1fr) auto / minmax(0, 1fr); margin: 0; background: radial-gradient(#54426e, var(--night) 80%) }
 .stand canvas { width: 100%; height: 100% }
 .stand canvas:focus-visible { outline: 2px solid var(--lantern); outline-offset: -0.5rem }
 .scrubber { display: flex; align-items: center; gap: 0.75rem; padding: 0 15% 0.75rem; color: var(--paper); font-size: 0.8125rem }
 .scrubber input { flex: 1; min-width: 0; accent-color: var(--lantern) }
 
-.findings { display: flex; flex-direction: column; gap: 1rem; margin: 0; padding: 1.5rem; overflow-y: auto }
+.findings { grid-area: findings; display: flex; flex-direction: column; gap: 1rem; margin: 0; padding: 1.5rem 1.5rem 0.25rem; overflow-y: auto }
 .outcome p { margin: 0.6rem 0 0; line-height: 1.5 }
 .findings > * { flex: none }
 .comparison { display: grid; grid-template-columns: 1fr 1fr; gap: 0.5rem }
@@ -127,6 +128,7 @@ dialog::backdrop { background: #140e1ed9 }
 .comparison canvas { display: block; width: 100%; height: auto; border-radius: 0.4rem }
 .comparison figcaption { margin-top: 0.3rem; font-size: 0.75rem; text-align: center }
 .choices { position: sticky; bottom: 0; display: flex; justify-content: end; gap: 0.5rem; margin-top: auto }
+.verdict .choices { grid-area: choices; margin: 0; padding: 0.75rem 1.5rem 1.5rem }
 
 @media (hover: none) {
   .actions kbd, .coach span, .keys { display: none }
@@ -141,6 +143,9 @@ dialog::backdrop { background: #140e1ed9 }
   .actions { justify-content: start; inset: auto 0.5rem 0.5rem }
   .actions kbd { display: none }
   .coach { inset: 0.5rem 0.5rem auto }
-  dialog.verdict { grid-template: 42% minmax(0, 1fr) / minmax(0, 1fr); height: calc(100dvh - 1.5rem) }
-  .findings { gap: 0.6rem; padding: 1rem }
+  dialog.verdict { grid-template: "stand" 42% "findings" minmax(0, 1fr) "choices" auto / minmax(0, 1fr); height: calc(100dvh - 1.5rem) }
+  /* The model gives way to the pictures, as far as it can. */
+  dialog.verdict:has(.comparison) { grid-template-rows: minmax(min(14rem, 42%), 1fr) auto auto }
+  .findings { gap: 0.6rem; padding: 1rem 1rem 0.25rem }
+  .verdict .choices { padding: 0.5rem 1rem 0.75rem }
 }

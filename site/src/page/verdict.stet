@@ -57,12 +57,12 @@ pub view Verdict(level: Level, answer: Answer, model: Room, next_room: Int?, on.
       if @is_folded and @mistaken_wall is some(wall) {
         <Comparison level={level} model={model} wall={wall}/>
       }
-      <div class="choices">
-        <button autofocus on.click={on.close()}>"Back to the room"</button>
-        if @is_folded and @is_right and next_room is some(index) {
-          <button class="primary" on.click={on.go(index)}>"Next room"</button>
-        }
-      </div>
+    </div>
+    <div class="choices">
+      <button autofocus on.click={on.close()}>"Back to the room"</button>
+      if @is_folded and @is_right and next_room is some(index) {
+        <button class="primary" on.click={on.go(index)}>"Next room"</button>
+      }
     </div>
   </dialog.Dialog>
 }

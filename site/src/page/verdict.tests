@@ -48,7 +48,7 @@ test "unfolded, the paper has the walls where the plan does, and the verdict sta
   tab.type("Folding", "0")
   wait(200ms)
   (north, south) =
-    (tab.color_at(css("#model"), 328.0, 190.0), tab.color_at(css("#model"), 328.0, 400.0))
+    (tab.color_at(css("#model"), 328.0, 242.0), tab.color_at(css("#model"), 328.0, 476.0))
   expect north.g > north.r and south.r > south.g
   expect marks(tab) == ["Wrong"]
 }
@@ -78,26 +78,26 @@ test "a drag turns the model on its stand" {
   tab.pointer_up()
   wait(200ms)
   (top, bottom) =
-    (tab.color_at(css("#model"), 328.0, 190.0), tab.color_at(css("#model"), 328.0, 400.0))
+    (tab.color_at(css("#model"), 328.0, 242.0), tab.color_at(css("#model"), 328.0, 476.0))
   expect top.r > top.g and bottom.g > bottom.r
 }
 
 test "the keyboard can turn the model over, to see its underside" {
   set_time_limit(120s)
   tab = open_flat_model()
-  top = tab.color_at(css("#model"), 328.0, 400.0)
+  top = tab.color_at(css("#model"), 328.0, 476.0)
 
   // The model comes just before the slider.
   tab.press_in("Folding", "shift+tab")
   for _ in 0..8 { tab.press("up") }
   wait(200ms)
-  underside = tab.color_at(css("#model"), 328.0, 190.0)
+  underside = tab.color_at(css("#model"), 328.0, 242.0)
   expect underside.r > underside.g and underside.g < top.g - 30
 }
 
 fn model_colors(tab: BrowserTab) -> List<TestColor> {
   wait(200ms)
-  [200.0, 328.0, 456.0].flat_map(x => [190.0, 400.0].map(y => tab.color_at(css("#model"), x, y)))
+  [186.0, 328.0, 470.0].flat_map(x => [242.0, 476.0].map(y => tab.color_at(css("#model"), x, y)))
 }
 
 test "whichever way a drag turns the model, an arrow key turns it back" {
@@ -173,7 +173,7 @@ test "the right answer to the third room ends as a band, with a hole in the midd
   tape(tab, "Rose", "Fern")
   tab.click("Flip tape A")
   fold_at_once(tab)
-  opacities = [150.0, 328.0, 506.0].map(x => tab.color_at(css("#model"), x, 290.0).a)
+  opacities = [130.0, 328.0, 526.0].map(x => tab.color_at(css("#model"), x, 353.0).a)
   expect opacities == [255, 0, 255]
 }
 
@@ -232,7 +232,12 @@ test "in every room, a wrong answer fits a 1280 by 800 window, and can all be re
   expect shows_whole(tab, "> *")
   expect_tidy(tab, 1280, 800)
 
-  for (width, height) in [(390, 844), (360, 640), (320, 568), (844, 390), (667, 320)] {
+  // A large phone needs no scrolling either.
+  tab.resize(390, 844)
+  expect shows_whole(tab, "> *")
+  expect_tidy(tab, 390, 844)
+
+  for (width, height) in [(360, 640), (320, 568), (844, 390), (667, 320)] {
     tab.resize(width, height)
     tab.scroll_by(css(".findings"), 0.0, -1000.0)
     expect_tidy(tab, width, height)

@@ -71,20 +71,27 @@ fn pieces(paper: Paper, progress: F64) -> List<Piece> {
   found
 }
 
-// The model is scaled to fill the canvas, however small it has folded.
 fn Picture.new(pen: Pen, size: Point, spots: [Spot], tilt: Tilt) -> Picture {
+  seen = as_seen(spots, tilt)
+  Picture { pen, seen, pixels: pixels_of(seen, size), unit: unit_of(size) }
+}
+
+// The model is scaled to fill the canvas, however small it has folded.
+pub fn as_seen(spots: [Spot], tilt: Tilt) -> List<Spot> {
   radius = spots.map(spot => spot.length()).max() else 1.0
-  unit = 0.0046 * min(size.x, size.y)
-  seen = spots.map(spot => {
+  spots.map(spot => {
     level = spot.xy().rotate(heading(tilt.turn))
     upright = vec2(level.y, spot.z).rotate(heading(tilt.elevation))
     vec3(level.x, upright.x, upright.y) / radius
   })
-
-  pixels =
-    seen.map(spot => size / 2.0 + vec2(spot.x, -spot.z) * (100.0 * unit / (1.0 + spot.y / 5.0)))
-  Picture { pen, seen, pixels, unit }
 }
+
+pub fn pixels_of(seen: [Spot], size: Point) -> List<Point> {
+  scale = 100.0 * unit_of(size)
+  seen.map(spot => size / 2.0 + vec2(spot.x, -spot.z) * (scale / (1.0 + spot.y / 5.0)))
+}
+
+fn unit_of(size: Point) -> F64 { 0.0046 * min(size.x, size.y) }
 
 // Tape counts as a little nearer than it is, or the facets that it lies on would cover it.
 fn Picture.depth_of(self, piece: Piece) -> F64 {

@@ -1,4 +1,11 @@
-import ../rules/answer { Tape }
+import math { tau }
+import test_tabs { BrowserTab, css }
+import ../draw/paper { as_seen, pixels_of }
+import ../draw/polygon { Spot }
+import ../player { fold_at_once, open_room, tape }
+import ../rules/answer { Label, Tape }
+import ../rules/floor { Point, heading }
+import ../rules/room { Seam }
 import ../rules/samples { flipped, plain }
 import ../world/levels { levels }
 
@@ -19,4 +26,50 @@ test "the model shuts her own seams in her own order, whether or not they're the
       expect is_shut == (index < progress)
     }
   }
+}
+
+// Where the points of the folded paper are in space, if the seams are taped as A, B and so on.
+fn folded_shape(level: Level, seams: [Seam]) -> List<Spot> {
+  var folding = Folding(Sheet(level.floor), seams, none)
+  folding.shape_at(F64(seams.size))
+}
+
+// Points all along a seam, on the model's canvas.
+fn line_of(tab: BrowserTab, level: Level, shape: [Spot], seam: Seam, tilt: Tilt) -> List<Point> {
+  canvas = tab.bounding_box(css("#model"))
+  pixels = pixels_of(as_seen(shape, tilt), vec2(canvas.width, canvas.height))
+  rim = Sheet(level.floor).rim(seam.first).map(point => pixels[point])
+  List.filled_by(2 * rim.size - 1, step => rim[step / 2].mix(rim[(step + 1) / 2], 0.5))
+}
+
+fn has_color(tab: BrowserTab, point: Point, hex: Str) -> Bool {
+  (found, wanted) = (tab.color_at(css("#model"), point.x, point.y), Color(hex))
+  Color { red: F64(found.r), green: F64(found.g), blue: F64(found.b) } == wanted
+}
+
+// Whether there's a disc of the label's color here, with white ink across its middle.
+fn has_letter(tab: BrowserTab, middle: Point, label: Label) -> Bool {
+  ring = List.filled_by(8, step => middle + heading(tau * F64(step) / 8.0) * 13.0)
+  ring.all(point => has_color(tab, point, label.color))
+    and List
+      .filled_by(17, step => middle + vec2(F64(step - 8), 3.0))
+      .any(point => tab.color_at(css("#model"), point.x, point.y).g > 230)
+}
+
+// The rest of the line may be under a letter, or under another wrong seam.
+fn expect_shown(tab: BrowserTab, line: [Point], label: Label) {
+  expect line.any(point => has_letter(tab, point, label))
+  expect 2 * line.count(point => has_color(tab, point, label.color)) > line.size
+}
+
+test "a wrong seam that folds away inside the paper still shows its letter and its line"
+    with test_tabs {
+  set_time_limit(120s)
+  tab = open_room(4)
+  tab.set_reduced_motion(true)
+  tape(tab, "Rose", "Fern")
+  tape(tab, "Gold", "Plum")
+  fold_at_once(tab)
+  shape = folded_shape(levels[3], [plain(0, 2), plain(1, 3)])
+  expect_shown(tab, line_of(tab, levels[3], shape, plain(1, 3), Tilt {}), :b)
 }

@@ -1,8 +1,8 @@
 import math { tau }
-import test_tabs { BrowserTab, css }
+import test_tabs { BrowserTab, css, wait }
 import ../draw/paper { as_seen, pixels_of }
 import ../draw/polygon { Spot }
-import ../player { fold_at_once, open_room, tape }
+import ../player { fold_at_once, open_room, open_wrong_model, tape }
 import ../rules/answer { Label, Tape }
 import ../rules/floor { Point, heading }
 import ../rules/room { Seam }
@@ -72,4 +72,26 @@ test "a wrong seam that folds away inside the paper still shows its letter and i
   fold_at_once(tab)
   shape = folded_shape(levels[3], [plain(0, 2), plain(1, 3)])
   expect_shown(tab, line_of(tab, levels[3], shape, plain(1, 3), Tilt {}), :b)
+}
+
+// These rooms have one, two, three and four seams. The drags take the model right round both ways.
+test "however the model is turned, every wrong seam shows its letter and its line" with test_tabs {
+  set_time_limit(240s)
+  number = each(3, 7, 5, 9)
+  (tab, level) = (open_wrong_model(number), levels[number - 1])
+  seams = level.floor.room.seams.map(seam => Seam { ..seam, is_flipped: not seam.is_flipped })
+  shape = folded_shape(level, seams)
+  var tilt = Tilt {}
+  for _ in 0..7 {
+    for index, seam in seams {
+      expect_shown(tab, line_of(tab, level, shape, seam, tilt), Label.all[index])
+    }
+
+    tab.point_at(css("#model"), 100.0, 100.0)
+    tab.pointer_down()
+    tab.point_at(css("#model"), 270.0, 200.0)
+    tab.pointer_up()
+    tilt = Tilt { turn: tilt.turn + 1.7, elevation: tilt.elevation + 1.0 }
+    wait(200ms)
+  }
 }

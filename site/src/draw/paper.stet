@@ -28,20 +28,20 @@ type Piece =
 
 // Each point as the eye sees it, with y pointing away, and where it is on the canvas. `unit` is a
 // hundredth of the model's radius, in pixels.
-data Picture { pen: Pen, seen: List<Spot>, pixels: List<Point>, unit: F64 }
+pub type Picture { pen: Pen, size: Point, seen: List<Spot>, pixels: List<Point>, unit: F64 }
 
-pub fn paint_paper(pen: Pen, size: Point, paper: Paper, spots: [Spot], progress: F64, tilt: Tilt) {
-  picture = Picture(pen, size, spots, tilt)
+pub fn Picture.paint_paper(self, paper: Paper, progress: F64) {
+  Picture { pen, size, .. } = self
   pen.clear_rect(0, 0, size.x, size.y)
   pen.line_join = :round
   pen.line_cap = :round
-  for piece in pieces(paper, progress).sorted_by(piece => -picture.depth_of(piece)) {
+  for piece in pieces(paper, progress).sorted_by(piece => -@depth_of(piece)) {
     match piece {
-      :facet(facet) => picture.paint_facet(facet, paper.tints[facet.wall])
-      :tape(from, to, label) => picture.paint_line([from, to], 2.2, Color(label.color))
-      :letter(from, to, label) => picture.paint_letter(from, to, label)
-      :thread(from, to, label) =>
-        picture.paint_line([from, to], 0.6, Color(label.color).mix(cream, 0.25))
+      :facet(facet) => @paint_facet(facet, paper.tints[facet.wall])
+      :tape(from, to, label) => @paint_line([from, to], 2.2, Color(label.color))
+      :letter(from, to, label) =>
+        @paint_letter(@pixels[from].mix(@pixels[to], 0.5), 5.5 * @unit, label)
+      :thread(from, to, label) => @paint_line([from, to], 0.6, Color(label.color).mix(cream, 0.25))
     }
   }
 
@@ -49,11 +49,66 @@ pub fn paint_paper(pen: Pen, size: Point, paper: Paper, spots: [Spot], progress:
   pen.global_alpha = 0.16
   for tape in paper.tapes {
     for wall in [tape.seam.first, tape.seam.second] {
-      picture.paint_line(paper.sheet.rim(wall), 1.2, Color(tape.label.color))
+      @paint_line(paper.sheet.rim(wall), 1.2, Color(tape.label.color))
     }
   }
 
   pen.global_alpha = 1
+}
+
+// Paints these tapes again on top, so that no paper hides them. Their letters' radius is at least
+// `least_radius` pixels.
+pub fn Picture.paint_on_top(self, sheet: Sheet, tapes: [Tape], least_radius: F64) {
+  var rims = List<(List<Int>, Label)>()
+  for tape in tapes {
+    for wall in [tape.seam.first, tape.seam.second] { rims.push((sheet.rim(wall), tape.label)) }
+  }
+
+  // Where seams run together, neither a pale edge nor a longer line is painted over a shorter one.
+  rims.sort_by(((rim, _)) => -@extent_of(rim))
+  for (rim, _) in rims { @paint_line(rim, 4.4, cream) }
+  for (rim, label) in rims { @paint_line(rim, 2.6, Color(label.color)) }
+
+  radius = max(6.5 * @unit, least_radius)
+  lines = tapes.map(tape => sheet.rim(tape.seam.first).map(point => @pixels[point]))
+  for index, place in letter_places(lines, radius, @size) {
+    @paint_letter(place, radius, tapes[index].label)
+  }
+}
+
+// How many pixels a line gets from where it begins.
+fn Picture.extent_of(self, points: [Int]) -> F64 {
+  points.map(point => (@pixels[point] - @pixels[points[0]]).length()).max() else 0.0
+}
+
+// A place for each line's letter that's wholly on the canvas, is clear of the other letters, and
+// leaves most of every line in sight. It's as near the middle of its own line as that allows.
+fn letter_places(lines: [List<Point>], radius: F64, size: Point) -> List<Point> {
+  margin = 1.1 * radius
+  var places = List<Point>()
+  for line in lines {
+    middle = line[(line.size - 1) / 2].mix(line[line.size / 2], 0.5)
+    inward = vec2(if middle.x < size.x / 2.0 { margin } else { -margin }, 0.0)
+    on_line = [middle] + line.sorted_by(point => (point - middle).length())
+    beside = List.filled_by(4 * lines.size, steps => middle + inward * F64(steps))
+    choices = (on_line + beside).map(place => kept_inside(place, size, margin))
+    best = choices.min_by(place => {
+      meets_a_letter = places.any(other => (place - other).length() < 2.0 * margin)
+      (meets_a_letter, lines.any(other => is_mostly_within(other, place, margin)))
+    })
+
+    places.push(best else panic("a line has a middle"))
+  }
+
+  places
+}
+
+fn is_mostly_within(line: [Point], middle: Point, radius: F64) -> Bool {
+  2 * line.count(point => (point - middle).length() < radius) > line.size
+}
+
+fn kept_inside(point: Point, size: Point, margin: F64) -> Point {
+  vec2(max(min(point.x, size.x - margin), margin), max(min(point.y, size.y - margin), margin))
 }
 
 fn pieces(paper: Paper, progress: F64) -> List<Piece> {
@@ -71,9 +126,9 @@ fn pieces(paper: Paper, progress: F64) -> List<Piece> {
   found
 }
 
-fn Picture.new(pen: Pen, size: Point, spots: [Spot], tilt: Tilt) -> Picture {
+pub fn Picture.new(pen: Pen, size: Point, spots: [Spot], tilt: Tilt) -> Picture {
   seen = as_seen(spots, tilt)
-  Picture { pen, seen, pixels: pixels_of(seen, size), unit: unit_of(size) }
+  Picture { pen, size, seen, pixels: pixels_of(seen, size), unit: unit_of(size) }
 }
 
 // The model is scaled to fill the canvas, however small it has folded.
@@ -124,17 +179,16 @@ fn Picture.paint_line(self, points: [Int], width: F64, color: Color) {
   @stroke(width, color)
 }
 
-fn Picture.paint_letter(self, from: Int, to: Int, label: Label) {
-  middle = @pixels[from].mix(@pixels[to], 0.5)
+fn Picture.paint_letter(self, middle: Point, radius: F64, label: Label) {
   @pen.begin_path()
-  @pen.arc(middle.x, middle.y, 5.5 * @unit, 0, tau)
+  @pen.arc(middle.x, middle.y, radius, 0, tau)
   @pen.fill_style = Color(label.color).css()
   @pen.fill()
   @stroke(0.6, cream)
-  @pen.font = "bold {6.5 * @unit}px sans-serif"
+  @pen.font = "bold {radius * 6.5 / 5.5}px sans-serif"
   @pen.text_align = :center
   @pen.fill_style = "white"
-  @pen.fill_text(label.letter, middle.x, middle.y + 2.3 * @unit)
+  @pen.fill_text(label.letter, middle.x, middle.y + radius * 2.3 / 5.5)
 }
 
 fn Picture.stroke(self, width: F64, color: Color) {

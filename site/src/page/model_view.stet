@@ -4,7 +4,7 @@ import browser
 import vectors { vec2 }
 import extra/gestures
 import ../draw/color { Color }
-import ../draw/paper { Paper, Tilt, paint_paper }
+import ../draw/paper { Paper, Picture, Tilt }
 import ../model/folding { Folding }
 import ../model/sheet { Sheet }
 import ../rules/answer { Answer }
@@ -15,6 +15,9 @@ const seconds_per_seam = 2.6
 const radians_per_second = 0.3
 const radians_per_pixel = 0.01
 const pixels_per_ten_presses = 250.0
+
+// A wrong seam's letter has at least this radius in CSS pixels, so that it can be read on a phone.
+const least_letter_radius = 10.0
 
 fn paper_for(level: Level, answer: Answer) -> Paper {
   tints = List.filled_by(level.floor.edges.size, wall => {
@@ -33,6 +36,7 @@ fn folding_for(level: Level, answer: Answer) -> Folding {
 // `seams_shut` counts the seams that have shut so far, and stays up if she unfolds them again.
 pub view ModelView(level: Level, answer: Answer, edit seams_shut: Int) {
   live paper = paper_for(level, answer)
+  live wrong_tapes = answer.tapes.filter(tape => not tape.holds_in(level.floor.room))
   var folding = folding_for(level, answer)
   var percent = 0.0
   var tilt = Tilt {}
@@ -51,9 +55,14 @@ pub view ModelView(level: Level, answer: Answer, edit seams_shut: Int) {
     progress = min(seams * @percent / 100.0, @folding.within_reach())
     if @painted == some((progress, @tilt)) and not frame.is_blank { return }
     @painted = (progress, @tilt)
-    spots = @folding.shape_at(progress)
-    paint_paper(frame.pen, vec2(frame.width, frame.height), @paper, spots, progress, @tilt)
     @seams_shut = max(@seams_shut, progress.to_int_clamped())
+    spots = @folding.shape_at(progress)
+    picture = Picture(frame.pen, vec2(frame.width, frame.height), spots, @tilt)
+    picture.paint_paper(@paper, progress)
+    if @seams_shut == answer.tapes.size {
+      least_radius = least_letter_radius * window.device_pixel_ratio
+      picture.paint_on_top(@paper.sheet, @wrong_tapes, least_radius)
+    }
   }
 
   fn drag(event: PointerEvent) {

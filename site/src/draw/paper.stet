@@ -13,24 +13,34 @@ const cream = Color("#fff6e3")
 const shade = Color("#3a2a55")
 const toward_light = vec3(-0.42, -0.62, 0.66)
 
+// Paper hides a letter only from this far in front of it, as a share of the model's radius.
+const letter_lift = 0.2
+
 // How far the model has been turned on its stand, and how far above it the eye is, in radians.
 pub data Tilt { turn: F64 = 0.0, elevation: F64 = 0.95 }
 
 // `tints` has a color for each wall's wedge of the paper.
 pub data Paper { sheet: Sheet, tapes: List<Tape>, tints: List<Color> }
 
-// Each Int is one of the sheet's points. A letter goes halfway between its two.
-type Piece =
-  | facet(Facet)
-  | tape(Int, Int, Label)
-  | thread(Int, Int, Label)
-  | letter(Int, Int, Label)
+// Each Int is one of the sheet's points.
+type Piece = facet(Facet) | tape(Int, Int, Label) | thread(Int, Int, Label)
+
+// A tape's letter, on a disc. Its place and size are in pixels.
+data Letter { label: Label, middle: Point, radius: F64 }
 
 // Each point as the eye sees it, with y pointing away, and where it is on the canvas. `unit` is a
 // hundredth of the model's radius, in pixels.
 pub type Picture { pen: Pen, size: Point, seen: List<Spot>, pixels: List<Point>, unit: F64 }
 
-pub fn Picture.paint_paper(self, paper: Paper, progress: F64) {
+// No paper hides the tapes that are `on_top`, and their letters' radius is at least `least_radius`
+// pixels. Letters come last, so that nothing covers a part of one.
+pub fn Picture.paint(self, paper: Paper, progress: F64, on_top: [Tape], least_radius: F64) {
+  @paint_paper(paper, progress)
+  @paint_on_top(paper.sheet, on_top)
+  for letter in @letters(paper, on_top, least_radius) { @paint_letter(letter) }
+}
+
+fn Picture.paint_paper(self, paper: Paper, progress: F64) {
   Picture { pen, size, .. } = self
   pen.clear_rect(0, 0, size.x, size.y)
   pen.line_join = :round
@@ -39,8 +49,6 @@ pub fn Picture.paint_paper(self, paper: Paper, progress: F64) {
     match piece {
       :facet(facet) => @paint_facet(facet, paper.tints[facet.wall])
       :tape(from, to, label) => @paint_line([from, to], 2.2, Color(label.color))
-      :letter(from, to, label) =>
-        @paint_letter(@pixels[from].mix(@pixels[to], 0.5), 5.5 * @unit, label)
       :thread(from, to, label) => @paint_line([from, to], 0.6, Color(label.color).mix(cream, 0.25))
     }
   }
@@ -56,9 +64,7 @@ pub fn Picture.paint_paper(self, paper: Paper, progress: F64) {
   pen.global_alpha = 1
 }
 
-// Paints these tapes again on top, so that no paper hides them. Their letters' radius is at least
-// `least_radius` pixels.
-pub fn Picture.paint_on_top(self, sheet: Sheet, tapes: [Tape], least_radius: F64) {
+fn Picture.paint_on_top(self, sheet: Sheet, tapes: [Tape]) {
   var rims = List<(List<Int>, Label)>()
   for tape in tapes {
     for wall in [tape.seam.first, tape.seam.second] { rims.push((sheet.rim(wall), tape.label)) }
@@ -68,12 +74,46 @@ pub fn Picture.paint_on_top(self, sheet: Sheet, tapes: [Tape], least_radius: F64
   rims.sort_by(((rim, _)) => -@extent_of(rim))
   for (rim, _) in rims { @paint_line(rim, 4.4, cream) }
   for (rim, label) in rims { @paint_line(rim, 2.6, Color(label.color)) }
+}
 
-  radius = max(6.5 * @unit, least_radius)
-  lines = tapes.map(tape => sheet.rim(tape.seam.first).map(point => @pixels[point]))
-  for index, place in letter_places(lines, radius, @size) {
-    @paint_letter(place, radius, tapes[index].label)
+// Each tape that's on top has a letter. Any other has one in the middle of each of its walls,
+// unless paper hides that spot, or it would be in the way of a letter or of a line on top.
+fn Picture.letters(self, paper: Paper, on_top: [Tape], least_radius: F64) -> List<Letter> {
+  top_radius = max(6.5 * @unit, least_radius)
+  lines = on_top.map(tape => paper.sheet.rim(tape.seam.first).map(point => @pixels[point]))
+  var letters = List<Letter>()
+  for index, middle in letter_places(lines, top_radius, @size) {
+    letters.push(Letter { label: on_top[index].label, middle, radius: top_radius })
   }
+
+  radius = 5.5 * @unit
+  for tape in paper.tapes {
+    if on_top.has(tape) { continue }
+    for rim in [paper.sheet.rim(tape.seam.first), paper.sheet.rim(tape.seam.second)] {
+      (from, to) = (rim[(rim.size - 1) / 2], rim[rim.size / 2])
+      middle = kept_inside(@pixels[from].mix(@pixels[to], 0.5), @size, 1.1 * radius)
+      depth = min(@seen[from].y, @seen[to].y) - letter_lift
+      letter = Letter { label: tape.label, middle, radius }
+      if paper.sheet.facets.any(facet => @hides(facet, middle, depth)) { continue }
+      if letters.any(other => other.meets(letter)) { continue }
+      if lines.any(line => is_mostly_within(line, middle, 1.1 * radius)) { continue }
+      letters.push(letter)
+    }
+  }
+
+  letters
+}
+
+fn Letter.meets(self, other: Letter) -> Bool {
+  (@middle - other.middle).length() < 1.1 * (@radius + other.radius)
+}
+
+fn Picture.hides(self, facet: Facet, pixel: Point, depth: F64) -> Bool {
+  if @depth_of(:facet(facet)) >= depth { return false }
+  [a, b, c] = facet.corners
+  (one, two, three) = (@pixels[a] - pixel, @pixels[b] - pixel, @pixels[c] - pixel)
+  sides = [one.cross(two), two.cross(three), three.cross(one)]
+  sides.any(side => side > 0.0) != sides.any(side => side < 0.0)
 }
 
 // How many pixels a line gets from where it begins.
@@ -116,7 +156,6 @@ fn pieces(paper: Paper, progress: F64) -> List<Piece> {
   for index, tape in paper.tapes {
     for rim in [paper.sheet.rim(tape.seam.first), paper.sheet.rim(tape.seam.second)] {
       for step in 1..rim.size { found.push(:tape(rim[step - 1], rim[step], tape.label)) }
-      found.push(:letter(rim[(rim.size - 1) / 2], rim[rim.size / 2], tape.label))
     }
 
     if progress.floor() != F64(index) { continue }
@@ -153,7 +192,6 @@ fn Picture.depth_of(self, piece: Piece) -> F64 {
   match piece {
     :facet(facet) => facet.corners.sum(corner => @seen[corner].y) / 3.0
     :tape(from, to, _) => min(@seen[from].y, @seen[to].y) - 0.06
-    :letter(from, to, _) => min(@seen[from].y, @seen[to].y) - 0.2
     :thread(from, to, _) => min(@seen[from].y, @seen[to].y)
   }
 }
@@ -179,7 +217,8 @@ fn Picture.paint_line(self, points: [Int], width: F64, color: Color) {
   @stroke(width, color)
 }
 
-fn Picture.paint_letter(self, middle: Point, radius: F64, label: Label) {
+fn Picture.paint_letter(self, letter: Letter) {
+  Letter { label, middle, radius } = letter
   @pen.begin_path()
   @pen.arc(middle.x, middle.y, radius, 0, tau)
   @pen.fill_style = Color(label.color).css()

@@ -58,11 +58,8 @@ pub view ModelView(level: Level, answer: Answer, edit seams_shut: Int) {
     @seams_shut = max(@seams_shut, progress.to_int_clamped())
     spots = @folding.shape_at(progress)
     picture = Picture(frame.pen, vec2(frame.width, frame.height), spots, @tilt)
-    picture.paint_paper(@paper, progress)
-    if @seams_shut == answer.tapes.size {
-      least_radius = least_letter_radius * window.device_pixel_ratio
-      picture.paint_on_top(@paper.sheet, @wrong_tapes, least_radius)
-    }
+    on_top = if @seams_shut == answer.tapes.size { @wrong_tapes } else { [] }
+    picture.paint(@paper, progress, on_top, least_letter_radius * window.device_pixel_ratio)
   }
 
   fn drag(event: PointerEvent) {

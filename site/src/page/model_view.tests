@@ -95,3 +95,40 @@ test "however the model is turned, every wrong seam shows its letter and its lin
     wait(200ms)
   }
 }
+
+// Of twelve points just inside the edge of a letter's disc, how many have the tape's color.
+fn points_of_disc(tab: BrowserTab, middle: Point, label: Label) -> Int {
+  List
+    .filled_by(12, step => middle + heading(tau * F64(step) / 12.0) * 13.0)
+    .count(point => has_color(tab, point, label.color))
+}
+
+// A tape that runs through a hidden letter's place accounts for up to four of those points.
+test "however the fourth room's bottle is turned, a letter is whole or isn't there" with test_tabs {
+  set_time_limit(240s)
+  (tab, level) = (open_room(4), levels[3])
+  tab.set_reduced_motion(true)
+  tape(tab, "Rose", "Fern")
+  tape(tab, "Gold", "Plum")
+  tab.click("Flip tape B")
+  fold_at_once(tab)
+  var folding = Folding(Sheet(level.floor), level.floor.room.seams, level.form)
+  shape = folding.shape_at(2.0)
+  var tilt = Tilt {}, counts = List<Int>()
+  for _ in 0..12 {
+    for index, seam in level.floor.room.seams {
+      line = line_of(tab, level, shape, seam, tilt)
+      counts.push(points_of_disc(tab, line[line.size / 2], Label.all[index]))
+    }
+
+    tab.point_at(css("#model"), 100.0, 100.0)
+    tab.pointer_down()
+    tab.point_at(css("#model"), 152.0, 100.0)
+    tab.pointer_up()
+    tilt.turn += 0.52
+    wait(200ms)
+  }
+
+  expect counts.filter(count => 4 < count < 12) == []
+  expect counts.has(12) and counts.has(0)
+}

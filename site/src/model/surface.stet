@@ -60,3 +60,28 @@ fn closed_name(shape: Shape) -> Text {
     :cross_caps(count) => "a sphere with {count} cross-caps"
   }
 }
+
+// One sentence, for someone who has never met the surface.
+pub fn Surface.explanation(self) -> Text {
+  match (@shape, @holes) {
+    (:handles(0), 1) => "The floor zips up like a party hat, and the solid stone is its brim."
+    (:handles(0), 2) => "The floor rolls up like a sleeve, with a rim of solid stone at each end."
+    (:cross_caps(1), 1) =>
+      "It's a band with a half twist, so it has just one side, and one edge of solid stone."
+    (shape, 0) => "{closed_explanation(shape)}."
+    (shape, holes) => "{closed_explanation(shape)}, and the solid stone is the rim of {holes.with_noun("hole", "holes")} in it."
+  }
+}
+
+fn closed_explanation(shape: Shape) -> Text {
+  match shape {
+    :handles(0) => "It's the skin of a ball, on which any loop can shrink to a point"
+    :handles(1) => "It's the skin of a doughnut, which you can walk round in two different ways"
+    :handles(count) => "It's the skin of {count} doughnuts that have been baked together"
+    :cross_caps(1) => "It's a Möbius strip with a patch sewn onto its edge, which makes a cross-cap"
+    :cross_caps(2) =>
+      "It's a tube whose ends are joined the wrong way round, so that it has no inside or outside"
+    :cross_caps(count) =>
+      "It's a ball with {count} Möbius strips sewn into it, any of which can mirror you"
+  }
+}

@@ -31,3 +31,13 @@ test "a solid wall leaves a hole" {
   room = Room.joined(levels[5].floor.room.walls, [plain(1, 3), flipped(2, 4)]) else panic("refused")
   expect Surface.made_by(room).name() == "a Klein bottle with 1 hole"
 }
+
+test "a surface is explained in one sentence, which counts its parts" {
+  expect Surface { shape: :cross_caps(4), holes: 0 }.explanation()
+    == "It's a ball with 4 Möbius strips sewn into it, any of which can mirror you."
+  expect Surface { shape: :handles(0), holes: 3 }.explanation()
+    == "It's the skin of a ball, on which any loop can shrink to a point, and the solid stone is the rim of 3 holes in it."
+  shape = each(Shape.handles(each(0..=2)), Shape.cross_caps(each(1..=4)))
+  sentence = Surface { shape, holes: each(0..=3) }.explanation()
+  expect sentence.find('.') == sentence.size - 1
+}

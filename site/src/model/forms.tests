@@ -7,7 +7,7 @@ import ./surface { Surface }
 
 test "each room's form shuts all of its seams, and tears the paper nowhere" {
   level = levels[each(0..levels.size)]
-  expect_whole(level.floor, level.form)
+  expect_whole(level.floor, level.form else panic("it has no form"))
 }
 
 fn expect_whole(floor: Floor, form: Form) {

@@ -29,7 +29,7 @@ fn paper_for(level: Level, answer: Answer) -> Paper {
 }
 
 fn folding_for(level: Level, answer: Answer) -> Folding {
-  form = if answer.is_right_for(level.floor.room) { some(level.form) } else { none }
+  form = if answer.is_right_for(level.floor.room) { level.form } else { none }
   Folding(Sheet(level.floor), answer.tapes.map(tape => tape.seam), form)
 }
 

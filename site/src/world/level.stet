@@ -23,6 +23,8 @@ pub table Wash | title: Str | color: Literal {
   plum         | "Plum"     | "#a07bb8"
   rust         | "Rust"     | "#dc8156"
   blue         | "Blue"     | "#6ba3d1"
+  teal         | "Teal"     | "#45b5b0"
+  sand         | "Sand"     | "#c9b48f"
 }
 
 pub data Level {
@@ -31,7 +33,8 @@ pub data Level {
   // What she's told once she has solved it.
   epilogue: Text,
   floor: Floor,
-  form: Form,
+  // Without one, the model of a right answer crumples.
+  form: Form?,
   light: Light,
   // She begins here, facing north.
   start: Point,
@@ -50,7 +53,10 @@ pub fn Level.wash(self, wall: Int) -> Wash? {
   if @is_whitewashed or not @floor.room.walls[wall].is_open { none } else { Wash.all[wall] }
 }
 
-pub fn Level.wall_name(self, wall: Int) -> Text { @wash(wall)?.title else "Wall {wall + 1}" }
+// A solid wall has a name too, since the workshop can open it.
+pub fn Level.wall_name(self, wall: Int) -> Text {
+  if @is_whitewashed { "Wall {wall + 1}" } else { Wash.all[wall].title }
+}
 
 pub fn Level.seam_name(self, seam: Seam) -> Text {
   "{@wall_name(seam.first)} to {@wall_name(seam.second)}"

@@ -4,8 +4,8 @@ import ../rules/floor { Floor, Point }
 import ../rules/pose { Pose, has_odd_flips }
 import ./masonry { Facade, facades_of }
 
-// The widest view has about 140 copies in it at most.
-const most_glimpses = 200
+// The widest view has about 140 copies in it in the nine rooms, and 190 in some new ones.
+const most_glimpses = 300
 const thinnest_span = 0.004
 
 // A wedge of the view. Each side is a slope: how far to the right it lies for each meter ahead.

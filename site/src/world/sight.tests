@@ -3,6 +3,7 @@ import ../draw/lens { Lens }
 import ../rules/floor { heading }
 import ../rules/samples { is_close, klein_bottle }
 import ../rules/visitor { Visitor }
+import ./design { Switches, designs_on, some_design }
 import ./level { Level }
 import ./levels { levels }
 import ./visit { Visit }
@@ -106,4 +107,14 @@ test "in a window of any shape, there's room for every copy that's in view" (
   level = levels[each(0..levels.size)]
   view = Lens { width: F64(width) + 1.0, height: F64(height) + 1.0 }.span()
   expect glimpses(level.floor, after_wandering(level, moves), view, 30.0).size < most_glimpses
+}
+
+// The window is as wide as a view can be. The octagon has too many rooms to try them all.
+test "in a new room, there's room for every copy that's in view" (moves: [(i8, i8); 4], pick: u8) {
+  view = Lens { width: 8000.0, height: 500.0 }.span()
+  designs = designs_on(each(0..9), Switches {})
+  for index in Int(pick) % designs.size..designs.size by 1 + designs.size / 20 {
+    level = designs[index].level()
+    expect glimpses(level.floor, after_wandering(level, moves), view, 30.0).size < most_glimpses
+  }
 }

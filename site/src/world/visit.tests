@@ -1,4 +1,5 @@
 import ../rules/samples { is_close }
+import ./design { Switches, designs_on, some_design }
 import ./levels { levels }
 
 fn run(edit visit: Visit, seconds: F64, steering: Steering = Steering {}) {
@@ -75,7 +76,18 @@ test "a wave lifts her hand and lowers it again" {
 }
 
 test "however she's moved, she stays in the room and out of the stone" (moves: [(i8, i8); 12]) {
-  level = levels[each(0..levels.size)]
+  expect_to_stay_clear(levels[each(0..levels.size)], moves)
+}
+
+test "in a new room too, she stays in the room and out of the stone" (
+  pick: u16,
+  switches: Switches,
+  moves: [(i8, i8); 12],
+) {
+  expect_to_stay_clear(some_design(each(0..9), pick, switches).level(), moves)
+}
+
+fn expect_to_stay_clear(level: Level, moves: [(i8, i8)]) {
   var visit = Visit(level)
   for (turn, forward) in moves {
     visit.nudge(F64(turn) / 40.0, F64(forward) / 25.0)
@@ -89,7 +101,16 @@ test "however she's moved, she stays in the room and out of the stone" (moves: [
 
 // Props push her only once she's on their side of a seam.
 test "no prop stands so near a doorway that she could come out on top of it" {
-  level = levels[each(0..levels.size)]
+  floor = each(0..levels.size)
+  expect_clear_doorways(levels[floor])
+
+  // Between them, the rooms with one seam have a doorway in every wall.
+  for made in designs_on(floor, Switches {}) {
+    if made.room.seams.size == 1 { expect_clear_doorways(made.level()) }
+  }
+}
+
+fn expect_clear_doorways(level: Level) {
   for facade in level.facades() {
     half = (facade.door_width else continue) / 2.0 - body_radius
     seam = Obstacle { start: facade.edge.at(-half, 0.0), end: facade.edge.at(half, 0.0) }

@@ -60,6 +60,25 @@
   pointer-events: none;
 }
 
+.damage {
+  position: absolute;
+  inset: 0.5rem 0.5rem auto;
+  display: flex;
+  align-items: center;
+  gap: 0.5rem;
+  width: fit-content;
+  margin: 0 auto;
+  padding: 0.6rem 0.6rem 0.6rem 1rem;
+  border: 2px solid var(--primary-text);
+  border-radius: 0.6rem;
+  background: var(--paper);
+}
+
+.damage p { margin: 0 }
+
+/* A toast lies over the view, clear of the notebook's buttons. */
+.toasts { --toasts-inset: auto auto 4.5rem 1rem }
+
 .actions {
   position: absolute;
   inset: auto 0 1rem;
@@ -78,6 +97,8 @@
 .game h2 { margin: 0; font: 400 1.6rem/1.2 var(--font-heading) }
 .eyebrow { margin: 0; color: var(--primary-text); font-size: 0.7rem; font-weight: 700; letter-spacing: 0.12em; text-transform: uppercase }
 .hint { margin: 0; font-size: 0.875rem; line-height: 1.45 }
+.share { display: flex; gap: 0.4rem }
+.share input { flex: 1; width: 0; min-width: 0; font-size: 0.75rem }
 .prompt { min-height: 2.6em; margin: 0; font-size: 0.8125rem; font-style: italic; line-height: 1.3; text-align: center; align-content: center }
 .prompt.misfit { color: var(--primary-text) }
 

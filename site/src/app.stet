@@ -2,18 +2,22 @@
 import icons { Icon }
 import storage
 import widgets/shortcuts
+import widgets/toasts
 import widgets/tooltips
 import ./page/answers
 import ./page/game
 import ./page/help { Help }
 import ./page/keys { Command }
 import ./page/notebook { Notebook }
+import ./page/places
 import ./page/progress
 import ./page/room_view { RoomView }
 import ./page/verdict { Verdict }
 import ./page/work
 import ./rules/answer { Answer }
+import ./world/level { Level }
 import ./world/levels { levels }
+import ./world/puzzle { Puzzle }
 
 // Only folding marks a room as solved, and mark_solved has to be shown a right answer.
 claim never uses progress.mark_solved except [fold]
@@ -25,8 +29,17 @@ claim before storage.slot(key) { key != "progress" or progress.nothing_solved ca
 
 var shows_help = false
 
-// The answer whose model is open. It's a copy, since another tab may change the tapes meanwhile.
-var folded: Answer? = none
+data Fold { puzzle: Puzzle, level: Level, answer: Answer }
+
+// What the open model is of. It's a copy, since another tab may change the tapes meanwhile.
+var folded: Fold? = none
+
+// Even with the model open, she may leave by a link or by Back.
+task close_model_on_leaving {
+  restart on game.puzzle
+
+  @folded = none
+}
 
 fn press(event: KeyEvent) {
   keys.press(event)
@@ -43,12 +56,6 @@ fn run(command: Command) {
   }
 }
 
-fn go_to_room(index: Int) {
-  answers.drop_pick()
-  game.enter(index)
-  @folded = none
-}
-
 // A dialog hides the room, and she shouldn't cross a seam unseen.
 fn stand_still() {
   keys.release_all()
@@ -58,11 +65,11 @@ fn stand_still() {
 fn fold() {
   stand_still()
   answers.drop_pick()
-  if answers.answer.is_right_for(game.level.floor.room) {
-    progress.mark_solved(game.level_index, answers.answer)
+  if answers.answer.is_right_for(game.puzzle.level().floor.room) {
+    progress.mark_solved(game.puzzle, answers.answer)
   }
 
-  @folded = answers.answer
+  @folded = Fold { puzzle: game.puzzle, level: game.level, answer: answers.answer }
 }
 
 fn open_help() {
@@ -85,22 +92,36 @@ view Page() {
         </p>
       }
       <Actions/>
+      if places.is_link_damaged { <DamagedLink/> }
     </main>
     <Notebook on.fold={fold()}/>
     <tooltips.Tooltips/>
+    <toasts.ToastList/>
     if @shows_help {
       <Help on.close={@shows_help = false}/>
     }
-    if @folded is some(answer) and answer.as_room() is some(model) {
+    if @folded is some(folded) and folded.answer.as_room() is some(model) {
       <Verdict
-        level={game.level}
-        answer={answer}
+        puzzle={folded.puzzle}
+        level={folded.level}
+        answer={folded.answer}
         model={model}
-        next_room={progress.unsolved_from(game.level_index)}
         on.close={@folded = none}
-        on.go={go_to_room(value)}
+        on.go={
+          @folded = none
+          places.go_to(value)
+        }
       />
     }
+  </div>
+}
+
+view DamagedLink() {
+  <div class="damage" role="alert">
+    <p>"That link is damaged, so its room can't be opened. Ask for it to be sent again."</p>
+    <button class="ghost icon small" aria-label="Dismiss" on.click={places.dismiss_damage()}>
+      <Icon name={icons.x}/>
+    </button>
   </div>
 }
 
@@ -126,12 +147,13 @@ view Actions() {
 view RoomPicker() {
   <nav class="rooms" aria-label="Rooms">
     for index, level in levels key index {
+      room = Puzzle.one_of_nine(index)
       <button
-        class.solved={progress.is_solved(index)}
+        class.solved={progress.is_solved(room)}
         data-tip={level.title}
-        aria-label="Room {index + 1}{if progress.is_solved(index) { ", solved" } else { "" }}"
-        aria-current={if index == game.level_index { "step" } else { none }}
-        on.click={go_to_room(index)}
+        aria-label="Room {index + 1}{if progress.is_solved(room) { ", solved" } else { "" }}"
+        aria-current={if room == game.puzzle { "step" } else { none }}
+        on.click={places.go_to(room)}
       >
         "{index + 1}"
       </button>

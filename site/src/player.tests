@@ -13,6 +13,13 @@ pub fn open_room(number: Int) -> BrowserTab {
   tab
 }
 
+pub fn open_link(address: Str, browser: Str = "tab") -> BrowserTab {
+  tab = open_tab(address, browser)
+  tab.set_frame_rate(10)
+  wait(300ms)
+  tab
+}
+
 pub fn enter(tab: BrowserTab, number: Int) {
   tab.click(css(".rooms button", text: "{number}"))
   wait(300ms)

@@ -21,7 +21,7 @@ pub var chosen_label: Label? = none
 
 pub live answer = Answer.restored(
   game.level.floor.room.walls,
-  (@saved.value.rooms.get(game.level_index) else []).filter(tape => @labels.has(tape.label)),
+  (@saved.value.rooms.get(game.puzzle.number()) else []).filter(tape => @labels.has(tape.label)),
 )
 
 // A room has one tape for each of its seams.
@@ -65,7 +65,7 @@ pub fn set_flipped(label: Label, is_flipped: Bool) {
 fn revise<Outcome>(change: fn(edit Answer) -> Outcome) -> Outcome {
   var draft = copy @answer
   outcome = change(edit draft)
-  room = game.level_index
+  room = game.puzzle.number()
   work.save(@saved, it => it.rooms[room] = copy draft.tapes)
   outcome
 }

@@ -3,8 +3,8 @@ import json { Json }
 import storage
 import ../draw/scenery { Scenery }
 import ../rules/floor { Point }
-import ../world/levels { levels }
 import ../world/paint { Paint, Pigment, Splash }
+import ../world/puzzle { Puzzle }
 import ../world/visit { Steering, Visit }
 import ./progress
 import ./work
@@ -15,18 +15,18 @@ SavedPaint is Json
 
 live saved = storage.slot("paint", SavedPaint {}, on.outside_change: take_in_saved_paint())
 
-pub var level_index = progress.unsolved_from(0) else 0
-pub var visit = Visit(levels[@level_index], paint: saved_paint(@level_index))
+pub var puzzle = progress.opening_room()
+pub var visit = Visit(@puzzle.level(), paint: saved_paint(@puzzle))
 
 // Whether she has found out how to get about.
 pub var has_moved = false
 
-pub live level = levels[@level_index]
+pub live level = @puzzle.level()
 pub live scenery = Scenery(@level)
 
-pub fn enter(index: Int) {
-  @level_index = index
-  @visit = Visit(levels[index], paint: saved_paint(index))
+pub fn enter(next: Puzzle) {
+  @puzzle = next
+  @visit = Visit(@level, paint: saved_paint(next))
 }
 
 pub fn start_over() {
@@ -50,7 +50,7 @@ pub fn throw_paint() {
 }
 
 fn save_paint() {
-  room = @level_index
+  room = @puzzle.number()
   splashes = @visit.paint.splashes.map(splash => {
     Point { x, y } = splash.position
     SavedSplash { pigment: splash.pigment, x, y }
@@ -59,8 +59,8 @@ fn save_paint() {
   work.save(@saved, it => it.rooms[room] = copy splashes)
 }
 
-fn saved_paint(room: Int) -> Paint {
-  splashes = @saved.value.rooms.get(room) else return Paint()
+fn saved_paint(room: Puzzle) -> Paint {
+  splashes = @saved.value.rooms.get(room.number()) else return Paint()
   Paint.restored(splashes.map(splash => {
     SavedSplash { pigment, x, y } = splash
     Splash { pigment, position: Point { x, y } }
@@ -68,4 +68,4 @@ fn saved_paint(room: Int) -> Paint {
 }
 
 // Without this, her next throw would save over what she threw in another tab.
-fn take_in_saved_paint() { @visit.paint = saved_paint(@level_index) }
+fn take_in_saved_paint() { @visit.paint = saved_paint(@puzzle) }

@@ -5,6 +5,8 @@ import ../world/levels { levels }
 import ./answers
 import ./game
 import ./plan { Plan }
+import ./progress
+import ./share { ShareLink }
 
 live prompt = match (answers.picked_wall, answers.misfit_wall) {
   (some(picked), some(misfit)) =>
@@ -21,10 +23,17 @@ fn measured(wall: Int) -> Text {
 pub view Notebook(on.fold) {
   <aside class="notebook" aria-label="Notebook">
     <hgroup>
-      <p class="eyebrow">"Room {game.level_index + 1} of {levels.size}"</p>
+      <p class="eyebrow">
+        match game.puzzle {
+          :one_of_nine(index) => "Room {index + 1} of {levels.size}"
+          :new_room(_) if progress.is_solved(game.puzzle) => "A new room, solved"
+          :new_room(_) => "A new room"
+        }
+      </p>
       <h2>{game.level.title}</h2>
     </hgroup>
     <p class="hint">{game.level.hint}</p>
+    if game.puzzle is :new_room(design) { <ShareLink design={design}/> }
     <Plan/>
     <p class="prompt" class.misfit={answers.misfit_wall is not none} role="status">{@prompt}</p>
     <ul class="tapes" aria-label="Tapes" tabindex="-1">

@@ -32,7 +32,9 @@ pub view Plan() {
     for tape in answers.answer.tapes {
       <path class="ribbon" d={ribbon(tape)} fill={tape.label.color} stroke={tape.label.color}/>
     }
-    for wall, edge in @edges key (game.level_index, wall) { <PlanWall wall={wall} edge={edge}/> }
+    for wall, edge in @edges key (game.puzzle.number(), wall) {
+      <PlanWall wall={wall} edge={edge}/>
+    }
     <g class="contents">
       for index, prop in game.level.props key index { <Landmark prop={prop}/> }
       if game.level.is_tracked { <You pose={game.visit.pose()}/> } else { <Start/> }

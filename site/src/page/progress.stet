@@ -3,7 +3,9 @@ import json { Json }
 import storage
 import ../rules/answer { Answer }
 import ../world/levels { levels }
+import ../world/puzzle { Puzzle }
 
+// These are the rooms' numbers.
 data Progress { solved: List<Int> = [] }
 Progress is Json
 
@@ -12,19 +14,23 @@ live saved = storage.slot("progress", nothing_solved())
 // Keep this private. A claim in app.stet lets only its caller open a slot on that key.
 fn nothing_solved() -> Progress { Progress {} }
 
-pub fn is_solved(index: Int) -> Bool { @saved.value.solved.has(index) }
+pub fn is_solved(puzzle: Puzzle) -> Bool { @saved.value.solved.has(puzzle.number()) }
 
-pub fn mark_solved(index: Int, answer: Answer) {
-  proved require answer.is_right_for(levels[index].floor.room)
+pub fn mark_solved(puzzle: Puzzle, answer: Answer) {
+  proved require answer.is_right_for(puzzle.level().floor.room)
 
+  number = puzzle.number()
   @saved.change(it => {
-    if not it.solved.has(index) { it.solved.push(index) }
+    if not it.solved.has(number) { it.solved.push(number) }
   })
 }
 
-// The first room that isn't solved, counting from `index` and going round again.
-pub fn unsolved_from(index: Int) -> Int? {
+// The first of the nine that isn't solved, counting from `index` and going round again.
+pub fn unsolved_from(index: Int) -> Puzzle? {
   List
-    .filled_by(levels.size, step => (index + step) % levels.size)
+    .filled_by(levels.size, step => Puzzle.one_of_nine((index + step) % levels.size))
     .first_where(room => not is_solved(room))
 }
+
+// Where the page opens, unless a link says otherwise.
+pub fn opening_room() -> Puzzle { unsolved_from(0) else :one_of_nine(0) }

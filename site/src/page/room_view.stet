@@ -15,6 +15,13 @@ pub view RoomView() {
   var pointers = gestures.Pointers.new()
   var painted: Snapshot? = none
 
+  // Two rooms on one floor have the same start, so the snapshot can't tell them apart.
+  task repaint {
+    restart on game.level
+
+    @painted = none
+  }
+
   fn play(frame: Frame) {
     game.advance(frame.seconds, keys.steering)
     snapshot = Snapshot { figure: game.visit.figure(), splashes: game.visit.paint.splashes }

@@ -4,14 +4,24 @@ import ../model/surface { Surface }
 import ../rules/answer { Answer }
 import ../rules/room { Room }
 import ../world/level { Level }
+import ../world/puzzle { Puzzle }
 import ./comparison { Comparison }
 import ./model_view { ModelView }
 import ./notebook { TapeChip }
+import ./progress
 
-// `model` is the room that the answer describes. `next_room` is none once every room is solved.
-pub view Verdict(level: Level, answer: Answer, model: Room, next_room: Int?, on.close, on.go: Int) {
+// `model` is the room that the answer describes.
+pub view Verdict(
+  puzzle: Puzzle,
+  level: Level,
+  answer: Answer,
+  model: Room,
+  on.close,
+  on.go: Puzzle,
+) {
   var seams_tested = 0
 
+  live next_room = if puzzle is :one_of_nine(index) { progress.unsolved_from(index) } else { none }
   live is_folded = @seams_tested == answer.tapes.size
   live mistaken_wall = answer.mistaken_wall(level.floor.room)
   live is_right = answer.is_right_for(level.floor.room)
@@ -44,7 +54,7 @@ pub view Verdict(level: Level, answer: Answer, model: Room, next_room: Int?, on.
         } else if @is_right {
           <h2>"You've been walking on {@surface}."</h2>
           <p>{level.epilogue}</p>
-          if next_room is none {
+          if puzzle is :one_of_nine(_) and @next_room is none {
             <p><strong>"That's all nine rooms. Everyone you met in them was you."</strong></p>
           }
         } else {
@@ -60,8 +70,8 @@ pub view Verdict(level: Level, answer: Answer, model: Room, next_room: Int?, on.
     </div>
     <div class="choices">
       <button autofocus on.click={on.close()}>"Back to the room"</button>
-      if @is_folded and @is_right and next_room is some(index) {
-        <button class="primary" on.click={on.go(index)}>"Next room"</button>
+      if @is_folded and @is_right and @next_room is some(next) {
+        <button class="primary" on.click={on.go(next)}>"Next room"</button>
       }
     </div>
   </dialog.Dialog>

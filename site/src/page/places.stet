@@ -1,0 +1,46 @@
+// Takes her from room to room, and keeps the page's address in step. A new room's address is its
+// link, so a reload stays in it. The nine have no addresses of their own.
+import browser
+import router
+import ../world/design { Design }
+import ../world/puzzle { Puzzle }
+import ../world/room_code { code_for, design_for }
+import ./answers
+import ./game
+import ./progress
+
+// Whether she has just come by a damaged link.
+pub var is_link_damaged = false
+
+pub fn link_to(design: Design) -> Text { "{window.origin}/#room={code_for(design)}" }
+
+pub fn go_to(puzzle: Puzzle) {
+  answers.drop_pick()
+  game.enter(puzzle)
+  @is_link_damaged = false
+  match puzzle {
+    :one_of_nine(_) => if router.fragment() != "" { router.replace("/") }
+    :new_room(design) => router.replace("/#room={code_for(design)}")
+  }
+}
+
+pub fn dismiss_damage() { @is_link_damaged = false }
+
+// A link that's pasted into an open tab changes only the fragment, and doesn't load the page.
+task follow_address {
+  restart on router.fragment()
+
+  code = router.fragment().strip_prefix("room=") else {
+    if game.puzzle is not :one_of_nine(_) { go_to(progress.opening_room()) }
+    return
+  }
+
+  if game.puzzle is :new_room(current) and code_for(current) == code { return }
+  design = design_for(code) else {
+    go_to(progress.opening_room())
+    @is_link_damaged = true
+    return
+  }
+
+  go_to(:new_room(design))
+}

@@ -76,8 +76,8 @@ fn Picture.paint_on_top(self, sheet: Sheet, tapes: [Tape]) {
   for (rim, label) in rims { @paint_line(rim, 2.6, Color(label.color)) }
 }
 
-// Each tape that's on top has a letter. Any other has one in the middle of each of its walls,
-// unless paper hides that spot, or it would be in the way of a letter or of a line on top.
+// Each tape that's on top has a letter. Any other wall that's taped has one in its middle, unless
+// paper hides that spot, or it would be in the way of a letter or of a line on top.
 fn Picture.letters(self, paper: Paper, on_top: [Tape], least_radius: F64) -> List<Letter> {
   top_radius = max(6.5 * @unit, least_radius)
   lines = on_top.map(tape => paper.sheet.rim(tape.seam.first).map(point => @pixels[point]))
@@ -88,11 +88,11 @@ fn Picture.letters(self, paper: Paper, on_top: [Tape], least_radius: F64) -> Lis
 
   radius = 5.5 * @unit
   for tape in paper.tapes {
-    if on_top.has(tape) { continue }
+    first_middle = @middle_of(paper.sheet.rim(tape.seam.first))
     for rim in [paper.sheet.rim(tape.seam.first), paper.sheet.rim(tape.seam.second)] {
-      (from, to) = (rim[(rim.size - 1) / 2], rim[rim.size / 2])
-      middle = kept_inside(@pixels[from].mix(@pixels[to], 0.5), @size, 1.1 * radius)
-      depth = min(@seen[from].y, @seen[to].y) - letter_lift
+      if on_top.has(tape) and (@middle_of(rim) - first_middle).length() < radius { continue }
+      middle = kept_inside(@middle_of(rim), @size, 1.1 * radius)
+      depth = min(@seen[rim[(rim.size - 1) / 2]].y, @seen[rim[rim.size / 2]].y) - letter_lift
       letter = Letter { label: tape.label, middle, radius }
       if paper.sheet.facets.any(facet => @hides(facet, middle, depth)) { continue }
       if letters.any(other => other.meets(letter)) { continue }
@@ -102,6 +102,10 @@ fn Picture.letters(self, paper: Paper, on_top: [Tape], least_radius: F64) -> Lis
   }
 
   letters
+}
+
+fn Picture.middle_of(self, rim: [Int]) -> Point {
+  @pixels[rim[(rim.size - 1) / 2]].mix(@pixels[rim[rim.size / 2]], 0.5)
 }
 
 fn Letter.meets(self, other: Letter) -> Bool {

@@ -3,6 +3,7 @@ import vectors { vec2 }
 import ../rules/floor { Floor }
 import ../rules/pose { Pose }
 import ../rules/samples { flipped, is_close, plain, square_room }
+import ../world/design { Switches, designs_on }
 import ../world/levels { levels }
 
 test "a stitch joins the same two places that walking through the seam does" {
@@ -71,6 +72,17 @@ test "in each room, an answer that's drawn at random folds shut" {
 
   sheet = Sheet(levels[index].floor)
   var folding = Folding(sheet, seams, none)
+  for seam in seams {
+    expect widest_gap(edit folding, sheet.stitches(seam), seams.size) < 0.1
+  }
+}
+
+test "on each floor, a new room's model folds shut, with solid walls or without" {
+  set_time_limit(120s)
+  designs = designs_on(each(0..9), Switches {})
+  level = designs[each(designs.size / 3, designs.size - 1)].level()
+  (sheet, seams) = (Sheet(level.floor), level.floor.room.seams)
+  var folding = Folding(sheet, seams, level.form)
   for seam in seams {
     expect widest_gap(edit folding, sheet.stitches(seam), seams.size) < 0.1
   }

@@ -7,7 +7,7 @@ import ../draw/color { Color }
 import ../draw/paper { Paper, Picture, Tilt }
 import ../model/folding { Folding }
 import ../model/sheet { Sheet }
-import ../rules/answer { Answer }
+import ../rules/answer { Answer, Tape }
 import ../world/level { Level }
 import ./frames { Frame, animate }
 
@@ -16,7 +16,7 @@ const radians_per_second = 0.3
 const radians_per_pixel = 0.01
 const pixels_per_ten_presses = 250.0
 
-// A wrong seam's letter has at least this radius in CSS pixels, so that it can be read on a phone.
+// A letter that's on top has at least this radius in CSS pixels, so that it can be read on a phone.
 const least_letter_radius = 10.0
 
 fn paper_for(level: Level, answer: Answer) -> Paper {
@@ -33,10 +33,16 @@ fn folding_for(level: Level, answer: Answer) -> Folding {
   Folding(Sheet(level.floor), answer.tapes.map(tape => tape.seam), form)
 }
 
+// Crumpled paper could hide a seam. Of a wrong answer's, only those that are wrong have to show.
+fn tapes_on_top(level: Level, answer: Answer) -> List<Tape> {
+  if level.form is none and answer.is_right_for(level.floor.room) { return answer.tapes }
+  answer.tapes.filter(tape => not tape.holds_in(level.floor.room))
+}
+
 // `seams_shut` counts the seams that have shut so far, and stays up if she unfolds them again.
 pub view ModelView(level: Level, answer: Answer, edit seams_shut: Int) {
   live paper = paper_for(level, answer)
-  live wrong_tapes = answer.tapes.filter(tape => not tape.holds_in(level.floor.room))
+  live top_tapes = tapes_on_top(level, answer)
   var folding = folding_for(level, answer)
   var percent = 0.0
   var tilt = Tilt {}
@@ -58,7 +64,7 @@ pub view ModelView(level: Level, answer: Answer, edit seams_shut: Int) {
     @seams_shut = max(@seams_shut, progress.to_int_clamped())
     spots = @folding.shape_at(progress)
     picture = Picture(frame.pen, vec2(frame.width, frame.height), spots, @tilt)
-    on_top = if @seams_shut == answer.tapes.size { @wrong_tapes } else { [] }
+    on_top = if @seams_shut == answer.tapes.size { @top_tapes } else { [] }
     picture.paint(@paper, progress, on_top, least_letter_radius * window.device_pixel_ratio)
   }
 

@@ -2,12 +2,14 @@ import math { tau }
 import test_tabs { BrowserTab, css, wait }
 import ../draw/paper { as_seen, pixels_of }
 import ../draw/polygon { Spot }
-import ../player { fold_at_once, open_room, open_wrong_model, tape }
+import ../player { fold_at_once, open_link, open_room, open_wrong_model, tape }
 import ../rules/answer { Label, Tape }
 import ../rules/floor { Point, heading }
 import ../rules/room { Seam }
 import ../rules/samples { flipped, plain }
+import ../world/design { Switches, design }
 import ../world/levels { levels }
+import ../world/room_code { code_for }
 
 // The fourth room's own seams are plain(0, 2) and flipped(1, 3).
 test "the model shuts her own seams in her own order, whether or not they're the room's" {
@@ -131,4 +133,35 @@ test "however the fourth room's bottle is turned, a letter is whole or isn't the
 
   expect counts.filter(count => 4 < count < 12) == []
   expect counts.has(12) and counts.has(0)
+}
+
+test "a new octagon's right answer crumples, with every seam's line and letter on top"
+    with test_tabs {
+  set_time_limit(240s)
+  seams = [flipped(0, 4), plain(1, 5), plain(2, 6), plain(3, 7)]
+  made = design(8, seams, Switches { is_whitewashed: true })
+  tab = open_link("/#room={code_for(made)}")
+  tab.set_reduced_motion(true)
+  for wall in 1..=4 { tape(tab, "Wall {wall}", "Wall {wall + 4}") }
+  tab.click("Flip tape A")
+  fold_at_once(tab)
+  expect tab.is_visible("You've been walking on a sphere with 4 cross-caps.")
+  shape = folded_shape(made.level(), seams)
+  for index, seam in seams {
+    line = line_of(tab, made.level(), shape, seam, Tilt {})
+    expect line.any(point => has_letter(tab, point, Label.all[index]))
+    expect 3 * line.count(point => has_color(tab, point, Label.all[index].color)) > line.size
+  }
+}
+
+test "unfolded again, a wrong seam has its letter on both of its walls" with test_tabs {
+  set_time_limit(120s)
+  tab = open_wrong_model(3)
+  tab.type("Folding", "0")
+  wait(200ms)
+  var folding = Folding(Sheet(levels[2].floor), [plain(0, 2)], none)
+  for seam in [plain(0, 2), plain(2, 0)] {
+    line = line_of(tab, levels[2], folding.shape_at(0.0), seam, Tilt {})
+    expect has_letter(tab, line[line.size / 2], :a)
+  }
 }

@@ -43,6 +43,8 @@
 .rooms button.solved { background: var(--lantern); color: var(--night) }
 .rooms button.solved[aria-current] { box-shadow: 0 0 0 2px var(--night), 0 0 0 3px var(--paper) }
 
+.new-rooms { display: flex; gap: 0.3rem }
+
 .stage { position: relative; min-height: 0; padding: 0; background: var(--night) }
 .stage canvas { position: absolute; width: 100%; height: 100% }
 #view, #model { cursor: grab; touch-action: none; user-select: none }
@@ -132,6 +134,14 @@ dialog.help { width: min(38rem, 100vw - 1.5rem); max-width: none; line-height: 1
 .keys { display: grid; grid-template-columns: repeat(auto-fit, minmax(14rem, 1fr)); gap: 0 2rem }
 .keys dl { margin: 0 }
 
+.thumbnail { flex: none; width: 3rem; height: 3rem }
+
+/* The list scrolls by itself, so that the button below it never covers a row. */
+dialog.my-rooms { display: flex; flex-direction: column; gap: 0.75rem; width: min(36rem, 100vw - 1.5rem); max-width: none }
+.my-rooms > * { margin-block: 0 }
+.my-rooms .list { min-height: 0; padding-inline: 0.25rem; outline: none; overflow-y: auto }
+.my-rooms li > div { flex: 1; min-width: 0 }
+
 dialog { background: var(--paper); color: var(--ink) }
 dialog::backdrop { background: #140e1ed9 }
 
@@ -160,7 +170,9 @@ dialog::backdrop { background: #140e1ed9 }
   .masthead { padding-inline: 0.75rem }
   .masthead h1 { font-size: 1.15rem }
   .rooms { order: 1; width: 100% }
-  .rooms button { flex: 1 }
+  .new-rooms { order: 2; width: 100% }
+  .rooms button, .new-rooms button { flex: 1 }
+  .new-rooms button { padding-inline: 0.25rem }
   .actions { justify-content: start; inset: auto 0.5rem 0.5rem }
   .actions kbd { display: none }
   .coach { inset: 0.5rem 0.5rem auto }

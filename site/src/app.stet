@@ -1,6 +1,7 @@
 // Lays out the page, and sends each key and button to the part that it's for.
 import icons { Icon }
 import storage
+import widgets/dialog
 import widgets/shortcuts
 import widgets/toasts
 import widgets/tooltips
@@ -8,9 +9,11 @@ import ./page/answers
 import ./page/game
 import ./page/help { Help }
 import ./page/keys { Command }
+import ./page/my_rooms
 import ./page/notebook { Notebook }
 import ./page/places
 import ./page/progress
+import ./page/room_list { RoomList }
 import ./page/room_view { RoomView }
 import ./page/verdict { Verdict }
 import ./page/work
@@ -23,11 +26,27 @@ import ./world/puzzle { Puzzle }
 claim never uses progress.mark_solved except [fold]
 
 // Nothing goes round it. All else is saved to a slot by work.save, and only progress.stet can open
-// the slot of solved rooms. It keeps that private, and package.stet bars it from work.save.
-claim never uses Storage.set except [progress.mark_solved, work.save]
+// the slot of solved rooms. It keeps that private, and package.stet bars it from work.save. My
+// rooms is kept in files, which are apart from slots, and progress.forget only takes a mark away.
+claim never uses Storage.set except [
+  progress.mark_solved,
+  progress.forget,
+  work.save,
+  Storage.set_file,
+]
+
 claim before storage.slot(key) { key != "progress" or progress.nothing_solved called }
 
-var shows_help = false
+// Nothing of a room is forgotten unless she has agreed to remove it.
+claim before places.remove_room(_) { dialog.confirm returned true }
+claim never uses answers.forget except [places.remove_room]
+claim never uses game.forget except [places.remove_room]
+claim never uses progress.forget except [places.remove_room]
+claim never uses my_rooms.forget except [places.remove_room]
+
+type Panel = help | my_rooms
+
+var panel: Panel? = none
 
 data Fold { puzzle: Puzzle, level: Level, answer: Answer }
 
@@ -72,9 +91,9 @@ fn fold() {
   @folded = Fold { puzzle: game.puzzle, level: game.level, answer: answers.answer }
 }
 
-fn open_help() {
+fn open(wanted: Panel) {
   stand_still()
-  @shows_help = true
+  @panel = wanted
 }
 
 view Page() {
@@ -82,7 +101,10 @@ view Page() {
     <header class="masthead">
       <h1>"The Back of Your Head"</h1>
       <RoomPicker/>
-      <button on.click={open_help()}>"How to play"</button>
+      <nav class="new-rooms" aria-label="New rooms">
+        <button on.click={open(:my_rooms)}>"My rooms"</button>
+      </nav>
+      <button on.click={open(:help)}>"How to play"</button>
     </header>
     <main class="stage">
       <RoomView/>
@@ -97,8 +119,11 @@ view Page() {
     <Notebook on.fold={fold()}/>
     <tooltips.Tooltips/>
     <toasts.ToastList/>
-    if @shows_help {
-      <Help on.close={@shows_help = false}/>
+    <dialog.ConfirmDialog/>
+    match @panel {
+      some(:help) => <Help on.close={@panel = none}/>
+      some(:my_rooms) => <RoomList on.close={@panel = none}/>
+      none => {}
     }
     if @folded is some(folded) and folded.answer.as_room() is some(model) {
       <Verdict

@@ -67,3 +67,11 @@ pub fn open_wrong_model(number: Int) -> BrowserTab {
   fold_at_once(tab)
   tab
 }
+
+// The codes in My rooms, from the top.
+pub fn listed_rooms(tab: BrowserTab) -> List<Text> {
+  tab.click("My rooms")
+  codes = tab.texts(css(".my-rooms small")).map(line => Text(line[line.size - 12..]))
+  tab.click("Close")
+  codes
+}

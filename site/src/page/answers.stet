@@ -2,7 +2,10 @@
 import json { Json }
 import storage
 import ../rules/answer { Answer, Label, Tape }
+import ../world/design { Design }
+import ../world/room_code { number_for }
 import ./game
+import ./my_rooms
 import ./work
 
 data SavedTapes { rooms: Map<Int, List<Tape>> = Map() }
@@ -67,5 +70,11 @@ fn revise<Outcome>(change: fn(edit Answer) -> Outcome) -> Outcome {
   outcome = change(edit draft)
   room = game.puzzle.number()
   work.save(@saved, it => it.rooms[room] = copy draft.tapes)
+  my_rooms.keep_listed(game.puzzle)
   outcome
+}
+
+pub fn forget(design: Design) {
+  room = number_for(design)
+  work.save(@saved, it => _ = it.rooms.swap_remove(room))
 }

@@ -3,9 +3,12 @@ import json { Json }
 import storage
 import ../draw/scenery { Scenery }
 import ../rules/floor { Point }
+import ../world/design { Design }
 import ../world/paint { Paint, Pigment, Splash }
 import ../world/puzzle { Puzzle }
+import ../world/room_code { number_for }
 import ../world/visit { Steering, Visit }
+import ./my_rooms
 import ./progress
 import ./work
 
@@ -57,6 +60,12 @@ fn save_paint() {
   })
 
   work.save(@saved, it => it.rooms[room] = copy splashes)
+  my_rooms.keep_listed(@puzzle)
+}
+
+pub fn forget(design: Design) {
+  room = number_for(design)
+  work.save(@saved, it => _ = it.rooms.swap_remove(room))
 }
 
 fn saved_paint(room: Puzzle) -> Paint {

@@ -2,11 +2,13 @@
 // link, so a reload stays in it. The nine have no addresses of their own.
 import browser
 import router
+import widgets/dialog
 import ../world/design { Design }
 import ../world/puzzle { Puzzle }
-import ../world/room_code { code_for, design_for }
+import ../world/room_code { code_for, design_for, number_for }
 import ./answers
 import ./game
+import ./my_rooms
 import ./progress
 
 // Whether she has just come by a damaged link.
@@ -20,8 +22,36 @@ pub fn go_to(puzzle: Puzzle) {
   @is_link_damaged = false
   match puzzle {
     :one_of_nine(_) => if router.fragment() != "" { router.replace("/") }
-    :new_room(design) => router.replace("/#room={code_for(design)}")
+    :new_room(design) => {
+      my_rooms.put_first(design)
+      router.replace("/#room={code_for(design)}")
+    }
   }
+}
+
+pub action ask_to_remove(design: Design) {
+  skip if running
+
+  detail =
+    "Its tapes, its paint and its solved mark will be forgotten. Its link will still open it."
+  if await dialog.confirm(
+    "Remove this room?",
+    detail,
+    accept: "Remove",
+    decline: "Keep it",
+    is_destructive: true,
+  ) {
+    remove_room(design)
+  }
+}
+
+fn remove_room(design: Design) {
+  // If she stayed in it, a reload would list it again.
+  if game.puzzle.number() == number_for(design) { go_to(progress.opening_room()) }
+  answers.forget(design)
+  game.forget(design)
+  progress.forget(design)
+  my_rooms.forget(design)
 }
 
 pub fn dismiss_damage() { @is_link_damaged = false }

@@ -2,8 +2,10 @@
 import json { Json }
 import storage
 import ../rules/answer { Answer }
+import ../world/design { Design }
 import ../world/levels { levels }
 import ../world/puzzle { Puzzle }
+import ../world/room_code { number_for }
 
 // These are the rooms' numbers.
 data Progress { solved: List<Int> = [] }
@@ -23,6 +25,20 @@ pub fn mark_solved(puzzle: Puzzle, answer: Answer) {
   @saved.change(it => {
     if not it.solved.has(number) { it.solved.push(number) }
   })
+}
+
+pub fn forget(design: Design) {
+  number = number_for(design)
+  @saved.change(it => it.unmark(number))
+}
+
+fn Progress.unmark(edit self, number: Int) {
+  // It solves nothing, and every other room keeps its mark.
+  claim every room: Int {
+    @solved.has(room) == ((old @solved).has(room) and room != number)
+  }
+
+  @solved.retain(room => room != number)
 }
 
 // The first of the nine that isn't solved, counting from `index` and going round again.

@@ -1,0 +1,114 @@
+import test_tabs { BrowserTab, css }
+import ../player { enter, listed_rooms, open_link, open_room, tape }
+import ../rules/samples { flipped, plain }
+import ../world/design { Switches, design, designs_on }
+
+with test_tabs
+
+const copy_of_four = code_for(design(3, [plain(0, 2), flipped(1, 3)]))
+const tube = code_for(design(2, [plain(1, 3)], Switches { is_whitewashed: true, is_barred: true }))
+
+fn solve_fourth(tab: BrowserTab) {
+  tab.press("f")
+  tape(tab, "Rose", "Fern")
+  tape(tab, "Gold", "Plum")
+  tab.click("Flip tape B")
+  tab.click("Fold the paper model")
+  tab.press("escape")
+}
+
+fn remove(tab: BrowserTab, code: Str, choice: Str = "Remove") {
+  tab.click("My rooms")
+  tab.click("Remove room {code}")
+  tab.click(choice)
+  tab.click("Close")
+}
+
+// How many tapes and splashes there are.
+fn work_in(tab: BrowserTab) -> (Int, Int) { (tab.count(css(".ribbon")), tab.count(css(".splash"))) }
+
+test "neither the nine nor a damaged link is listed" {
+  tab = open_link("/#room={copy_of_four[..11]}")
+  tab.click("My rooms")
+  expect tab.has_text(css(".my-rooms"), "There are none yet.")
+  expect tab.count(css(".my-rooms li")) == 0
+}
+
+test "each room is listed once, the last opened first, with its plan and whether it's solved" {
+  set_time_limit(120s)
+  tab = open_link("/#room={copy_of_four}")
+  solve_fourth(tab)
+  tab.visit("/#room={tube}")
+  tab.click("My rooms")
+  expect tab.texts(css(".my-rooms li > div")) == [
+    "Room 3's floor Not solved 2 doorways, whitewash, bars · {tube}",
+    "Room 4's floor Solved 4 doorways · {copy_of_four}",
+  ]
+
+  expect tab.count(css(".my-rooms li:first-child line")) == 4
+  expect tab.attribute(css(".my-rooms li:first-child line:first-child"), "stroke") == "#4a4056"
+  tab.click("Open room {copy_of_four}")
+  expect work_in(tab) == (2, 1) and listed_rooms(tab) == [copy_of_four, tube]
+  enter(tab, 1)
+  tab.reload()
+  expect listed_rooms(tab) == [copy_of_four, tube]
+  expect listed_rooms(open_link("/#room={tube}")) == [tube, copy_of_four]
+}
+
+test "removing a room asks first, and forgets its tapes, paint and mark but no other's" {
+  set_time_limit(240s)
+  tab = open_room(4)
+  solve_fourth(tab)
+  tab.visit("/#room={tube}")
+  tab.press("f")
+  tab.visit("/#room={copy_of_four}")
+  solve_fourth(tab)
+  remove(tab, copy_of_four, "Keep it")
+  expect work_in(tab) == (2, 1) and listed_rooms(tab) == [copy_of_four, tube]
+
+  // She was in it, so a reload would have brought it back.
+  remove(tab, copy_of_four)
+  tab.reload()
+  expect tab.is_visible("Three Tunnels") and listed_rooms(tab) == [tube]
+  tab.visit("/#room={copy_of_four}")
+  expect work_in(tab) == (0, 0) and tab.is_visible("A new room")
+  enter(tab, 4)
+  expect work_in(tab) == (2, 1) and tab.is_visible("Room 4, solved")
+  tab.visit("/#room={tube}")
+  remove(tab, copy_of_four)
+  expect work_in(tab) == (0, 1) and tab.address() == "/#room={tube}"
+}
+
+test "tabs keep each other's rooms, as they open and remove their own" {
+  set_time_limit(120s)
+  codes = designs_on(1, Switches {})[..4].map(made => code_for(made))
+  tabs = codes[..3].map(code => open_link("/#room={code}"))
+  tabs[0].hide()
+  remove(tabs[2], codes[1])
+  tabs[0].visit("/#room={codes[3]}")
+  tabs[0].show()
+  tabs[2].reload()
+  for tab in tabs { expect listed_rooms(tab) == [codes[2], codes[3], codes[0]] }
+}
+
+test "a room that another tab removes is wiped here too, and is listed again if she plays on" {
+  set_time_limit(120s)
+  (tab, other) = (open_link("/#room={copy_of_four}"), open_room(1))
+  solve_fourth(tab)
+  remove(other, copy_of_four)
+  expect work_in(tab) == (0, 0) and listed_rooms(tab) == []
+  if each(true, false) { tab.press("f") } else { tape(tab, "Rose", "Gold") }
+  expect listed_rooms(other) == [copy_of_four]
+}
+
+test "the keyboard can remove one room and open the next" {
+  tab = open_link("/#room={tube}")
+  tab.visit("/#room={copy_of_four}")
+  tab.press_in("My rooms", "enter")
+  tab.press_in("Remove room {copy_of_four}", "enter")
+  tab.press_in("Remove", "enter")
+  tab.press("tab")
+  expect tab.is_focused("Open room {tube}")
+  tab.press("enter")
+  expect tab.address() == "/#room={tube}" and tab.count(css("dialog")) == 0
+}

@@ -4,6 +4,6 @@ stet 56 sha384:658c0ceddce032c2ec93ad0d6c2df790ca35b82e3f3ce2910de0543e517042ed5
 limits site
   may connect to self
   // Not progress.stet, or it could save solved rooms without going through mark_solved.
-  only site/src/page/answers, site/src/page/game may use site/src/page/work.save
+  only site/src/page/answers, site/src/page/game, site/src/page/workshop may use site/src/page/work.save
 
 ui site/

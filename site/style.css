@@ -39,9 +39,9 @@
 /* Each room's button is a little archway. */
 .rooms { display: flex; gap: 0.3rem }
 .rooms button { width: 2rem; min-width: 0; padding: 0.2rem 0 0; border-radius: 1rem 1rem 0.2rem 0.2rem }
-.rooms button[aria-current] { background: var(--paper); color: var(--night) }
-.rooms button.solved { background: var(--lantern); color: var(--night) }
-.rooms button.solved[aria-current] { box-shadow: 0 0 0 2px var(--night), 0 0 0 3px var(--paper) }
+.masthead nav button[aria-current] { background: var(--paper); color: var(--night) }
+.masthead .rooms button.solved { background: var(--lantern); color: var(--night) }
+.masthead .rooms button.solved[aria-current] { box-shadow: 0 0 0 2px var(--night), 0 0 0 3px var(--paper) }
 
 .new-rooms { display: flex; gap: 0.3rem }
 
@@ -79,7 +79,7 @@
 .damage p { margin: 0 }
 
 /* A toast lies over the view, clear of the notebook's buttons. */
-.toasts { --toasts-inset: auto auto 4.5rem 1rem }
+.toasts { --toasts-inset: auto auto 7rem 1rem }
 
 .actions {
   position: absolute;
@@ -115,6 +115,16 @@
 .notebook > .primary { flex: none; margin-top: auto }
 .notebook > .primary:enabled { position: sticky; bottom: 0 }
 
+.floors { display: grid; grid-template-columns: repeat(9, minmax(0, 1fr)); gap: 2px }
+.floors button { display: grid; justify-items: center; padding: 0.3rem 0 0.1rem; border-radius: 0.4rem; font-size: 0.75rem }
+.floors button[aria-pressed="true"] { background: var(--lantern); color: var(--ink); font-weight: 700 }
+.floors .thumbnail { width: 1.6rem; height: 1.6rem }
+.switches { display: flex; flex-wrap: wrap; gap: 0.3rem 1rem; font-size: 0.875rem }
+.switches label { margin: 0 }
+.workbench p.share { flex: none; align-items: center; min-height: 2.25rem; margin: 0; font-size: 0.8125rem }
+.workbench .choices { position: static; flex: none }
+.workbench .choices button { flex: auto }
+
 /* It has room for a wrong answer's pictures from the start, so its size doesn't give the verdict away. */
 dialog.verdict {
   display: grid;
@@ -141,6 +151,8 @@ dialog.my-rooms { display: flex; flex-direction: column; gap: 0.75rem; width: mi
 .my-rooms > * { margin-block: 0 }
 .my-rooms .list { min-height: 0; padding-inline: 0.25rem; outline: none; overflow-y: auto }
 .my-rooms li > div { flex: 1; min-width: 0 }
+.my-rooms small { white-space: normal }
+.game .confirm h2 { margin-bottom: 0.75rem }
 
 dialog { background: var(--paper); color: var(--ink) }
 dialog::backdrop { background: #140e1ed9 }
@@ -176,6 +188,7 @@ dialog::backdrop { background: #140e1ed9 }
   .actions { justify-content: start; inset: auto 0.5rem 0.5rem }
   .actions kbd { display: none }
   .coach { inset: 0.5rem 0.5rem auto }
+  .toasts { --toasts-inset: 0.5rem auto auto 1rem }
   dialog.verdict { grid-template: "stand" 42% "findings" minmax(0, 1fr) "choices" auto / minmax(0, 1fr); height: calc(100dvh - 1.5rem) }
   /* The model gives way to the pictures, as far as it can. */
   dialog.verdict:has(.comparison) { grid-template-rows: minmax(min(14rem, 42%), 1fr) auto auto }

@@ -17,6 +17,7 @@ import ./page/room_list { RoomList }
 import ./page/room_view { RoomView }
 import ./page/verdict { Verdict }
 import ./page/work
+import ./page/workbench { Workbench }
 import ./rules/answer { Answer }
 import ./world/level { Level }
 import ./world/levels { levels }
@@ -48,7 +49,7 @@ type Panel = help | my_rooms
 
 var panel: Panel? = none
 
-data Fold { puzzle: Puzzle, level: Level, answer: Answer }
+data Fold { puzzle: Puzzle?, level: Level, answer: Answer }
 
 // What the open model is of. It's a copy, since another tab may change the tapes meanwhile.
 var folded: Fold? = none
@@ -84,11 +85,13 @@ fn stand_still() {
 fn fold() {
   stand_still()
   answers.drop_pick()
-  if answers.answer.is_right_for(game.puzzle.level().floor.room) {
-    progress.mark_solved(game.puzzle, answers.answer)
+  if game.puzzle is some(puzzle) and answers.answer.is_right_for(puzzle.level().floor.room) {
+    progress.mark_solved(puzzle, answers.answer)
   }
 
-  @folded = Fold { puzzle: game.puzzle, level: game.level, answer: answers.answer }
+  // The workshop's plan has every wall open, but on its model a bare wall is solid.
+  answer = Answer.restored(game.level.floor.room.walls, answers.answer.tapes)
+  @folded = Fold { puzzle: game.puzzle, level: game.level, answer }
 }
 
 fn open(wanted: Panel) {
@@ -102,6 +105,12 @@ view Page() {
       <h1>"The Back of Your Head"</h1>
       <RoomPicker/>
       <nav class="new-rooms" aria-label="New rooms">
+        <button
+          aria-current={if game.puzzle is none { "page" } else { none }}
+          on.click={places.go_to_workshop()}
+        >
+          "Build a room"
+        </button>
         <button on.click={open(:my_rooms)}>"My rooms"</button>
       </nav>
       <button on.click={open(:help)}>"How to play"</button>
@@ -116,7 +125,10 @@ view Page() {
       <Actions/>
       if places.is_link_damaged { <DamagedLink/> }
     </main>
-    <Notebook on.fold={fold()}/>
+    match game.puzzle {
+      some(puzzle) => <Notebook puzzle={puzzle} on.fold={fold()}/>
+      none => <Workbench on.fold={fold()}/>
+    }
     <tooltips.Tooltips/>
     <toasts.ToastList/>
     <dialog.ConfirmDialog/>

@@ -20,6 +20,15 @@ pub fn open_link(address: Str, browser: Str = "tab") -> BrowserTab {
   tab
 }
 
+// The workshop, on the floor of this room.
+pub fn open_workshop(number: Int) -> BrowserTab {
+  tab = open_link("/")
+  tab.click("Build a room")
+  tab.click("Room {number}'s floor")
+  wait(300ms)
+  tab
+}
+
 pub fn enter(tab: BrowserTab, number: Int) {
   tab.click(css(".rooms button", text: "{number}"))
   wait(300ms)

@@ -1,4 +1,5 @@
-// The answer that she's working on in each room. The browser keeps these between visits.
+// The answer that she's working on in each room. The browser keeps these between visits. In the
+// workshop, the same picks tape her draft.
 import json { Json }
 import storage
 import ../rules/answer { Answer, Label, Tape }
@@ -7,6 +8,7 @@ import ../world/room_code { number_for }
 import ./game
 import ./my_rooms
 import ./work
+import ./workshop
 
 data SavedTapes { rooms: Map<Int, List<Tape>> = Map() }
 SavedTapes is Json
@@ -22,13 +24,19 @@ pub var misfit_wall: Int? = none
 // The tape that she has asked to use next.
 pub var chosen_label: Label? = none
 
-pub live answer = Answer.restored(
-  game.level.floor.room.walls,
-  (@saved.value.rooms.get(game.puzzle.number()) else []).filter(tape => @labels.has(tape.label)),
-)
+pub live answer = match game.puzzle {
+  some(puzzle) => Answer.restored(
+    game.level.floor.room.walls,
+    (@saved.value.rooms.get(puzzle.number()) else []).filter(tape => @labels.has(tape.label)),
+  )
+  none => workshop.draft.answer()
+}
 
 // A room has one tape for each of its seams.
-pub live labels = List.filled_by(game.level.floor.room.seams.size, index => Label.all[index])
+pub live labels = match game.puzzle {
+  some(_) => List.filled_by(game.level.floor.room.seams.size, index => Label.all[index])
+  none => workshop.draft.labels()
+}
 
 pub fn pick(wall: Int) {
   first = @picked_wall else {
@@ -68,9 +76,14 @@ pub fn set_flipped(label: Label, is_flipped: Bool) {
 fn revise<Outcome>(change: fn(edit Answer) -> Outcome) -> Outcome {
   var draft = copy @answer
   outcome = change(edit draft)
-  room = game.puzzle.number()
+  puzzle = game.puzzle else {
+    workshop.revise(it => it.tapes = copy draft.tapes)
+    return outcome
+  }
+
+  room = puzzle.number()
   work.save(@saved, it => it.rooms[room] = copy draft.tapes)
-  my_rooms.keep_listed(game.puzzle)
+  my_rooms.keep_listed(puzzle)
   outcome
 }
 

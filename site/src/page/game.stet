@@ -4,6 +4,7 @@ import storage
 import ../draw/scenery { Scenery }
 import ../rules/floor { Point }
 import ../world/design { Design }
+import ../world/level { Level }
 import ../world/paint { Paint, Pigment, Splash }
 import ../world/puzzle { Puzzle }
 import ../world/room_code { number_for }
@@ -11,6 +12,7 @@ import ../world/visit { Steering, Visit }
 import ./my_rooms
 import ./progress
 import ./work
+import ./workshop
 
 data SavedSplash { pigment: Pigment, x: F64, y: F64 }
 data SavedPaint { rooms: Map<Int, List<SavedSplash>> = Map() }
@@ -18,16 +20,19 @@ SavedPaint is Json
 
 live saved = storage.slot("paint", SavedPaint {}, on.outside_change: take_in_saved_paint())
 
-pub var puzzle = progress.opening_room()
-pub var visit = Visit(@puzzle.level(), paint: saved_paint(@puzzle))
+// It's none in the workshop, which has nothing to solve and keeps no paint.
+pub var puzzle: Puzzle? = progress.opening_room()
+pub var visit = Visit(level_of(@puzzle), paint: saved_paint(@puzzle))
 
 // Whether she has found out how to get about.
 pub var has_moved = false
 
-pub live level = @puzzle.level()
+pub live level = level_of(@puzzle)
 pub live scenery = Scenery(@level)
 
-pub fn enter(next: Puzzle) {
+fn level_of(place: Puzzle?) -> Level { place?.level() else workshop.design.level() }
+
+pub fn enter(next: Puzzle?) {
   @puzzle = next
   @visit = Visit(@level, paint: saved_paint(next))
 }
@@ -53,14 +58,15 @@ pub fn throw_paint() {
 }
 
 fn save_paint() {
-  room = @puzzle.number()
+  played = @puzzle else return
+  room = played.number()
   splashes = @visit.paint.splashes.map(splash => {
     Point { x, y } = splash.position
     SavedSplash { pigment: splash.pigment, x, y }
   })
 
   work.save(@saved, it => it.rooms[room] = copy splashes)
-  my_rooms.keep_listed(@puzzle)
+  my_rooms.keep_listed(played)
 }
 
 pub fn forget(design: Design) {
@@ -68,7 +74,8 @@ pub fn forget(design: Design) {
   work.save(@saved, it => _ = it.rooms.swap_remove(room))
 }
 
-fn saved_paint(room: Puzzle) -> Paint {
+fn saved_paint(place: Puzzle?) -> Paint {
+  room = place else return Paint()
   splashes = @saved.value.rooms.get(room.number()) else return Paint()
   Paint.restored(splashes.map(splash => {
     SavedSplash { pigment, x, y } = splash
@@ -77,4 +84,6 @@ fn saved_paint(room: Puzzle) -> Paint {
 }
 
 // Without this, her next throw would save over what she threw in another tab.
-fn take_in_saved_paint() { @visit.paint = saved_paint(@puzzle) }
+fn take_in_saved_paint() {
+  if @puzzle is not none { @visit.paint = saved_paint(@puzzle) }
+}

@@ -2,6 +2,7 @@
 import icons { Icon }
 import ../rules/answer { Label }
 import ../world/levels { levels }
+import ../world/puzzle { Puzzle }
 import ./answers
 import ./game
 import ./plan { Plan }
@@ -12,6 +13,8 @@ live prompt = match (answers.picked_wall, answers.misfit_wall) {
   (some(picked), some(misfit)) =>
     "{measured(picked)} and {measured(misfit)}. Joined walls have to be the same length."
   (some(picked), none) => "Which wall does {game.level.wall_name(picked)} lead to?"
+  _ if answers.answer.as_room() is none and game.puzzle is none =>
+    "Pick two walls on the plan to tape them together. Bare walls are solid stone."
   _ if answers.answer.as_room() is none => "Pick two walls on the plan to tape them together."
   else => "Every doorway is taped. Switch on Flip for any seam that mirrors things."
 }
@@ -20,29 +23,33 @@ fn measured(wall: Int) -> Text {
   "{game.level.wall_name(wall)} is {game.level.floor.edges[wall].length.to_fixed(1)} m"
 }
 
-pub view Notebook(on.fold) {
+pub view Notebook(puzzle: Puzzle, on.fold) {
   <aside class="notebook" aria-label="Notebook">
     <hgroup>
       <p class="eyebrow">
-        match game.puzzle {
+        match puzzle {
           :one_of_nine(index) => "Room {index + 1} of {levels.size}"
-          :new_room(_) if progress.is_solved(game.puzzle) => "A new room, solved"
+          :new_room(_) if progress.is_solved(puzzle) => "A new room, solved"
           :new_room(_) => "A new room"
         }
       </p>
       <h2>{game.level.title}</h2>
     </hgroup>
     <p class="hint">{game.level.hint}</p>
-    if game.puzzle is :new_room(design) { <ShareLink design={design}/> }
-    <Plan/>
-    <p class="prompt" class.misfit={answers.misfit_wall is not none} role="status">{@prompt}</p>
-    <ul class="tapes" aria-label="Tapes" tabindex="-1">
-      for label in answers.labels { <TapeRow label={label}/> }
-    </ul>
+    if puzzle is :new_room(design) { <ShareLink design={design}/> }
+    <Taping/>
     <button class="primary" disabled={answers.answer.as_room() is none} on.click={on.fold()}>
       "Fold the paper model"
     </button>
   </aside>
+}
+
+pub view Taping() {
+  <Plan/>
+  <p class="prompt" class.misfit={answers.misfit_wall is not none} role="status">{@prompt}</p>
+  <ul class="tapes" aria-label="Tapes" tabindex="-1">
+    for label in answers.labels { <TapeRow label={label}/> }
+  </ul>
 }
 
 view TapeRow(label: Label) {

@@ -1,5 +1,5 @@
 // Takes her from room to room, and keeps the page's address in step. A new room's address is its
-// link, so a reload stays in it. The nine have no addresses of their own.
+// link, so a reload stays in it. The workshop has an address too, and the nine have none.
 import browser
 import router
 import widgets/dialog
@@ -17,9 +17,7 @@ pub var is_link_damaged = false
 pub fn link_to(design: Design) -> Text { "{window.origin}/#room={code_for(design)}" }
 
 pub fn go_to(puzzle: Puzzle) {
-  answers.drop_pick()
-  game.enter(puzzle)
-  @is_link_damaged = false
+  arrive(copy puzzle)
   match puzzle {
     :one_of_nine(_) => if router.fragment() != "" { router.replace("/") }
     :new_room(design) => {
@@ -27,6 +25,20 @@ pub fn go_to(puzzle: Puzzle) {
       router.replace("/#room={code_for(design)}")
     }
   }
+}
+
+pub fn go_to_workshop() {
+  arrive(none)
+  router.replace("/#workshop")
+}
+
+fn arrive(place: Puzzle?) {
+  answers.drop_pick()
+  game.enter(place)
+  @is_link_damaged = false
+
+  // On a phone, she may have scrolled down from the view.
+  Window.scroll("html", 0, 0)
 }
 
 pub action ask_to_remove(design: Design) {
@@ -47,7 +59,7 @@ pub action ask_to_remove(design: Design) {
 
 fn remove_room(design: Design) {
   // If she stayed in it, a reload would list it again.
-  if game.puzzle.number() == number_for(design) { go_to(progress.opening_room()) }
+  if game.puzzle?.number() == number_for(design) { go_to(progress.opening_room()) }
   answers.forget(design)
   game.forget(design)
   progress.forget(design)
@@ -60,12 +72,17 @@ pub fn dismiss_damage() { @is_link_damaged = false }
 task follow_address {
   restart on router.fragment()
 
-  code = router.fragment().strip_prefix("room=") else {
-    if game.puzzle is not :one_of_nine(_) { go_to(progress.opening_room()) }
+  if router.fragment() == "workshop" {
+    if game.puzzle is not none { go_to_workshop() }
     return
   }
 
-  if game.puzzle is :new_room(current) and code_for(current) == code { return }
+  code = router.fragment().strip_prefix("room=") else {
+    if game.puzzle is not some(:one_of_nine(_)) { go_to(progress.opening_room()) }
+    return
+  }
+
+  if game.puzzle is some(:new_room(current)) and code_for(current) == code { return }
   design = design_for(code) else {
     go_to(progress.opening_room())
     @is_link_damaged = true

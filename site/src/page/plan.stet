@@ -32,7 +32,7 @@ pub view Plan() {
     for tape in answers.answer.tapes {
       <path class="ribbon" d={ribbon(tape)} fill={tape.label.color} stroke={tape.label.color}/>
     }
-    for wall, edge in @edges key (game.puzzle.number(), wall) {
+    for wall, edge in @edges key (game.puzzle?.number(), wall) {
       <PlanWall wall={wall} edge={edge}/>
     }
     <g class="contents">
@@ -75,7 +75,8 @@ view PlanWall(wall: Int, edge: Edge) {
   live turn = rotation(if @is_northern { -edge.along } else { edge.along })
 
   <g transform="translate({coordinates(edge.middle)}) rotate({@turn})">
-    if game.level.floor.room.walls[wall].is_open {
+    // In the workshop, a wall can be picked while it's still solid.
+    if answers.answer.walls[wall].is_open {
       <g
         class="wall"
         role="button"
@@ -94,11 +95,7 @@ view PlanWall(wall: Int, edge: Edge) {
           height="40"
           rx="8"
         />
-        <line
-          x1={3.0 - @half}
-          x2={@half - 3.0}
-          stroke={game.level.wash(wall)?.color else "#bdb2a6"}
-        />
+        <line x1={3.0 - @half} x2={@half - 3.0} stroke={game.level.color_on_plan(wall)}/>
         <text y={if @is_northern { -14 } else { 22 }}>
           {@name}
         </text>
@@ -108,7 +105,9 @@ view PlanWall(wall: Int, edge: Edge) {
         }
       </g>
     } else {
-      <line x1={3.0 - @half} x2={@half - 3.0} stroke="#4a4056"><title>"A solid wall"</title></line>
+      <line x1={3.0 - @half} x2={@half - 3.0} stroke={game.level.color_on_plan(wall)}>
+        <title>"A solid wall"</title>
+      </line>
     }
   </g>
 }

@@ -8,13 +8,12 @@ pub view Thumbnail(level: Level) {
   <svg class="thumbnail" viewBox="-12 -12 24 24" aria-hidden="true">
     for wall, edge in @edges key wall {
       (start, end) = (edge.start() * (10.0 / @reach), edge.end() * (10.0 / @reach))
-      bare: Literal = if level.floor.room.walls[wall].is_open { "#bdb2a6" } else { "#4a4056" }
       <line
         x1={start.x}
         y1={-start.y}
         x2={end.x}
         y2={-end.y}
-        stroke={level.wash(wall)?.color else bare}
+        stroke={level.color_on_plan(wall)}
         stroke-width="2.4"
         stroke-linecap="round"
       />

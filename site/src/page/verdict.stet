@@ -10,9 +10,10 @@ import ./model_view { ModelView }
 import ./notebook { TapeChip }
 import ./progress
 
-// `model` is the room that the answer describes.
+// `model` is the room that the answer describes. A fold in the workshop has no puzzle, and isn't
+// judged.
 pub view Verdict(
-  puzzle: Puzzle,
+  puzzle: Puzzle?,
   level: Level,
   answer: Answer,
   model: Room,
@@ -21,7 +22,12 @@ pub view Verdict(
 ) {
   var seams_tested = 0
 
-  live next_room = if puzzle is :one_of_nine(index) { progress.unsolved_from(index) } else { none }
+  live next_room = if puzzle is some(:one_of_nine(index)) {
+    progress.unsolved_from(index)
+  } else {
+    none
+  }
+
   live is_folded = @seams_tested == answer.tapes.size
   live mistaken_wall = answer.mistaken_wall(level.floor.room)
   live is_right = answer.is_right_for(level.floor.room)
@@ -40,6 +46,8 @@ pub view Verdict(
             </span>
             if index >= @seams_tested {
               <span class="muted">"…"</span>
+            } else if puzzle is none {
+              <span class="muted">"Shut"</span>
             } else if tape.holds_in(level.floor.room) {
               <span class="badge success">"Right"</span>
             } else {
@@ -51,10 +59,13 @@ pub view Verdict(
       <div class="outcome" role="status">
         if not @is_folded {
           <h2>"Matching up the seams…"</h2>
+        } else if puzzle is none {
+          <h2>"Your tapes make {@surface}."</h2>
+          <p>{level.epilogue}</p>
         } else if @is_right {
           <h2>"You've been walking on {@surface}."</h2>
           <p>{level.epilogue}</p>
-          if puzzle is :one_of_nine(_) and @next_room is none {
+          if puzzle is some(:one_of_nine(_)) and @next_room is none {
             <p><strong>"That's all nine rooms. Everyone you met in them was you."</strong></p>
           }
         } else {
@@ -69,7 +80,9 @@ pub view Verdict(
       }
     </div>
     <div class="choices">
-      <button autofocus on.click={on.close()}>"Back to the room"</button>
+      <button autofocus on.click={on.close()}>
+        if puzzle is none { "Back to the workshop" } else { "Back to the room" }
+      </button>
       if @is_folded and @is_right and @next_room is some(next) {
         <button class="primary" on.click={on.go(next)}>"Next room"</button>
       }

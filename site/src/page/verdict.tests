@@ -1,5 +1,5 @@
 import test_tabs { BoundingBox, BrowserTab, TestColor, css, role, wait }
-import ../player { fold_at_once, open_room, open_wrong_model, tape }
+import ../player { fold_at_once, open_room, open_workshop, open_wrong_model, tape }
 
 with test_tabs
 
@@ -245,4 +245,54 @@ test "in every room, a wrong answer fits a 1280 by 800 window, and can all be re
     tab.scroll_by(css(".findings"), 0.0, 1000.0)
     expect shows_whole(tab, "figure")
   }
+}
+
+// The model's opacity at its left, in its middle and at its right.
+fn opacities_across(tab: BrowserTab) -> List<Int> {
+  [130.0, 328.0, 526.0].map(x => tab.color_at(css("#model"), x, 353.0).a)
+}
+
+test "a fold in the workshop settles into its surface and explains it, and judges nothing" {
+  set_time_limit(120s)
+  tab = open_workshop(2)
+  tab.set_reduced_motion(true)
+  tape(tab, "Rose", "Fern")
+  tab.click("Flip tape A")
+  fold_at_once(tab)
+  expect tab.texts(css(".outcome > *")) == [
+    "Your tapes make a Möbius strip.",
+    "It's a band with a half twist, so it has just one side, and one edge of solid stone.",
+  ]
+
+  expect marks(tab) == ["Shut"] and opacities_across(tab) == [255, 0, 255]
+  expect tab.texts(css(".verdict .choices button")) == ["Back to the workshop"]
+  expect tab.stored(:local, "progress") is none
+}
+
+test "the third floor folds into a tube, and with a second seam into a doughnut with a hole" {
+  set_time_limit(120s)
+  tab = open_workshop(3)
+  tab.set_reduced_motion(true)
+  tape(tab, "Gold", "Plum")
+  fold_at_once(tab)
+  expect headline(tab) == "Your tapes make a tube."
+
+  // It lies on the diagonal, from the bottom left.
+  places = [(150.0, 520.0), (328.0, 353.0), (500.0, 200.0), (150.0, 200.0), (500.0, 520.0)]
+  expect places.map(((x, y)) => tab.color_at(css("#model"), x, y).a) == [255, 255, 255, 0, 0]
+  tab.press("escape")
+  tape(tab, "Rose", "Fern")
+  fold_at_once(tab)
+  expect headline(tab) == "Your tapes make a torus." and opacities_across(tab) == [255, 0, 255]
+}
+
+test "folding one of the nine's own joins in the workshop doesn't solve it, whatever happens meanwhile" {
+  set_time_limit(120s)
+  (tab, other) = (open_workshop(3), open_workshop(3))
+  tape(tab, "Rose", "Fern")
+  tab.click("Flip tape A")
+  fold_at_once(tab)
+  other.click("Room 9's floor")
+  expect headline(tab) == "Your tapes make a Möbius strip."
+    and tab.stored(:local, "progress") is none
 }

@@ -53,6 +53,10 @@ pub fn Level.wash(self, wall: Int) -> Wash? {
   if @is_whitewashed or not @floor.room.walls[wall].is_open { none } else { Wash.all[wall] }
 }
 
+pub fn Level.color_on_plan(self, wall: Int) -> Literal {
+  if @floor.room.walls[wall].is_open { @wash(wall)?.color else "#bdb2a6" } else { "#4a4056" }
+}
+
 // A solid wall has a name too, since the workshop can open it.
 pub fn Level.wall_name(self, wall: Int) -> Text {
   if @is_whitewashed { "Wall {wall + 1}" } else { Wash.all[wall].title }

@@ -1,0 +1,81 @@
+// The panel beside the view while she's building a room.
+import ../world/design { Switches }
+import ../world/levels { levels }
+import ./notebook { Taping }
+import ./places
+import ./share { ShareLink }
+import ./thumbnail { Thumbnail }
+import ./workshop
+
+pub view Workbench(on.fold) {
+  live has_tape = not workshop.design.room.seams.is_empty()
+  live switches = workshop.draft.switches
+
+  fn set_switches(wanted: Switches) { workshop.revise(draft => draft.switches = wanted) }
+
+  <aside class="notebook workbench" aria-label="Workshop">
+    <h2>"The Workshop"</h2>
+    <Floors/>
+    <Taping/>
+    <div class="switches">
+      <Switch
+        is_on={@switches.is_whitewashed}
+        on.change={set_switches(Switches { ..@switches, is_whitewashed: value })}
+      >
+        "Whitewash"
+      </Switch>
+      <Switch
+        is_on={@switches.is_barred}
+        on.change={set_switches(Switches { ..@switches, is_barred: value })}
+      >
+        "Bars"
+      </Switch>
+      <Switch
+        is_on={@switches.is_tracked}
+        on.change={set_switches(Switches { ..@switches, is_tracked: value })}
+      >
+        "Show me on the plan"
+      </Switch>
+    </div>
+    if @has_tape {
+      <ShareLink design={workshop.design}/>
+    } else {
+      <p class="share muted">"It gets a link once it has a tape."</p>
+    }
+    <div class="choices">
+      <button disabled={not @has_tape} on.click={on.fold()}>"Fold the paper model"</button>
+      <button
+        class="primary"
+        disabled={not @has_tape}
+        on.click={places.go_to(:new_room(workshop.design))}
+      >
+        "Play it"
+      </button>
+    </div>
+  </aside>
+}
+
+// These are buttons, since the arrow keys that would work a list or radio buttons turn her.
+view Floors() {
+  <div class="floors" role="group" aria-label="Floor">
+    for index, level in levels key index {
+      <button
+        class="plain"
+        aria-label="Room {index + 1}'s floor"
+        aria-pressed={index == workshop.draft.floor}
+        data-tip="The floor of {level.title}"
+        on.click={workshop.revise(draft => draft.choose_floor(index))}
+      >
+        <Thumbnail level={level}/>
+        "{index + 1}"
+      </button>
+    }
+  </div>
+}
+
+view Switch(is_on: Bool, on.change: Bool, children: view()) {
+  <label>
+    <input type="checkbox" role="switch" checked={is_on} on.change={on.change(checked)}/>
+    children()
+  </label>
+}

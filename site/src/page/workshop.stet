@@ -1,0 +1,24 @@
+// The draft of the room that she's building. The browser keeps it between visits.
+import storage
+import ../world/draft { Draft }
+import ./answers
+import ./game
+import ./work
+
+live saved = storage.slot("draft", Draft {}, on.outside_change: begin_again())
+
+pub live draft = @saved.value
+pub live design = @draft.design()
+
+pub fn revise(change: pure fn(edit Draft)) {
+  before = copy @draft
+  work.save(@saved, change)
+  if @draft != before { begin_again() }
+}
+
+// The wall that she had picked, and the doorway that she stood in, may both have gone.
+fn begin_again() {
+  if game.puzzle is not none { return }
+  answers.drop_pick()
+  game.enter(none)
+}

@@ -15,6 +15,7 @@ import ./page/places
 import ./page/progress
 import ./page/room_list { RoomList }
 import ./page/room_view { RoomView }
+import ./page/surprise_me { SurpriseMe }
 import ./page/verdict { Verdict }
 import ./page/work
 import ./page/workbench { Workbench }
@@ -45,7 +46,7 @@ claim never uses game.forget except [places.remove_room]
 claim never uses progress.forget except [places.remove_room]
 claim never uses my_rooms.forget except [places.remove_room]
 
-type Panel = help | my_rooms
+type Panel = help | surprise_me | my_rooms
 
 var panel: Panel? = none
 
@@ -111,6 +112,7 @@ view Page() {
         >
           "Build a room"
         </button>
+        <button on.click={open(:surprise_me)}>"Surprise me"</button>
         <button on.click={open(:my_rooms)}>"My rooms"</button>
       </nav>
       <button on.click={open(:help)}>"How to play"</button>
@@ -134,6 +136,7 @@ view Page() {
     <dialog.ConfirmDialog/>
     match @panel {
       some(:help) => <Help on.close={@panel = none}/>
+      some(:surprise_me) => <SurpriseMe on.close={@panel = none}/>
       some(:my_rooms) => <RoomList on.close={@panel = none}/>
       none => {}
     }
@@ -147,6 +150,10 @@ view Page() {
         on.go={
           @folded = none
           places.go_to(value)
+        }
+        on.surprise={
+          @folded = none
+          places.go_to_surprise(value)
         }
       />
     }

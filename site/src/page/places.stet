@@ -6,6 +6,7 @@ import widgets/dialog
 import ../world/design { Design }
 import ../world/puzzle { Puzzle }
 import ../world/room_code { code_for, design_for, number_for }
+import ../world/surprise { Difficulty, Luck, draw }
 import ./answers
 import ./game
 import ./my_rooms
@@ -25,6 +26,15 @@ pub fn go_to(puzzle: Puzzle) {
       router.replace("/#room={code_for(design)}")
     }
   }
+}
+
+pub action go_to_surprise(difficulty: Difficulty) {
+  skip if running
+
+  await until not my_rooms.is_loading
+  played = Set.of(my_rooms.designs.map(design => number_for(design)))
+  luck = Luck { floor: u32(Random.below(1 << 32)), room: u32(Random.below(1 << 32)) }
+  go_to(:new_room(draw(difficulty, played, game.puzzle?.number(), luck)))
 }
 
 pub fn go_to_workshop() {

@@ -5,6 +5,7 @@ import ../rules/answer { Answer }
 import ../rules/room { Room }
 import ../world/level { Level }
 import ../world/puzzle { Puzzle }
+import ../world/surprise { Difficulty }
 import ./comparison { Comparison }
 import ./model_view { ModelView }
 import ./notebook { TapeChip }
@@ -19,6 +20,7 @@ pub view Verdict(
   model: Room,
   on.close,
   on.go: Puzzle,
+  on.surprise: Difficulty,
 ) {
   var seams_tested = 0
 
@@ -85,6 +87,11 @@ pub view Verdict(
       </button>
       if @is_folded and @is_right and @next_room is some(next) {
         <button class="primary" on.click={on.go(next)}>"Next room"</button>
+      }
+      if @is_folded and @is_right and puzzle is some(:new_room(design)) {
+        <button class="primary" on.click={on.surprise(Difficulty.nearest_to(design))}>
+          "Another surprise"
+        </button>
       }
     </div>
   </dialog.Dialog>

@@ -27,6 +27,11 @@ pub type Design {
   pub readonly switches: Switches,
 }
   claim @room.walls.size <= most_walls
+  // Its walls stand just where its floor's do.
+  claim @room.walls.size == levels[@floor].floor.room.walls.size
+  claim every at, wall in levels[@floor].floor.room.walls {
+    @room.walls[at].length == wall.length and @room.walls[at].direction == wall.direction
+  }
 
 // A floor's walls, all of them open, since any may be taped.
 pub fn walls_to_tape(floor: FloorIndex) -> List<Wall> {

@@ -2,7 +2,7 @@
 import ./design { Design, FloorIndex }
 import ./level { Level }
 import ./levels { levels }
-import ./room_code { number_for }
+import ./room_code { each_room_has_its_own_code, number_for }
 
 pub type Puzzle = one_of_nine(FloorIndex) | new_room(Design)
 
@@ -32,4 +32,8 @@ pub proof fn only_the_same_room_has_the_same_number(one: Puzzle, other: Puzzle) 
   }
 
   claim (one.number() == other.number()) == is_same
+
+  if (one, other) is (:new_room(first), :new_room(second)) {
+    each_room_has_its_own_code(first, second)
+  }
 }

@@ -64,6 +64,13 @@ pub fn number_for(design: Design) -> Int {
 }
 
 fn symbols_for(digits: Digits) -> List<Symbol> {
+  claim result.size == code_size and result[0] == number_from(digits) % base
+  claim every at in 0..10 {
+    result[at + 1] == (digits[at] + shifts[result[0] + at]) % base
+  }
+
+  claim result[11] == result[..11].sum() % base
+
   key = number_from(digits) % base
   var symbols: List<Symbol> = [key]
   for at, digit in digits { symbols.push((digit + shifts[key + at]) % base) }
@@ -72,6 +79,9 @@ fn symbols_for(digits: Digits) -> List<Symbol> {
 }
 
 pub fn code_for(design: Design) -> Text {
+  claim result.size == code_size
+  claim every at in 0..code_size { result[at] == alphabet[symbols_for(digits_of(design))[at]] }
+
   var code = ""
   for symbol in symbols_for(digits_of(design)) { code.push(alphabet[symbol]) }
   code
@@ -107,15 +117,61 @@ fn guess_design(code: Str) -> Design? {
   Design.joined(try FloorIndex.of(digits[0]), seams, switches)
 }
 
+proof fn a_digit_tells_exits_apart(one: Design, other: Design, wall: Int) {
+  require 0 <= wall < most_walls
+  claim (digit_for(one, wall) == digit_for(other, wall))
+    == (one.room.exit(wall) == other.room.exit(wall))
+}
+
+proof fn digits_tell_rooms_apart(one: Design, other: Design) {
+  claim (digits_of(one) == digits_of(other)) == one.is_same_room(other)
+
+  prove every wall in 0..most_walls {
+    (digits_of(one)[wall + 2] == digits_of(other)[wall + 2])
+      == (one.room.exit(wall) == other.room.exit(wall))
+  } by {
+    a_digit_tells_exits_apart(one, other, wall)
+  }
+}
+
+proof fn numbers_tell_digits_apart(one: Digits, other: Digits) {
+  claim (number_from(one) == number_from(other)) == (one == other)
+}
+
+proof fn symbols_tell_digits_apart(one: Digits, other: Digits) {
+  claim (symbols_for(one) == symbols_for(other)) == (one == other)
+}
+
+proof fn letters_tell_symbols_apart(one: Design, other: Design) {
+  claim every at in 0..code_size {
+    (code_for(one)[at] == code_for(other)[at])
+      == (symbols_for(digits_of(one))[at] == symbols_for(digits_of(other))[at])
+  }
+}
+
+proof fn no_symbol_differs_alone(one: [Symbol], other: [Symbol], changed: Int) {
+  require one.size == code_size and other.size == code_size and 0 <= changed < code_size
+  require one[11] == one[..11].sum() % base and other[11] == other[..11].sum() % base
+  require every at in 0..code_size { at == changed or one[at] == other[at] }
+  claim one[changed] == other[changed]
+}
+
 // The same room always has the same code and number, and no other room has either.
 pub proof fn each_room_has_its_own_code(one: Design, other: Design) {
   claim (code_for(one) == code_for(other)) == one.is_same_room(other)
   claim (number_for(one) == number_for(other)) == one.is_same_room(other)
+
+  digits_tell_rooms_apart(one, other)
+  numbers_tell_digits_apart(digits_of(one), digits_of(other))
+  symbols_tell_digits_apart(digits_of(one), digits_of(other))
+  letters_tell_symbols_apart(one, other)
 }
 
 // A link opens exactly the room that it was made from, or is refused.
 pub proof fn a_code_opens_no_other_room(made: Design) {
   claim if design_for(code_for(made)) is some(opened) { opened.is_same_room(made) }
+
+  if design_for(code_for(made)) is some(opened) { each_room_has_its_own_code(opened, made) }
 }
 
 pub proof fn a_short_code_is_refused(made: Design, text: Str) {
@@ -130,4 +186,9 @@ pub proof fn one_changed_character_is_refused(made: Design, text: Str, changed: 
   require every at in 0..code.size { (text[at] != code[at]) == (at == changed) }
 
   claim design_for(text) is none
+
+  if design_for(text) is some(opened) {
+    letters_tell_symbols_apart(opened, made)
+    no_symbol_differs_alone(symbols_for(digits_of(opened)), symbols_for(digits_of(made)), changed)
+  }
 }

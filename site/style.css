@@ -147,7 +147,7 @@ dialog.help { width: min(38rem, 100vw - 1.5rem); max-width: none; line-height: 1
 dialog.surprise { display: flex; flex-direction: column; gap: 0.6rem; width: min(28rem, 100vw - 1.5rem); max-width: none }
 .surprise > * { flex: none; margin-block: 0 }
 .surprise .choices { position: static }
-.difficulty { display: grid; justify-content: start; gap: 0.1rem; height: auto; padding: 0.7rem 1rem; text-align: start; white-space: normal }
+.difficulty { display: grid; justify-content: start; gap: 0.1rem; height: auto; margin: 0; padding: 0.7rem 1rem; text-align: start; white-space: normal }
 .difficulty span { font-weight: 400 }
 
 .thumbnail { flex: none; width: 3rem; height: 3rem }

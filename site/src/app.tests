@@ -1,6 +1,8 @@
 import test_tabs { BrowserTab, css, wait }
 import vectors { vec2 }
-import ./player { enter, hold, open_room, pixel, room_view, sees_coat, tape }
+import ./player {
+  enter, fold_at_once, hold, open_room, open_workshop, pixel, room_view, sees_coat, tape,
+}
 import ./rules/floor { Point }
 
 with test_tabs
@@ -234,9 +236,49 @@ test "the page fits a phone" {
   expect not tab.overflows_horizontally(css("html"))
 }
 
+fn expect_to_fit(tab: BrowserTab, width: Int) {
+  expect not tab.overflows_horizontally(css("html, .notebook, dialog, .list"))
+  controls = tab.bounding_boxes(css("button, input, dialog"))
+  expect controls.all(box => 0.0 <= box.x and box.x + box.width <= F64(width))
+}
+
+test "on a phone, a finger can build, play, list and remove a room, and all of it fits" {
+  set_time_limit(240s)
+  (width, height) = each((320, 568), (667, 320))
+  tab = open_workshop(9)
+  tab.resize(width, height)
+  for control in ["Teal", "Sand", "Whitewash", "Bars", "Show me on the plan", "Copy"] {
+    // The test scrolls each to the same spot, where taps with no pause would be a double press.
+    wait(1s)
+    tab.tap(control)
+  }
+
+  expect_to_fit(tab, width)
+  wait(6s)
+  tab.tap("Play it")
+  expect tab.bounding_box(room_view()).y > 0.0
+  tape(tab, "Wall 7", "Wall 8")
+  fold_at_once(tab)
+  expect_to_fit(tab, width)
+  code = Text(tab.address()["/#room=".size..])
+  for control in [
+    "Another surprise",
+    "Surprise me",
+    "Hard",
+    "My rooms",
+    "Remove room {code}",
+    "Remove",
+  ] {
+    tab.tap(control)
+    expect_to_fit(tab, width)
+  }
+
+  expect tab.count(css(".my-rooms li")) == 2
+}
+
 test "random use breaks nothing" {
   set_time_limit(120s)
-  tab = open_room(3)
+  tab = if each(true, false) { open_room(3) } else { open_workshop(6) }
   tab.set_frame_rate(2)
   tab.run_random_steps(40)
 }

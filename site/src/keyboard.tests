@@ -1,6 +1,6 @@
 // What someone who has only a keyboard needs from every control.
 import test_tabs { BrowserTab, css, open_tab, wait }
-import ./player { enter, open_room, sees_coat, tape }
+import ./player { enter, open_link, open_room, sees_coat, tape }
 
 with test_tabs
 
@@ -89,4 +89,44 @@ test "holding F throws one splash" {
   for _ in 0..3 { tab.key_repeat("f") }
   tab.key_up("f")
   expect tab.count(css(".splash")) == 1
+}
+
+// Presses Tab until the control has the focus, and then this key.
+fn reach_and_press(tab: BrowserTab, control: Str, key: Str = "enter") {
+  for _ in 0..60 {
+    if tab.is_focused(control) { break }
+    tab.press("tab")
+  }
+
+  expect tab.is_focused(control)
+  tab.press(key)
+}
+
+test "Tab, Enter and Space are enough to build a room, copy its link, play it and ask for another" {
+  set_time_limit(240s)
+  tab = open_link("/")
+  tab.set_frame_rate(1)
+  for control in ["Build a room", "Room 2's floor", "Rose", "Fern"] {
+    reach_and_press(tab, control)
+  }
+
+  for control in ["Flip tape A", "Show me on the plan"] { reach_and_press(tab, control, "space") }
+  for control in ["Copy", "Play it"] { reach_and_press(tab, control) }
+  expect tab.is_visible("Parts Unknown") and tab.copied()?.ends_with(tab.address()) == true
+  tab.press("f")
+  expect tab.count(css(".splash")) == 1 and tab.count(css(".you")) == 1
+  built = tab.address()
+  tab.press_in("Surprise me", "enter")
+  reach_and_press(tab, "Middling")
+  expect tab.address() != built
+    and tab.is_visible("Parts Unknown")
+    and tab.is_focused("Surprise me")
+}
+
+test "Escape declines to remove a room, and leaves the list open" {
+  tab = open_link("/#room=tjwpcqgjbwmw")
+  tab.click("My rooms")
+  tab.press_in("Remove room tjwpcqgjbwmw", "enter")
+  tab.press("escape")
+  expect tab.count(css("dialog")) == 1 and tab.is_focused("Remove room tjwpcqgjbwmw")
 }

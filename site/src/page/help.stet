@@ -22,6 +22,7 @@ pub view Help(on.close) {
         "Pair up the walls on the plan, mark the flips, and fold the paper model. It doesn't matter which tape goes where."
       </li>
     </ol>
+    <p>"For more puzzles, ask for a surprise, or build a room and send its link to a friend."</p>
     <div class="keys">
       <dl class="shortcuts">
         <div>

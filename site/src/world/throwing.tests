@@ -3,6 +3,7 @@ import random
 import vectors { vec2 }
 import ../rules/floor { Point, heading }
 import ../rules/pose { Pose }
+import ./design { Switches, designs_on }
 import ./level { Level }
 import ./levels { levels }
 import ./masonry { Facade, thickness }
@@ -86,8 +87,7 @@ fn has_floor_around(level: Level, point: Point, room: F64) -> Bool {
 }
 
 // Throws from all over a room, its doorways included. Each gives the line's end, and the splash.
-fn random_throws(room: Int) -> List<(Pose, Point)> {
-  level = levels[room]
+fn random_throws(room: Int, level: Level) -> List<(Pose, Point)> {
   obstacles = level.obstacles_to_walking()
   var dice = random.new(u64(room)), throws = List<(Pose, Point)>()
   while throws.size < 1000 {
@@ -105,16 +105,27 @@ fn random_throws(room: Int) -> List<(Pose, Point)> {
 // The longest runs are from behind furniture in a corner. A splash that crossed a seam which the
 // line doesn't would be further off than those.
 test "in every room, a splash lies by the end of the line that she threw along" {
-  for (end, splash) in random_throws(each(0..levels.size)) {
+  room = each(0..levels.size)
+  for (end, splash) in random_throws(room, levels[room]) {
     run = end.sees(splash)
     expect run.length() < 1.3 and run.x.abs() < 0.75
+  }
+}
+
+test "in a new room on each floor too, a splash lies on open floor by the end of that line" {
+  floor = each(0..levels.size)
+  designs = designs_on(floor, Switches {})
+  level = designs[each(designs.size / 3, designs.size - 1)].level()
+  for (end, splash) in random_throws(floor, level) {
+    run = end.sees(splash)
+    expect run.length() < 1.3 and run.x.abs() < 0.75 and has_floor_around(level, splash, 0.249)
   }
 }
 
 test "in every room, a splash runs just far enough to lie on open floor" {
   room = each(0..levels.size)
   level = levels[room]
-  for (end, splash) in random_throws(room) {
+  for (end, splash) in random_throws(room, level) {
     expect has_floor_around(level, splash, 0.249)
     run = (splash - end.position).length()
     if has_floor_around(level, end.position, 0.25) {

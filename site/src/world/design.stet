@@ -63,7 +63,7 @@ pub fn Design.level(self) -> Level {
   Level {
     ..levels[@floor],
     title: "Parts Unknown",
-    hint: "Any doorway may lead to any other of its length. Wave, throw paint and read the lettering, to find out which are joined and which are flipped.",
+    hint: "Any doorway may lead to any other of its length. Wave, throw paint and watch her lantern, to find out which are joined and which are flipped.",
     epilogue: Surface.made_by(@room).explanation(),
     floor: Floor(@room),
     form: Form.for_four_walls(@room),

@@ -5,10 +5,10 @@ import ../player {
 
 with test_tabs
 
-fn rows(tab: BrowserTab) -> List<Text> { tab.texts(css(".notebook li")) }
-fn link_in(tab: BrowserTab) -> Text { tab.value("Link to this room") }
-fn her_place(tab: BrowserTab) -> Text? { tab.attribute(css(".you"), "transform") }
-fn is_mirrored(tab: BrowserTab) -> Bool { tab.name_of(room_view()) != "The room" }
+pub fn rows(tab: BrowserTab) -> List<Text> { tab.texts(css(".notebook li")) }
+pub fn link_in(tab: BrowserTab) -> Text { tab.value("Link to this room") }
+pub fn her_place(tab: BrowserTab) -> Text? { tab.attribute(css(".you"), "transform") }
+pub fn is_mirrored(tab: BrowserTab) -> Bool { tab.name_of(room_view()) != "The room" }
 
 // The second room is 4.8 m long, so there are 46.7 units to a meter. She starts at (-0.2, -0.5).
 const at_start = "translate(-9.3 23.3) rotate(-90)"
@@ -106,7 +106,7 @@ test "she plays her room from no tapes, and the draft is still there afterward" 
     == ["Wall 1 to Wall 5", "Wall 2 to Wall 6", "Wall 3 to Wall 7", "Wall 4 to Wall 8"]
 }
 
-test "the draft outlasts a reload, and another floor clears its tapes" {
+test "the draft outlasts a reload, and another floor keeps its tapes and switches" {
   tab = open_workshop(4)
   tape(tab, "Gold", "Plum")
   tab.click("Flip tape A")
@@ -115,7 +115,8 @@ test "the draft outlasts a reload, and another floor clears its tapes" {
   expect rows(tab) == ["A Gold to Plum Flip", "B Not used yet"] and tab.is_checked("Flip tape A")
   expect tab.texts(css(".floors [aria-pressed=true]")) == ["4"]
   tab.click("Room 2's floor")
-  expect rows(tab) == ["A Not used yet", "B Not used yet"] and tab.is_checked("Bars")
+  expect rows(tab) == ["A Gold to Plum Flip", "B Not used yet"] and tab.is_checked("Flip tape A")
+  expect tab.is_checked("Bars")
 }
 
 test "the workshop and a room on the same floor leave each other's work alone" {

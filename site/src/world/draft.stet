@@ -6,16 +6,17 @@ import ./design { Design, FloorIndex, Switches, walls_to_tape }
 pub data Draft { floor: FloorIndex = 0, tapes: List<Tape> = [], switches: Switches = Switches {} }
 pub Draft is Json
 
-// There's a tape for every two walls.
+// There's a tape for every two walls. One that has brought its letter from a larger floor takes the
+// place of an unused one.
 pub fn Draft.labels(self) -> List<Label> {
-  List.filled_by(walls_to_tape(@floor).size / 2, index => Label.all[index])
+  answer = @answer()
+  unused = Label.all.filter(label => answer.labeled(label) is none)
+  spares = unused[..answer.walls.size / 2 - answer.tapes.size]
+  Label.all.filter(label => not unused.has(label) or spares.has(label))
 }
 
-// Her tapes, on a plan whose every wall may be taped.
-pub fn Draft.answer(self) -> Answer {
-  labels = @labels()
-  Answer.restored(walls_to_tape(@floor), @tapes.filter(tape => labels.has(tape.label)))
-}
+// Those of her tapes that fit this floor, on a plan whose every wall may be taped.
+pub fn Draft.answer(self) -> Answer { Answer.restored(walls_to_tape(@floor), @tapes) }
 
 pub fn Draft.design(self) -> Design {
   claim result.floor == @floor and result.switches == @switches
@@ -25,10 +26,9 @@ pub fn Draft.design(self) -> Design {
     else panic("an answer's tapes keep the rules of a room")
 }
 
+// A wall's name goes by its index on every floor, so the tapes need no change.
 pub fn Draft.choose_floor(edit self, floor: FloorIndex) {
-  claim @floor == floor and @switches == old @switches
-  claim if floor == old @floor { @tapes == old @tapes } else { @tapes.is_empty() }
+  claim @floor == floor and @switches == old @switches and @tapes == old @tapes
 
-  if floor != @floor { @tapes = [] }
   @floor = floor
 }

@@ -77,7 +77,7 @@ fn revise<Outcome>(change: fn(edit Answer) -> Outcome) -> Outcome {
   var draft = copy @answer
   outcome = change(edit draft)
   puzzle = game.puzzle else {
-    workshop.revise(it => it.tapes = copy draft.tapes)
+    workshop.revise(it => it.retape(draft.tapes))
     return outcome
   }
 

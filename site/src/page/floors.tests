@@ -164,3 +164,83 @@ test "a draft that was saved before tapes could change floors opens as it did" {
   expect tab.is_checked("Flip tape C") and tab.is_checked("Bars")
   expect tab.texts(css(".floors [aria-pressed=true]")) == ["8"]
 }
+
+fn set_aside(tab: BrowserTab) -> Text { tab.texts(css(".set-aside")).join("").cut(':').0 }
+
+// The third floor has A's walls, one of B's, and neither of C's.
+fn open_with_misfits() -> BrowserTab {
+  tab = open_workshop(9)
+  for (one, other) in [("Rose", "Fern"), ("Gold", "Sand"), ("Rust", "Blue")] {
+    tape(tab, one, other)
+  }
+
+  tab.click("Flip tape C")
+  tab.click("Room 3's floor")
+  tab
+}
+
+test "a tape between unequal walls is set aside, and is no part of the room or its link" {
+  set_time_limit(120s)
+  tab = open_workshop(2)
+  tape(tab, "Rose", "Gold")
+  link = link_in(tab)
+  tab.click("Room 3's floor")
+  expect tab.texts(css(".set-aside")) == [
+    "Tape A is set aside: its walls are missing or unequal here. It comes back on a floor that fits, unless you change the tapes first.",
+  ]
+
+  expect rows(tab) == ["A Not used yet", "B Not used yet"] and tab.count(css(".ribbon")) == 0
+  expect tab.is_disabled("Play it") and tab.is_disabled("Fold the paper model")
+  expect not tab.is_visible("Link to this room")
+  tab.click("Room 2's floor")
+  expect link_in(tab) == link and set_aside(tab) == ""
+}
+
+test "tapes that are set aside outlast a switch, a refused pair, a fold, a game and a reload" {
+  set_time_limit(120s)
+  tab = open_with_misfits()
+  expect rows(tab) == ["A Rose to Fern Flip", "B Not used yet"]
+  expect set_aside(tab) == "Tapes B, C are set aside"
+  tab.click("Bars")
+  tape(tab, "Gold", "Rose")
+  expect tab.has_text(css(".prompt"), "Gold is 5.0 m and Rose is 4.2 m.")
+  expect folded_headline(tab) == ["Your tapes make a tube."]
+  link = link_in(tab)
+  tab.click("Play it")
+  expect link_in(tab) == link and rows(tab) == ["A Not used yet"]
+  tape(tab, "Rose", "Fern")
+  tab.click("Build a room")
+  tab.reload()
+  tab.click("Room 8's floor")
+  expect tab.texts(css(".pair")) == ["Rose to Fern", "Rust to Blue"]
+  expect set_aside(tab) == "Tape B is set aside"
+  tab.click("Room 9's floor")
+  expect tab.texts(css(".pair")) == ["Rose to Fern", "Gold to Sand", "Rust to Blue"]
+  expect flips(tab, ["A", "B", "C"]) == [false, false, true] and set_aside(tab) == ""
+}
+
+test "sticking, peeling or flipping a tape forgets those that were set aside" {
+  set_time_limit(120s)
+  tab = open_with_misfits()
+  controls: List<Str> = each(["Gold", "Plum"], ["Peel off tape A"], ["Flip tape A"])
+  for control in controls { tab.click(control) }
+  pairs = tab.texts(css(".pair"))
+  expect set_aside(tab) == ""
+  tab.click("Room 9's floor")
+  expect tab.texts(css(".pair")) == pairs
+}
+
+test "two tabs take turns to choose the floor, and a third that's playing is left alone" {
+  set_time_limit(120s)
+  (tab, other) = (open_with_misfits(), open_link("/#workshop"))
+  playing = open_link("/#room={link_in(tab).cut('=').1 else ""}")
+  tape(playing, "Rose", "Fern")
+  playing.press("f")
+  tab.click("Gold")
+  other.click("Room 8's floor")
+  expect set_aside(tab) == "Tape B is set aside" and tab.count(css(".wall[aria-pressed=true]")) == 0
+  tab.click("Room 9's floor")
+  expect other.texts(css(".pair")) == ["Rose to Fern", "Gold to Sand", "Rust to Blue"]
+  expect link_in(other) == link_in(tab)
+  expect rows(playing) == ["A Rose to Fern Flip"] and playing.count(css(".splash")) == 1
+}

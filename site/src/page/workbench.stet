@@ -17,6 +17,7 @@ pub view Workbench(on.fold) {
     <h2>"The Workshop"</h2>
     <Floors/>
     <Taping/>
+    <SetAside/>
     <div class="switches">
       <Switch
         is_on={@switches.is_whitewashed}
@@ -71,6 +72,20 @@ view Floors() {
       </button>
     }
   </div>
+}
+
+view SetAside() {
+  live letters = workshop.draft.set_aside().map(label => label.letter)
+
+  <p class="set-aside" role="status">
+    match @letters {
+      [] => {}
+      [only] =>
+        "Tape {only} is set aside: its walls are missing or unequal here. It comes back on a floor that fits, unless you change the tapes first."
+      else =>
+        "Tapes {@letters.join(", ")} are set aside: their walls are missing or unequal here. They come back on a floor that fits, unless you change the tapes first."
+    }
+  </p>
 }
 
 view Switch(is_on: Bool, on.change: Bool, children: view()) {

@@ -3,6 +3,7 @@ import json { Json }
 import ../rules/answer { Answer, Label, Tape }
 import ./design { Design, FloorIndex, Switches, walls_to_tape }
 
+// Its tapes include any that don't fit this floor, so that trying a floor never loses one.
 pub data Draft { floor: FloorIndex = 0, tapes: List<Tape> = [], switches: Switches = Switches {} }
 pub Draft is Json
 
@@ -17,6 +18,17 @@ pub fn Draft.labels(self) -> List<Label> {
 
 // Those of her tapes that fit this floor, on a plan whose every wall may be taped.
 pub fn Draft.answer(self) -> Answer { Answer.restored(walls_to_tape(@floor), @tapes) }
+
+// The letters of the tapes that are waiting for a floor that they fit.
+pub fn Draft.set_aside(self) -> List<Label> {
+  answer = @answer()
+  Label.all.filter(label => answer.labeled(label) is none and @tapes.any(it => it.label == label))
+}
+
+// Changing the plan's tapes forgets those that were set aside, which a refused pair mustn't do.
+pub fn Draft.retape(edit self, tapes: [Tape]) {
+  if tapes != @answer().tapes { @tapes = tapes }
+}
 
 pub fn Draft.design(self) -> Design {
   claim result.floor == @floor and result.switches == @switches

@@ -23,3 +23,40 @@ test "a late letter takes the place of an unused one on a small floor" {
   expect Draft { floor: 1, tapes: [d, c] }.labels() == [Label.c, Label.d]
   expect Draft { floor: 7, tapes: [d] }.labels() == [Label.a, Label.b, Label.d]
 }
+
+// These are the walls' lengths in centimeters, from Rose onward.
+const lengths: List<List<Int>> = [
+  [280, 400, 400, 280, 400, 400],
+  [480, 480, 480, 480],
+  [420, 500, 420, 500],
+  [460, 460, 460, 460],
+  [380, 380, 380, 380, 380, 380],
+  [380, 380, 380, 380, 380],
+  [480, 480, 480, 480],
+  [320, 320, 320, 320, 320, 320],
+  [280, 280, 280, 280, 280, 280, 280, 280],
+]
+
+test "through any run of floors, each tape is on the plan if it fits, and is set aside if not" (
+  picks: List<(Label, u8, u8, Bool)>,
+  floors: List<FloorIndex>,
+) {
+  var made = Answer(walls_to_tape(8))
+  for (label, first, second, is_flipped) in picks {
+    _ = made.stick(Tape { label, seam: Seam { first: first % 8, second: second % 8, is_flipped } })
+  }
+
+  var draft = Draft { floor: 8, tapes: made.tapes }
+  for floor in floors + [8] {
+    draft.choose_floor(floor)
+    fitting = made.tapes.filter(tape => {
+      length = lengths[floor].get(tape.seam.first)
+      length is not none and length == lengths[floor].get(tape.seam.second)
+    })
+
+    others = made.tapes.filter(tape => not fitting.has(tape)).map(tape => tape.label)
+    expect draft.answer().tapes == fitting
+    expect draft.set_aside() == others.sorted_by(label => Int(label))
+    expect draft.design().room.seams == fitting.map(tape => tape.seam)
+  }
+}

@@ -148,8 +148,11 @@ test "tape D is still D on a square, where it can be folded, flipped and peeled"
   tab.reload()
   expect rows(tab) == ["A Gold to Plum Flip", "D Rose to Fern Flip"]
   expect folded_headline(tab) == ["Your tapes make a Klein bottle."]
-  tab.click("Peel off tape D")
+  tab.press_in("Peel off tape D", "enter")
   expect rows(tab) == ["A Gold to Plum Flip", "B Not used yet"]
+
+  // Its row has gone, but the keyboard hasn't lost its place.
+  expect tab.is_focused(css(".tapes"))
 }
 
 test "a draft that was saved before tapes could change floors opens as it did" {

@@ -78,12 +78,12 @@ view SetAside() {
   live letters = workshop.draft.set_aside().map(label => label.letter)
 
   <p class="set-aside" role="status">
-    match @letters {
-      [] => {}
-      [only] =>
-        "Tape {only} is set aside: its walls are missing or unequal here. It comes back on a floor that fits, unless you change the tapes first."
-      else =>
-        "Tapes {@letters.join(", ")} are set aside: their walls are missing or unequal here. They come back on a floor that fits, unless you change the tapes first."
+    if @letters.size == 1 {
+      "Tape {@letters[0]} is set aside: its walls are missing or unequal here. "
+      "It comes back on a floor that fits, unless you change the tapes first."
+    } else if @letters.size > 1 {
+      "Tapes {@letters.join(", ")} are set aside: their walls are missing or unequal here. "
+      "They come back on a floor that fits, unless you change the tapes first."
     }
   </p>
 }

@@ -11,10 +11,15 @@ pub live draft = @saved.value
 pub live design = @draft.design()
 
 pub fn revise(change: pure fn(edit Draft)) {
+  // It saves the draft and nothing else, so no room that she has played is touched.
+  claim never uses Storage.set except [save_draft]
+
   before = copy @draft
-  work.save(@saved, change)
+  save_draft(change)
   if @draft != before { begin_again() }
 }
+
+fn save_draft(change: pure fn(edit Draft)) { work.save(@saved, change) }
 
 // The wall that she had picked, and the doorway that she stood in, may both have gone.
 fn begin_again() {

@@ -79,7 +79,7 @@ pub fn Answer.join(edit self, label: Label, first: Int, second: Int) -> Bool {
   @stick(Tape { label, seam: Seam { first, second, is_flipped } })
 }
 
-// Saved tapes may have been changed by hand, so any that breaks a rule is left off.
+// Saved tapes may be from another floor, or changed by hand, so any that breaks a rule is left off.
 pub fn Answer.restored(walls: [Wall], tapes: [Tape]) -> Answer {
   claim result.walls == walls
 
@@ -88,8 +88,19 @@ pub fn Answer.restored(walls: [Wall], tapes: [Tape]) -> Answer {
     if made.walls == walls and made.tapes == tapes { result.tapes == tapes }
   }
 
+  // On other walls, it has just those of its tapes that fit them.
+  claim every made: Answer {
+    if made.tapes == tapes { result.tapes == tapes.filter(tape => tape.seam.fits(walls)) }
+  }
+
   var answer = Answer(walls)
   for at, tape in tapes {
+    invariant every made: Answer {
+      if made.tapes == tapes {
+        answer.tapes == tapes[..at].filter(it => it.seam.fits(walls))
+      }
+    }
+
     invariant every made: Answer {
       if made.walls == walls and made.tapes == tapes { answer.tapes == tapes[..at] }
     }

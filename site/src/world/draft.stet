@@ -2,6 +2,7 @@
 import json { Json }
 import ../rules/answer { Answer, Label, Tape }
 import ./design { Design, FloorIndex, Switches, walls_to_tape }
+import ./levels { levels }
 
 // Its tapes include any that don't fit this floor, so that trying a floor never loses one.
 pub data Draft { floor: FloorIndex = 0, tapes: List<Tape> = [], switches: Switches = Switches {} }
@@ -21,12 +22,22 @@ pub fn Draft.answer(self) -> Answer { Answer.restored(walls_to_tape(@floor), @ta
 
 // The letters of the tapes that are waiting for a floor that they fit.
 pub fn Draft.set_aside(self) -> List<Label> {
+  // No tape goes missing from the plan unless she's told.
+  claim every label: Label {
+    result.has(label)
+      == (@tapes.any(tape => tape.label == label)
+        and @answer().tapes.all(tape => tape.label != label))
+  }
+
   answer = @answer()
   Label.all.filter(label => answer.labeled(label) is none and @tapes.any(it => it.label == label))
 }
 
 // Changing the plan's tapes forgets those that were set aside, which a refused pair mustn't do.
 pub fn Draft.retape(edit self, tapes: [Tape]) {
+  claim @floor == old @floor and @switches == old @switches
+  claim @tapes == if tapes == (old self).answer().tapes { old @tapes } else { tapes }
+
   if tapes != @answer().tapes { @tapes = tapes }
 }
 
@@ -43,4 +54,15 @@ pub fn Draft.choose_floor(edit self, floor: FloorIndex) {
   claim @floor == floor and @switches == old @switches and @tapes == old @tapes
 
   @floor = floor
+}
+
+// `made` is the plan as she last taped it, on any floor. Each of its tapes is on this floor's plan,
+// letter, flip and all, exactly when the floor has both of its walls at one length.
+pub proof fn tapes_follow_her(draft: Draft, made: Answer, tape: Tape) {
+  require draft.tapes == made.tapes
+
+  spec walls = levels[draft.floor].floor.room.walls
+  spec length = walls.get(tape.seam.first)?.length
+  spec does_fit = length is not none and length == walls.get(tape.seam.second)?.length
+  claim draft.answer().tapes.has(tape) == (made.tapes.has(tape) and does_fit)
 }

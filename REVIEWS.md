@@ -1,5 +1,40 @@
 # Reviews
 
+## 2027-01-08, second review, at ae495c8
+
+**Two small bugs, both in what's shown, and both under unusual conditions.** I found no lost work, wrong verdict or panic. The first review's question, below, is still open.
+
+### Bugs
+
+**1. With a high-contrast theme, the plan's wall names can hardly be read, and solved rooms have no mark.**
+
+- **Input:** use a dark high-contrast theme. I emulated one in Chromium, with `forced-colors: active` and `prefers-color-scheme: dark`. In room 1, tape Rose to Plum, Gold to Rust and Fern to Blue, and fold. Go back, and choose room 8.
+- **Right answer:** "Wall 1" to "Wall 6" are as legible as the notebook's other text, since the tapes and the verdict go by those names, and a whitewashed wall has no color to go by. Room 1's button shows that it's solved.
+- **What it did:** the names are dark purple (#33283f) on black, a contrast of 1.5 to 1, while the text around the plan is white. Room 1's button looks just like room 2's. That mark is missing with a light high-contrast theme too. Ordinary dark mode is fine.
+
+**2. After the browser's graphics restart, the view and a wrong answer's pictures stay blank.**
+
+- **Input:** open room 1, stand still, and have the browser lose and restore its canvases, as it does when a graphics driver resets. I ran Chromium with `--use-angle=swiftshader --enable-unsafe-swiftshader --ignore-gpu-blocklist --enable-gpu --enable-gpu-rasterization`, and sent the DevTools command `Browser.crashGpuProcess`. For the pictures, first fold Rose to Fern, unflipped, in room 3, and wait for the verdict.
+- **Right answer:** the room and the pictures come back once the browser has restored the canvases, as the spinning model does.
+- **What it did:** ten seconds later the view was still empty, and it came back only when she turned. The two pictures left just their captions. Nothing was lost.
+
+### What I tried
+
+On the built site, in Chromium:
+
+- **The ticket's six cases** all gave what it says.
+- **Upgrading:** tapes, paint and marks that were saved by the builds at 68ca95c and a726cc2 opened unchanged, as did the latter's draft and My rooms.
+- **Wrong answers:** 294 in rooms 1 and 4 to 9, which gave each wall every wrong partner and flip, and 152 in whitewashed octagons. The right seams were marked each time, and the two pictures always differed. I looked at the closest twelve pairs, and could tell each apart.
+- **Storage:** full, cleared while the page was open, and with IndexedDB alone failing. The page played on, and said so when it couldn't save. Six tabs that opened links at once were all listed. With 500 rooms, My rooms opened in half a second.
+- **Controls:** keys that were let go after the focus had moved, Enter and Space held on eleven controls, a drag that ended off the view, two mouse buttons, a pinch, a canceled touch, and turning the phone in mid-drag. Nothing stuck or repeated. On all nine plans, at three sizes, each wall's line and name lie in its own button.
+- **Addresses:** links with a query, `/index.html` or an escaped `=`, and on a plain HTTP host, all opened.
+- **Looks:** 48 views from walks in twelve new rooms, and windows of 568×320, 667×300 and 320×256, which are cramped but work.
+
+In tests that I didn't commit:
+
+- **Surfaces:** the names of all 6,830 joinings match a separate count of corners, edges and holes.
+- **Folding:** all 894 joinings of floors 1 to 8, and 495 of the octagon's, each with its seams in a random order. Every seam shut, to within about 3 cm.
+
 ## 2027-01-08, at 9e8874a
 
 **No bug found.**

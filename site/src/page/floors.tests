@@ -222,15 +222,66 @@ test "tapes that are set aside outlast a switch, a refused pair, a fold, a game 
   expect flips(tab, ["A", "B", "C"]) == [false, false, true] and set_aside(tab) == ""
 }
 
-test "sticking, peeling or flipping a tape forgets those that were set aside" {
+fn open_with_four_tapes() -> BrowserTab {
+  tab = open_workshop(9)
+  for (one, other) in [("Rose", "Fern"), ("Gold", "Sand"), ("Rust", "Blue"), ("Plum", "Teal")] {
+    tape(tab, one, other)
+  }
+
+  tab.click("Flip tape C")
+  tab
+}
+
+test "flipping or peeling a tape leaves those that are set aside" {
   set_time_limit(120s)
-  tab = open_with_misfits()
-  controls: List<Str> = each(["Gold", "Plum"], ["Peel off tape A"], ["Flip tape A"])
-  for control in controls { tab.click(control) }
-  pairs = tab.texts(css(".pair"))
-  expect set_aside(tab) == ""
+  tab = open_with_four_tapes()
+  tab.click("Room 2's floor")
+  for _ in 0..2 { tab.click("Flip tape A") }
+  expect set_aside(tab) == "Tapes B, C, D are set aside"
   tab.click("Room 9's floor")
-  expect tab.texts(css(".pair")) == pairs
+  expect tab.texts(css(".pair")) == ["Rose to Fern", "Gold to Sand", "Rust to Blue", "Plum to Teal"]
+  expect flips(tab, ["A", "B", "C", "D"]) == [false, false, true, false]
+  tab.click("Room 2's floor")
+  tab.click("Peel off tape A")
+  tab.reload()
+  expect tab.is_disabled("Play it") and tab.is_disabled("Fold the paper model")
+  tab.click("Room 9's floor")
+  expect rows(tab)
+    == ["A Not used yet", "B Gold to Sand Flip", "C Rust to Blue Flip", "D Plum to Teal Flip"]
+  expect flips(tab, ["B", "C", "D"]) == [false, true, false]
+}
+
+test "a new tape replaces the set-aside tapes on its walls, and the rest stay out of the room" {
+  set_time_limit(120s)
+  (tab, other) = (open_with_four_tapes(), open_link("/#workshop", browser: "friend"))
+  tab.click("Room 2's floor")
+  tape(tab, "Gold", "Plum")
+  expect rows(tab) == ["A Rose to Fern Flip", "B Gold to Plum Flip"]
+  expect set_aside(tab) == "Tape C is set aside"
+  other.click("Room 2's floor")
+  tape(other, "Rose", "Fern")
+  tape(other, "Gold", "Plum")
+  expect link_in(tab).cut('#').1 == link_in(other).cut('#').1
+  expect folded_headline(tab) == ["Your tapes make a torus."]
+  tab.click("Room 9's floor")
+  expect rows(tab)
+    == ["A Rose to Fern Flip", "B Gold to Plum Flip", "C Rust to Blue Flip", "D Not used yet"]
+  expect flips(tab, ["A", "B", "C"]) == [false, false, true]
+}
+
+test "a new tape replaces the set-aside tape that has its letter, and no other" {
+  set_time_limit(120s)
+  tab = open_workshop(9)
+  for (one, other) in [("Rose", "Fern"), ("Rust", "Blue"), ("Teal", "Sand")] {
+    tape(tab, one, other)
+  }
+
+  tab.click("Room 2's floor")
+  tape(tab, "Gold", "Plum")
+  tab.click("Room 9's floor")
+  expect rows(tab)
+    == ["A Rose to Fern Flip", "B Gold to Plum Flip", "C Teal to Sand Flip", "D Not used yet"]
+  expect tab.texts(css(".wall:has(line[stroke='#4a4056'])")) == ["Rust", "Blue"]
 }
 
 test "two tabs take turns to choose the floor, and a third that's playing is left alone" {

@@ -25,7 +25,7 @@ test "a late letter takes the place of an unused one on a small floor" {
 }
 
 // These are the walls' lengths in centimeters, from Rose onward.
-const lengths: List<List<Int>> = [
+pub const lengths: List<List<Int>> = [
   [280, 400, 400, 280, 400, 400],
   [480, 480, 480, 480],
   [420, 500, 420, 500],

@@ -2,7 +2,7 @@
 // workshop, the same picks tape her draft.
 import json { Json }
 import storage
-import ../rules/answer { Answer, Label, Tape }
+import ../rules/answer { Answer, Label, Retaping, Tape }
 import ../world/design { Design }
 import ../world/room_code { number_for }
 import ./game
@@ -46,7 +46,7 @@ pub fn pick(wall: Int) {
 
   if wall == first { return drop_pick() }
   label = label_for(first, wall)
-  if revise(draft => draft.join(label, first, wall)) { drop_pick() } else { @misfit_wall = wall }
+  if revise(:join(label, first, wall)) { drop_pick() } else { @misfit_wall = wall }
 }
 
 // Unless she has chosen one, it's the first tape that will be free once these two walls are bare.
@@ -66,25 +66,23 @@ pub fn choose(label: Label) {
   @chosen_label = if @chosen_label == label { none } else { label }
 }
 
-pub fn peel(label: Label) { revise(draft => draft.peel(label)) }
+pub fn peel(label: Label) { revise(:peel(label)) }
 
-pub fn set_flipped(label: Label, is_flipped: Bool) {
-  revise(draft => draft.set_flipped(label, is_flipped))
-}
+pub fn set_flipped(label: Label, is_flipped: Bool) { revise(:set_flipped(label, is_flipped)) }
 
-// Changes this room's answer, and saves it.
-fn revise<Outcome>(change: fn(edit Answer) -> Outcome) -> Outcome {
-  var draft = copy @answer
-  outcome = change(edit draft)
+// Changes this room's answer, and saves it. Returns false if the change is refused.
+fn revise(change: Retaping) -> ignorable Bool {
+  var revised = copy @answer
+  is_accepted = revised.retape(change)
   puzzle = game.puzzle else {
-    workshop.revise(it => it.retape(draft.tapes))
-    return outcome
+    workshop.revise(draft => draft.retape(change))
+    return is_accepted
   }
 
   room = puzzle.number()
-  work.save(@saved, it => it.rooms[room] = copy draft.tapes)
+  work.save(@saved, it => it.rooms[room] = copy revised.tapes)
   my_rooms.keep_listed(puzzle)
-  outcome
+  is_accepted
 }
 
 pub fn forget(design: Design) {

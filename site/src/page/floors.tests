@@ -189,7 +189,7 @@ test "a tape between unequal walls is set aside, and is no part of the room or i
   link = link_in(tab)
   tab.click("Room 3's floor")
   expect tab.texts(css(".set-aside")) == [
-    "Tape A is set aside: its walls are missing or unequal here. It comes back on a floor that fits, unless you change the tapes first.",
+    "Tape A is set aside: its walls are missing or unequal here. It comes back on a floor that fits, unless a new tape takes its letter or one of its walls.",
   ]
 
   expect rows(tab) == ["A Not used yet", "B Not used yet"] and tab.count(css(".ribbon")) == 0
@@ -237,7 +237,10 @@ test "flipping or peeling a tape leaves those that are set aside" {
   tab = open_with_four_tapes()
   tab.click("Room 2's floor")
   for _ in 0..2 { tab.click("Flip tape A") }
-  expect set_aside(tab) == "Tapes B, C, D are set aside"
+  expect tab.texts(css(".set-aside")) == [
+    "Tapes B, C, D are set aside: their walls are missing or unequal here. Each comes back on a floor that fits, unless a new tape takes its letter or one of its walls.",
+  ]
+
   tab.click("Room 9's floor")
   expect tab.texts(css(".pair")) == ["Rose to Fern", "Gold to Sand", "Rust to Blue", "Plum to Teal"]
   expect flips(tab, ["A", "B", "C", "D"]) == [false, false, true, false]

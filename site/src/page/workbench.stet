@@ -80,10 +80,10 @@ view SetAside() {
   <p class="set-aside" role="status">
     if @letters.size == 1 {
       "Tape {@letters[0]} is set aside: its walls are missing or unequal here. "
-      "It comes back on a floor that fits, unless you change the tapes first."
+      "It comes back on a floor that fits, unless a new tape takes its letter or one of its walls."
     } else if @letters.size > 1 {
       "Tapes {@letters.join(", ")} are set aside: their walls are missing or unequal here. "
-      "They come back on a floor that fits, unless you change the tapes first."
+      "Each comes back on a floor that fits, unless a new tape takes its letter or one of its walls."
     }
   </p>
 }

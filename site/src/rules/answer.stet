@@ -20,7 +20,7 @@ pub type Answer { pub readonly walls: List<Wall>, pub readonly tapes: List<Tape>
     every earlier in 0..later { @tapes[earlier].is_apart_from(@tapes[later]) }
   }
 
-fn Tape.is_apart_from(self, other: Tape) -> Bool {
+pub fn Tape.is_apart_from(self, other: Tape) -> Bool {
   spec shares_a_wall = any wall in [@seam.first, @seam.second] {
     wall == other.seam.first or wall == other.seam.second
   }
@@ -132,6 +132,23 @@ pub fn Answer.set_flipped(edit self, label: Label, is_flipped: Bool) {
 
   index = @tapes.find_where(tape => tape.label == label) else return
   @tapes[index].seam.is_flipped = is_flipped
+}
+
+// What she can do to the tapes on a plan.
+pub type Retaping =
+  | join(label: Label, first: Int, second: Int)
+  | peel(label: Label)
+  | set_flipped(label: Label, is_flipped: Bool)
+
+// Returns false if it's refused.
+pub fn Answer.retape(edit self, change: Retaping) -> Bool {
+  match change {
+    :join(label, first, second) => return @join(label, first, second)
+    :peel(label) => @peel(label)
+    :set_flipped(label, is_flipped) => @set_flipped(label, is_flipped)
+  }
+
+  true
 }
 
 pub fn Answer.labeled(self, label: Label) -> Tape? {

@@ -1,6 +1,6 @@
 // The room that she's building, as she has taped it so far.
 import json { Json }
-import ../rules/answer { Answer, Label, Tape }
+import ../rules/answer { Answer, Label, Retaping, Tape }
 import ./design { Design, FloorIndex, Switches, walls_to_tape }
 import ./levels { levels }
 
@@ -33,12 +33,23 @@ pub fn Draft.set_aside(self) -> List<Label> {
   Label.all.filter(label => answer.labeled(label) is none and @tapes.any(it => it.label == label))
 }
 
-// Changing the plan's tapes forgets those that were set aside, which a refused pair mustn't do.
-pub fn Draft.retape(edit self, tapes: [Tape]) {
+// It changes the draft's own list, and not the plan's, so those that are set aside keep their places.
+pub fn Draft.retape(edit self, change: Retaping) {
   claim @floor == old @floor and @switches == old @switches
-  claim @tapes == if tapes == (old self).answer().tapes { old @tapes } else { tapes }
 
-  if tapes != @answer().tapes { @tapes = tapes }
+  match change {
+    :join(label, first, second) => {
+      var plan = @answer()
+      if not plan.join(label, first, second) { return }
+      joined = plan.tapes.last() else panic("it has just been stuck on")
+      @tapes.retain(tape => tape.is_apart_from(joined))
+      @tapes.push(joined)
+    }
+    :peel(label) => @tapes.retain(tape => tape.label != label)
+    :set_flipped(label, is_flipped) => for edit tape in @tapes {
+      if tape.label == label { tape.seam.is_flipped = is_flipped }
+    }
+  }
 }
 
 pub fn Draft.design(self) -> Design {

@@ -16,9 +16,14 @@ pub Tape is Json
 // An answer may be unfinished or wrong, but it never breaks the rules of a room.
 pub type Answer { pub readonly walls: List<Wall>, pub readonly tapes: List<Tape> }
   claim every tape in @tapes { tape.seam.fits(@walls) }
-  claim every later in 0..@tapes.size {
-    every earlier in 0..later { @tapes[earlier].is_apart_from(@tapes[later]) }
+  claim are_all_apart(@tapes)
+
+// Whether no two tapes share a letter or a wall.
+pub spec fn are_all_apart(tapes: [Tape]) -> Bool {
+  every later in 0..tapes.size {
+    every earlier in 0..later { tapes[earlier].is_apart_from(tapes[later]) }
   }
+}
 
 pub fn Tape.is_apart_from(self, other: Tape) -> Bool {
   spec shares_a_wall = any wall in [@seam.first, @seam.second] {
@@ -89,16 +94,12 @@ pub fn Answer.restored(walls: [Wall], tapes: [Tape]) -> Answer {
   }
 
   // On other walls, it has just those of its tapes that fit them.
-  claim every made: Answer {
-    if made.tapes == tapes { result.tapes == tapes.filter(tape => tape.seam.fits(walls)) }
-  }
+  claim if are_all_apart(tapes) { result.tapes == tapes.filter(tape => tape.seam.fits(walls)) }
 
   var answer = Answer(walls)
   for at, tape in tapes {
-    invariant every made: Answer {
-      if made.tapes == tapes {
-        answer.tapes == tapes[..at].filter(it => it.seam.fits(walls))
-      }
+    invariant if are_all_apart(tapes) {
+      answer.tapes == tapes[..at].filter(it => it.seam.fits(walls))
     }
 
     invariant every made: Answer {
@@ -187,7 +188,7 @@ pub fn Answer.mistaken_wall(self, room: Room) -> Int? {
   @tapes.first_where(tape => not tape.holds_in(room))?.seam.first
 }
 
-spec fn Answer.says(self, wall: Int, exit: Exit) -> Bool {
+pub spec fn Answer.says(self, wall: Int, exit: Exit) -> Bool {
   @tapes.any(tape => tape.seam.leads(wall, exit))
 }
 

@@ -1,6 +1,7 @@
 // The room that she's building, as she has taped it so far.
 import json { Json }
-import ../rules/answer { Answer, Label, Retaping, Tape }
+import ../rules/answer { Answer, Label, Retaping, Tape, are_all_apart }
+import ../rules/room { Exit, Seam }
 import ./design { Design, FloorIndex, Switches, walls_to_tape }
 import ./levels { levels }
 
@@ -33,9 +34,40 @@ pub fn Draft.set_aside(self) -> List<Label> {
   Label.all.filter(label => answer.labeled(label) is none and @tapes.any(it => it.label == label))
 }
 
-// It changes the draft's own list, and not the plan's, so those that are set aside keep their places.
+// It changes the draft's own list, so the tapes that are set aside keep their places in it.
 pub fn Draft.retape(edit self, change: Retaping) {
   claim @floor == old @floor and @switches == old @switches
+  claim if are_all_apart(old @tapes) { are_all_apart(@tapes) }
+
+  // A tape leaves only if she peels it off, or a new one takes its letter or one of its walls.
+  claim every tape in old @tapes {
+    turned = Tape { ..tape, seam: Seam { ..tape.seam, is_flipped: not tape.seam.is_flipped } }
+    is_replaced = change is :join(label, first, second)
+      and Seam { first, second }.fits(walls_to_tape(@floor))
+      and (label == tape.label or tape.seam.touches(first) or tape.seam.touches(second))
+    @tapes.has(tape) or @tapes.has(turned) or change == :peel(tape.label) or is_replaced
+  }
+
+  // The others keep their flips and their order, and no tape appears but the one that she sticks.
+  claim match change {
+    :join(label, first, second) => {
+      is_flipped = (old self).answer().says(first, Exit { partner: second, is_flipped: true })
+      joined = Tape { label, seam: Seam { first, second, is_flipped } }
+      if joined.seam.fits(walls_to_tape(@floor)) {
+        @tapes == (old @tapes).filter(tape => tape.is_apart_from(joined)) + [joined]
+      } else {
+        @tapes == old @tapes
+      }
+    }
+    :peel(label) => @tapes == (old @tapes).filter(tape => tape.label != label)
+    :set_flipped(label, is_flipped) => @tapes == (old @tapes).map(tape => {
+      if tape.label == label {
+        Tape { label, seam: Seam { ..tape.seam, is_flipped } }
+      } else {
+        tape
+      }
+    })
+  }
 
   match change {
     :join(label, first, second) => {
@@ -67,13 +99,17 @@ pub fn Draft.choose_floor(edit self, floor: FloorIndex) {
   @floor = floor
 }
 
-// `made` is the plan as she last taped it, on any floor. Each of its tapes is on this floor's plan,
-// letter, flip and all, exactly when the floor has both of its walls at one length.
-pub proof fn tapes_follow_her(draft: Draft, made: Answer, tape: Tape) {
-  require draft.tapes == made.tapes
+// Each of a draft's tapes is on this floor's plan, letter, flip and all, exactly when the floor has
+// both of its walls at one length. Only a draft that was changed by hand has tapes that clash.
+pub proof fn tapes_follow_her(draft: Draft, tape: Tape) {
+  require are_all_apart(draft.tapes)
 
   spec walls = levels[draft.floor].floor.room.walls
   spec length = walls.get(tape.seam.first)?.length
-  spec does_fit = length is not none and length == walls.get(tape.seam.second)?.length
-  claim draft.answer().tapes.has(tape) == (made.tapes.has(tape) and does_fit)
+  spec are_equal = length is not none and length == walls.get(tape.seam.second)?.length
+  spec does_fit = are_equal and tape.seam.first != tape.seam.second
+  claim draft.answer().tapes.has(tape) == (draft.tapes.has(tape) and does_fit)
+
+  // The rest are set aside. So they're no part of the room, whose seams are just the plan's.
+  claim if draft.tapes.has(tape) { draft.set_aside().has(tape.label) == not does_fit }
 }

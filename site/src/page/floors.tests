@@ -1,5 +1,5 @@
 // Choosing another floor in the workshop.
-import test_tabs { BrowserTab, css }
+import test_tabs { BrowserTab, css, wait }
 import ../player { fold_at_once, listed_rooms, open_link, open_workshop, room_view, tape }
 import ./workbench { her_place, is_mirrored, link_in, rows }
 
@@ -285,6 +285,23 @@ test "a new tape replaces the set-aside tape that has its letter, and no other" 
   expect rows(tab)
     == ["A Rose to Fern Flip", "B Gold to Plum Flip", "C Teal to Sand Flip", "D Not used yet"]
   expect tab.texts(css(".wall:has(line[stroke='#4a4056'])")) == ["Rust", "Blue"]
+}
+
+fn is_in_window(tab: BrowserTab, target: Str, height: Int) -> Bool {
+  box = tab.bounding_box(target)
+  box.y > -1.0 and box.y + box.height < F64(height + 1)
+}
+
+test "at the top of a phone's page, she can read which tapes are set aside" {
+  set_time_limit(120s)
+  tab = open_with_four_tapes()
+  tab.resize(390, 844)
+  tab.scroll_by(css("h1"), 0.0, -2000.0)
+  wait(300ms)
+  tab.click("Room 2's floor")
+  wait(300ms)
+  expect set_aside(tab) == "Tapes B, C, D are set aside"
+  expect is_in_window(tab, css(".set-aside"), 844) and tab.bounding_box(css(".masthead")).y == 0.0
 }
 
 test "two tabs take turns to choose the floor, and a third that's playing is left alone" {

@@ -304,6 +304,29 @@ test "at the top of a phone's page, she can read which tapes are set aside" {
   expect is_in_window(tab, css(".set-aside"), 844) and tab.bounding_box(css(".masthead")).y == 0.0
 }
 
+// Scrolls the page, or the workshop's panel, to bring the floors as near to `y` as they'll go.
+fn scroll_floors_to(tab: BrowserTab, y: F64) {
+  tab.hover(css(".floors"))
+  tab.scroll_by(css(".floors"), 0.0, tab.bounding_box(css(".floors")).y - y)
+  wait(300ms)
+}
+
+test "in any window, wherever the floors are on the screen, choosing one shows the note" {
+  set_time_limit(240s)
+  tab = open_with_four_tapes()
+  for (width, height) in [(320, 568), (360, 640), (390, 844), (667, 320), (320, 256), (1280, 800)] {
+    tab.resize(width, height)
+    for (floor, y) in [(2, F64(height) - 50.0), (8, 0.0), (3, F64(height) - 50.0)] {
+      scroll_floors_to(tab, y)
+      tab.click("Room {floor}'s floor")
+      wait(300ms)
+      expect set_aside(tab).ends_with("are set aside")
+      expect is_in_window(tab, css(".set-aside"), height)
+      expect is_in_window(tab, css(".floors"), height)
+    }
+  }
+}
+
 test "two tabs take turns to choose the floor, and a third that's playing is left alone" {
   set_time_limit(120s)
   (tab, other) = (open_with_misfits(), open_link("/#workshop"))

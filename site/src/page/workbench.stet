@@ -1,5 +1,5 @@
 // The panel beside the view while she's building a room.
-import ../world/design { Switches }
+import ../world/design { FloorIndex, Switches }
 import ../world/levels { levels }
 import ./notebook { Taping }
 import ./places
@@ -16,8 +16,8 @@ pub view Workbench(on.fold) {
   <aside class="notebook workbench" aria-label="Workshop">
     <h2>"The Workshop"</h2>
     <Floors/>
-    <Taping/>
     <SetAside/>
+    <Taping/>
     <div class="switches">
       <Switch
         is_on={@switches.is_whitewashed}
@@ -58,6 +58,16 @@ pub view Workbench(on.fold) {
 
 // These are buttons, since the arrow keys that would work a list or radio buttons turn her.
 view Floors() {
+  action choose(floor: FloorIndex) {
+    restart if running
+
+    workshop.revise(draft => draft.choose_floor(floor))
+
+    // The note is just below these buttons, which may be at the foot of the screen.
+    await next_draw()
+    if not workshop.draft.set_aside().is_empty() { Window.scroll_into_view("set-aside") }
+  }
+
   <div class="floors" role="group" aria-label="Floor">
     for index, level in levels key index {
       <button
@@ -65,7 +75,7 @@ view Floors() {
         aria-label="Room {index + 1}'s floor"
         aria-pressed={index == workshop.draft.floor}
         data-tip="The floor of {level.title}"
-        on.click={workshop.revise(draft => draft.choose_floor(index))}
+        on.click={choose(index)}
       >
         <Thumbnail level={level}/>
         "{index + 1}"
@@ -77,7 +87,7 @@ view Floors() {
 view SetAside() {
   live letters = workshop.draft.set_aside().map(label => label.letter)
 
-  <p class="set-aside" role="status">
+  <p id="set-aside" class="set-aside" role="status">
     if @letters.size == 1 {
       "Tape {@letters[0]} is set aside: its walls are missing or unequal here. "
       "It comes back on a floor that fits, unless a new tape takes its letter or one of its walls."

@@ -47,61 +47,114 @@ function wordsIn(selector) {
   return found;
 }
 
-let theme;
-
-function check(isRight, complaint) {
+function check(page, isRight, complaint) {
   if (isRight) return;
-  console.error(`In the ${theme} theme, ${complaint}`);
+  console.error(`In the ${page.media["prefers-color-scheme"]} theme, ${complaint}`);
   process.exitCode = 1;
 }
 
 async function checkLegible(page, where, selector) {
   const [picture, found] = [await page.picture(selector), await page.run(wordsIn, selector)];
-  check(found.length > 0, `there's nothing to read in ${where}`);
+  check(page, found.length > 0, `there's nothing to read in ${where}`);
   for (const { words, points } of found) {
     const colors = points.map(([x, y]) => picture.at(x, y));
     const ground = commonest(colors);
     const best = Math.max(...[...new Set(colors)].map((color) => contrast(color, ground)));
-    check(best >= 4.5, `"${words}" in ${where} has a contrast of ${best.toFixed(1)}`);
+    check(page, best >= 4.5, `"${words}" in ${where} has a contrast of ${best.toFixed(1)}`);
   }
 }
 
 // Any two of these pictures differ, by at least 3 to 1, over at least `area` of the page's pixels.
-function checkDistinct(what, pictures, area) {
+function checkDistinct(page, what, pictures, area) {
   const states = Object.entries(pictures);
   for (const [index, [name, { colors }]] of states.entries()) {
     for (const [otherName, other] of states.slice(0, index)) {
       const changed = colors.filter((color, at) => color !== other.colors[at] && contrast(color, other.colors[at]) >= 3);
-      check(changed.length / 4 >= area, `${what} looks the same ${otherName} and ${name}`);
+      check(page, changed.length / 4 >= area, `${what} looks the same ${otherName} and ${name}`);
     }
   }
 }
 
 async function checkColor(page, what, selector, color) {
   const { colors } = await page.picture(selector);
-  check(colors.filter((shown) => shown === color).length / 4 >= 100, `${what} has lost its color`);
+  check(page, colors.filter((shown) => shown === color).length / 4 >= 100, `${what} has lost its color`);
 }
 
-async function solveFirstRoomAndPickInEighth(page) {
-  const firstButton = () => page.picture(".rooms button");
-  const unsolvedAndCurrent = await firstButton();
-  await page.enter(2);
-  const unsolved = await firstButton();
-  await page.enter(1);
-  for (const pair of [["Rose", "Plum"], ["Gold", "Rust"], ["Fern", "Blue"]]) await page.tape(...pair);
-  await page.fold();
-  await page.click(".verdict .choices button");
-  await page.enter(8);
-  checkDistinct("room 1's button", { unsolved, "when she's in it": unsolvedAndCurrent, solved: await firstButton() }, 10);
-
-  const bare = await page.picture(labeled("Wall 2"));
-  await page.click(labeled("Wall 2"));
-  checkDistinct("Wall 2", { bare, picked: await page.picture(labeled("Wall 2")) }, 100);
-  await checkLegible(page, "room 8's plan", ".plan");
-  await checkColor(page, "the drop", ".drop", 0xf0268c);
+// Pictures of a control as it is now, without the keyboard's focus and with it.
+async function looksOf(page, selector, state) {
+  await page.blur();
+  const unfocused = await page.picture(selector);
+  await page.focus(selector);
+  const focused = await page.picture(selector);
+  await page.blur();
+  return { [state]: unfocused, [`${state} with the focus`]: focused };
 }
 
-for (theme of ["dark", "light"]) {
+async function checkPressing(page, what, selector) {
+  const before = await looksOf(page, selector, "unpressed");
+  await page.click(selector);
+  checkDistinct(page, what, { ...before, ...(await looksOf(page, selector, "pressed")) }, 40);
+}
+
+async function checkRoomButtons(page) {
+  const looks = {};
+  for (const mark of ["unsolved", "solved"]) {
+    await page.enter(1);
+    if (mark === "solved") {
+      for (const pair of [["Rose", "Plum"], ["Gold", "Rust"], ["Fern", "Blue"]]) await page.tape(...pair);
+      await page.fold();
+      await checkLegible(page, "a right answer's verdict", "dialog");
+      await page.click(".verdict .choices button");
+    }
+    Object.assign(looks, await looksOf(page, ".rooms button", `${mark} when she's in it`));
+    await checkLegible(page, "room 1", ".game");
+    await page.enter(8);
+    Object.assign(looks, await looksOf(page, ".rooms button", mark));
+  }
+  checkDistinct(page, "room 1's button", looks, 10);
+}
+
+async function checkEveryWall(page) {
+  for (let room = 1; room <= 9; room++) {
+    await page.enter(room);
+    await checkLegible(page, `room ${room}'s plan`, ".plan");
+    const names = await page.run(() => [...document.querySelectorAll(".wall")].map((wall) => wall.ariaLabel));
+    for (const [index, name] of names.entries()) {
+      if (index === 1) await checkPressing(page, `${name} of room ${room}`, labeled(name));
+      else await page.click(labeled(name));
+      await checkLegible(page, `room ${room}'s plan with ${name} picked`, ".plan");
+      await page.click(labeled(name));
+    }
+  }
+}
+
+async function checkColors(page) {
+  for (const color of [0xf0268c, 0x00b4d8, 0x7ac70c, 0x7b3ff2, 0xff7b00]) {
+    await checkColor(page, "the drop", ".drop", color);
+    await page.click(labeled("Throw paint"));
+  }
+  await checkColor(page, "tape A", ".tape-chip", 0xc42847);
+}
+
+async function checkWorkshopAndDialogs(page) {
+  await checkPressing(page, "Build a room", ".new-rooms button");
+  await checkPressing(page, "a floor's button", labeled("Room 2's floor"));
+  await page.tape("Rose", "Gold");
+  await page.click(labeled("Room 3's floor"));
+  await checkPressing(page, "a spare tape", labeled("Use tape B next"));
+  await checkLegible(page, "the workshop", ".game");
+  await page.tape("Rose", "Fern");
+  await page.click(".workbench .primary");
+  for (const opener of [".new-rooms :nth-child(2)", ".new-rooms :nth-child(3)", ".masthead > button"]) {
+    await page.click(opener);
+    await checkLegible(page, "a dialog", "dialog");
+    await page.click("dialog .choices button");
+  }
+}
+
+await Promise.all(["dark", "light"].map((theme) => {
   const media = { "forced-colors": "active", "prefers-color-scheme": theme, "prefers-reduced-motion": "reduce" };
-  await withPage({ media }, solveFirstRoomAndPickInEighth);
-}
+  return withPage({ media }, async (page) => {
+    for (const checkPart of [checkRoomButtons, checkEveryWall, checkColors, checkWorkshopAndDialogs]) await checkPart(page);
+  });
+}));

@@ -7,6 +7,7 @@ import { createServer } from "node:http";
 import { tmpdir } from "node:os";
 import { extname, join } from "node:path";
 import { setTimeout as sleep } from "node:timers/promises";
+import { inflateSync } from "node:zlib";
 
 const types = { ".html": "text/html", ".js": "text/javascript", ".css": "text/css", ".svg": "image/svg+xml" };
 
@@ -53,7 +54,7 @@ export async function withPage({ flags = [], media = {} }, use) {
     const toBrowser = connect(chromium);
     const { targetId } = await toBrowser("Target.createTarget", { url: "about:blank" });
     const { sessionId } = await toBrowser("Target.attachToTarget", { targetId, flatten: true });
-    const page = new Page(toBrowser, sessionId);
+    const page = new Page(toBrowser, sessionId, media);
     const features = Object.entries(media).map(([name, value]) => ({ name, value }));
     await page.send("Emulation.setEmulatedMedia", { features });
     await page.send("Emulation.setDeviceMetricsOverride", { width: 1280, height: 800, deviceScaleFactor: 1, mobile: false });
@@ -71,7 +72,8 @@ export async function withPage({ flags = [], media = {} }, use) {
 export const labeled = (label) => `[aria-label="${label}"]`;
 
 class Page {
-  constructor(toBrowser, sessionId) {
+  constructor(toBrowser, sessionId, media) {
+    this.media = media;
     this.toBrowser = toBrowser;
     this.send = (method, params) => toBrowser(method, params, sessionId);
   }
@@ -96,11 +98,11 @@ class Page {
     }
   }
 
-  // Waits for the page to be drawn, and for its colors to finish fading.
+  // Waits for the page to be drawn, and cuts short any fading.
   settle() {
     return this.run(async () => {
-      for (const _ of [1, 2]) await new Promise(requestAnimationFrame);
-      await Promise.allSettled(document.getAnimations().map((animation) => animation.finished));
+      await new Promise(requestAnimationFrame);
+      for (const animation of document.getAnimations()) animation.finish();
     });
   }
 
@@ -112,6 +114,18 @@ class Page {
     await this.settle();
   }
 
+  // The focus shows only once she has used the keyboard.
+  async focus(selector) {
+    for (const type of ["keyDown", "keyUp"]) await this.send("Input.dispatchKeyEvent", { type, key: "Tab", windowsVirtualKeyCode: 9 });
+    await this.run((selector) => document.querySelector(selector).focus(), selector);
+    await this.settle();
+  }
+
+  async blur() {
+    await this.run(() => document.activeElement.blur());
+    await this.settle();
+  }
+
   async tape(one, other) {
     for (const wall of [one, other]) await this.click(labeled(wall));
   }
@@ -120,8 +134,15 @@ class Page {
     return this.click(`.rooms button:nth-child(${room})`);
   }
 
-  fold() {
-    return this.click(".notebook > .primary, .workbench .choices button");
+  // Opens the paper model, and skips to the end of its folding.
+  async fold() {
+    await this.click(".notebook > .primary");
+    await this.run((selector) => {
+      const slider = document.querySelector(selector);
+      slider.value = 100;
+      slider.dispatchEvent(new Event("input", { bubbles: true }));
+    }, labeled("Folding"));
+    await this.until("the verdict shows", () => this.has(".outcome p"));
   }
 
   // A picture of an element and a little of what's around it, with two pixels to each of the page's.
@@ -133,16 +154,27 @@ class Page {
       return { x, y, width: Math.ceil(right - x), height: Math.ceil(bottom - y), scale: 2 };
     }, selector);
     const { data } = await this.send("Page.captureScreenshot", { clip, optimizeForSpeed: true });
-
-    // The browser reads the PNG, and sends back four bytes for each pixel.
-    const bytes = Buffer.from(await this.run(async (png) => {
-      const image = await createImageBitmap(new Blob([Uint8Array.fromBase64(png)]));
-      const pen = new OffscreenCanvas(image.width, image.height).getContext("2d");
-      pen.drawImage(image, 0, 0);
-      return new Uint8Array(pen.getImageData(0, 0, image.width, image.height).data).toBase64();
-    }, data), "base64");
-    const colors = Uint32Array.from({ length: bytes.length / 4 }, (_, at) => bytes.readUIntBE(4 * at, 3));
+    const colors = colorsIn(Buffer.from(data, "base64"));
     const at = (x, y) => colors[Math.floor(2 * (y - clip.y)) * 2 * clip.width + Math.floor(2 * (x - clip.x))];
     return { colors, at };
   }
+}
+
+// A screenshot's pixels, row by row, each as 0xRRGGBB. It reads only PNGs of the kind that Chromium
+// writes in a hurry, where each row of bytes is added to the one above.
+function colorsIn(png) {
+  const [width, height, step] = [png.readUInt32BE(16), png.readUInt32BE(20), png[25] === 6 ? 4 : 3];
+  const chunks = [];
+  for (let at = 8; at < png.length; at += 12 + png.readUInt32BE(at)) {
+    if (png.toString("ascii", at + 4, at + 8) === "IDAT") chunks.push(png.subarray(at + 8, at + 8 + png.readUInt32BE(at)));
+  }
+  const bytes = inflateSync(Buffer.concat(chunks));
+  const [colors, row] = [new Uint32Array(width * height), Buffer.alloc(width * step)];
+  for (let y = 0; y < height; y++) {
+    const start = y * (row.length + 1);
+    if (bytes[start] !== 2) throw new Error(`A screenshot has PNG filter ${bytes[start]}, which this can't read`);
+    for (let at = 0; at < row.length; at++) row[at] += bytes[start + 1 + at];
+    for (let x = 0; x < width; x++) colors[y * width + x] = row.readUIntBE(x * step, 3);
+  }
+  return colors;
 }

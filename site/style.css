@@ -204,3 +204,15 @@ dialog::backdrop { background: #140e1ed9 }
   .findings { gap: 0.6rem; padding: 1rem 1rem 0.25rem }
   .verdict .choices { padding: 0.5rem 1rem 0.75rem }
 }
+
+/* A high-contrast theme takes away the backgrounds that show a state, so these use its own colors. */
+@media (forced-colors: active) {
+  .masthead nav button[aria-current],
+  .masthead .rooms button.solved[aria-current],
+  .floors button[aria-pressed="true"],
+  .tapes .spare[aria-pressed="true"] { background: Highlight; box-shadow: none; color: HighlightText }
+  .masthead button:focus-visible { outline-color: Highlight }
+  .rooms button { gap: 0 }
+  .rooms .solved::after { content: "✓" }
+  .drop, .tape-chip { forced-color-adjust: none }
+}

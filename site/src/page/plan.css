@@ -22,3 +22,12 @@ line { stroke-width: 7; stroke-linecap: round }
 @media (max-width: 52rem) and (orientation: portrait), (max-width: 38rem) {
   .plan { min-height: 17rem }
 }
+
+/* A high-contrast theme changes what's behind the plan, but none of an SVG's own colors. */
+@media (forced-colors: active) {
+  .wall .name { fill: CanvasText }
+  .target { transition: none }
+  .wall:focus-visible .target { stroke: CanvasText; stroke-width: 3 }
+  .wall[aria-pressed="true"] .target { fill: Highlight }
+  .wall[aria-pressed="true"] .name { fill: HighlightText }
+}

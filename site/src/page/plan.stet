@@ -96,7 +96,7 @@ view PlanWall(wall: Int, edge: Edge) {
           rx="8"
         />
         <line x1={3.0 - @half} x2={@half - 3.0} stroke={game.level.color_on_plan(wall)}/>
-        <text y={if @is_northern { -14 } else { 22 }}>
+        <text class="name" y={if @is_northern { -14 } else { 22 }}>
           {@name}
         </text>
         if answers.answer.tape_on(wall) is some(tape) {

@@ -5,5 +5,7 @@ limits site
   may connect to self
   // Not progress.stet, or it could save solved rooms without going through mark_solved.
   only site/src/page/answers, site/src/page/game, site/src/page/workshop may use site/src/page/work.save
+  // The browser may wipe a canvas at any time, so a view gets its pen from frames.stet, which repaints.
+  only site/src/draw/, site/src/page/frames may use Canvas
 
 ui site/

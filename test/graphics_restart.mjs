@@ -1,6 +1,7 @@
 #!/usr/bin/env node
 // When the browser's graphics restart, every picture comes back by itself, just as it was.
 import assert from "node:assert/strict";
+import { setTimeout as sleep } from "node:timers/promises";
 import { labeled, withPage } from "./support/chromium.mjs";
 
 // These have the GPU's process keep the canvases, even on a machine with no GPU.
@@ -22,6 +23,8 @@ function work() {
 }
 
 async function expectToOutlastRestart(page, names) {
+  // A splash takes a moment to spread.
+  await sleep(500);
   await page.settle();
   const [before, workBefore] = [await page.run(canvases), await page.run(work)];
   assert.deepEqual(before.map(({ name }) => name), names);

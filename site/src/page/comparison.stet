@@ -8,6 +8,7 @@ import ../rules/pose { Pose }
 import ../rules/room { Room }
 import ../world/level { Level }
 import ../world/visit { Figure }
+import ./frames { Frame, keep_painted }
 
 pub view Comparison(level: Level, model: Room, wall: Int) {
   <div class="comparison">
@@ -27,17 +28,16 @@ view Postcard(level: Level, wall: Int, caption: Str) {
       height="400"
       role="img"
       aria-label={caption}
-      on.mount={paint(element, level, wall)}
+      on.mount={await keep_painted(element, frame => paint(frame, level, wall))}
     ></canvas>
     <figcaption>{caption}</figcaption>
   </figure>
 }
 
 // She stands to one side, so that a flip moves her copy as well as its lantern.
-fn paint(canvas: HTMLCanvasElement, level: Level, wall: Int) {
-  pen = canvas.get_context("2d") else return
+fn paint(frame: Frame, level: Level, wall: Int) {
   edge = level.floor.edges[wall]
   figure = Figure { pose: Pose { position: edge.at(0.25, 1.5), facing: -edge.inward() } }
-  lens = Lens { width: F64(canvas.width), height: F64(canvas.height), spread: 1.1 }
-  paint_scene(pen, lens, Scenery(level), Snapshot { figure, shows_hands: false })
+  lens = Lens { width: frame.width, height: frame.height, spread: 1.1 }
+  paint_scene(frame.pen, lens, Scenery(level), Snapshot { figure, shows_hands: false })
 }

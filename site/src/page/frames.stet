@@ -1,4 +1,4 @@
-// The frame loop that the page's canvases share.
+// Hands each of the page's canvases to its painter: at every frame, or whenever it's blank.
 import browser
 import ../draw/stage { Pen }
 
@@ -8,12 +8,32 @@ const most_pixels = 2_600_000.0
 // The canvas's size is in its own pixels. `is_blank` says that it has to be painted afresh.
 pub data Frame { pen: Pen, width: F64, height: F64, seconds: F64, is_blank: Bool }
 
+// When its graphics restart, the browser takes each canvas away, and later gives it back blank.
+var restorations = 0
+
+fn pen_for(canvas: HTMLCanvasElement) -> Pen? {
+  canvas.on_contextrestored(_ => @restorations += 1)
+  canvas.get_context("2d")
+}
+
+// This is for a picture that never changes.
+pub fn keep_painted(canvas: HTMLCanvasElement, paint: fn(Frame)) {
+  pen = pen_for(canvas) else return
+  loop {
+    painted_after = copy @restorations
+    (width, height) = (F64(canvas.width), F64(canvas.height))
+    paint(Frame { pen, width, height, seconds: 0.0, is_blank: true })
+    await until @restorations != painted_after
+  }
+}
+
 pub fn animate(canvas: HTMLCanvasElement, on_frame: fn(Frame)) {
-  pen = canvas.get_context("2d") else return
-  var last_time: F64? = none
+  pen = pen_for(canvas) else return
+  var last_time: F64? = none, painted_after: Int? = none
   loop {
     now = await Window.next_frame()
-    is_blank = fit_to_screen(canvas) or last_time is none
+    is_blank = fit_to_screen(canvas) or painted_after != @restorations
+    painted_after = @restorations
 
     // A hidden tab gets no frames, so a long gap counts as a short one.
     seconds = ((now - (last_time else now)) / 1000.0).clamp(0.0, 0.1)

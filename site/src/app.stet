@@ -118,7 +118,7 @@ view Page() {
       <button on.click={open(:help)}>"How to play"</button>
     </header>
     <main class="stage">
-      <RoomView/>
+      <RoomView is_behind_dialog={@panel is not none or @folded is not none}/>
       if not game.has_moved {
         <p class="coach">
           "Drag to look around, and click or tap to walk."<span>" Or use the arrow keys."</span>

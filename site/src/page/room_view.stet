@@ -11,9 +11,24 @@ import ./keys
 const radians_per_drag = 2.6
 const meters_per_drag = 5.0
 
-pub view RoomView() {
+// A press that comes this soon after a dialog has closed may be the rest of a double click in it.
+const milliseconds_after_dialog = 500.0
+
+pub view RoomView(is_behind_dialog: Bool) {
   var pointers = gestures.Pointers.new()
   var painted: Snapshot? = none
+
+  // It's on the clock of an event's `time_stamp`, which a busy page can't make late.
+  var takes_taps_from = 0.0
+  var is_press_too_soon = false
+
+  task watch_dialogs {
+    loop {
+      await until is_behind_dialog
+      await until not is_behind_dialog
+      @takes_taps_from = window.performance.now() + milliseconds_after_dialog
+    }
+  }
 
   // Two rooms on one floor have the same start, so the snapshot can't tell them apart.
   task repaint {
@@ -31,6 +46,11 @@ pub view RoomView() {
     @painted = snapshot
   }
 
+  fn press(event: PointerEvent) {
+    @pointers.press(event)
+    @is_press_too_soon = event.time_stamp < @takes_taps_from
+  }
+
   fn drag(event: PointerEvent) {
     motion = @pointers.move(event) else return
     game.nudge(
@@ -40,7 +60,7 @@ pub view RoomView() {
   }
 
   fn lift(event: PointerEvent) {
-    if not @pointers.lift(event) { return }
+    if not @pointers.lift(event) or @is_press_too_soon { return }
     game.head_for(Lens { width: event.width, height: event.height }.floor_at(event.x, event.y))
   }
 
@@ -55,7 +75,7 @@ pub view RoomView() {
       }
     }
     on.mount={await animate(element, frame => play(frame))}
-    on.pointerdown={if event.button == 0 { @pointers.press(event) }}
+    on.pointerdown={if event.button == 0 { press(event) }}
     on.pointermove={drag(event)}
     on.pointerup={lift(event)}
     on.pointercancel={@pointers.cancel(event)}

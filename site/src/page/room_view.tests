@@ -65,7 +65,7 @@ fn open_dialog(tab: BrowserTab, opener: Str) {
 fn close_dialog(tab: BrowserTab, way: Str) {
   match way {
     "escape" => tab.press("escape")
-    "outside" => click_at(tab, css("html"), 4.0, 400.0)
+    "outside" => click_at(tab, css("dialog"), -8.0, 100.0)
     "link" => tab.visit("/#")
     else => tab.click(way)
   }

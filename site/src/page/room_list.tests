@@ -79,6 +79,86 @@ test "removing a room asks first, and forgets its tapes, paint and mark but no o
   expect work_in(tab) == (0, 1) and tab.address() == "/#room={tube}"
 }
 
+// Leaves a splash, a tape and a solved mark in a room whose only seam is Rose to Fern.
+fn solve_rose_to_fern(tab: BrowserTab) {
+  tab.press("f")
+  tape(tab, "Rose", "Fern")
+  tab.click("Fold the paper model")
+  tab.press("escape")
+}
+
+test "removing the middle one of three rooms leaves the others solved, taped and painted" {
+  set_time_limit(240s)
+  tab = open_link("/")
+  for floor in [2, 4, 7] {
+    tab.click("Build a room")
+    tab.click("Room {floor}'s floor")
+    if floor == 2 { tape(tab, "Rose", "Fern") }
+    tab.click("Play it")
+    solve_rose_to_fern(tab)
+  }
+
+  codes = listed_rooms(tab)
+  remove(tab, codes[1])
+  tab.reload()
+  tab.click("My rooms")
+  expect tab.texts(css(".my-rooms li > div")) == [
+    "Room 7's floor Solved 2 doorways · {codes[0]}",
+    "Room 2's floor Solved 2 doorways · {codes[2]}",
+  ]
+
+  tab.click("Close")
+  for code in [codes[0], codes[2]] {
+    tab.visit("/#room={code}")
+    expect tab.texts(css(".pair")) == ["Rose to Fern"]
+    expect tab.count(css(".splash")) == 1
+  }
+}
+
+// All that the page shows of her work in this room: its tapes, its paint and its mark.
+fn work_at(tab: BrowserTab, code: Str) -> (List<Text>, List<Text?>, Bool) {
+  tab.visit("/#room={code}")
+  paint = List.filled_by(tab.count(css(".splash")), index => {
+    tab.attribute(css(".splash:nth-of-type({index + 1})"), "transform")
+  })
+
+  (tab.texts(css(".pair")), paint, tab.is_visible("A new room, solved"))
+}
+
+// Beside the first, one has another switch, one another floor, and one other seams.
+const neighbors = [
+  design(3, [plain(0, 2)]),
+  design(3, [plain(0, 2)], Switches { is_tracked: true }),
+  design(1, [plain(0, 2)]),
+  design(3, [plain(0, 2), flipped(1, 3)]),
+].map(made => code_for(made))
+
+// She's in the last of them when she removes one.
+test "whichever room she removes, every other keeps its tapes, its paint and its mark" {
+  set_time_limit(240s)
+  tab = open_room(4)
+  solve_fourth(tab)
+  var before = List<(List<Text>, List<Text?>, Bool)>()
+  for code in neighbors {
+    tab.visit("/#room={code}")
+    if code == copy_of_four { solve_fourth(tab) } else { solve_rose_to_fern(tab) }
+    (tapes, paint, is_solved) = work_at(tab, code)
+    expect not tapes.is_empty() and paint.size == 1 and is_solved
+    before.push((tapes, paint, is_solved))
+  }
+
+  removed = each(0, 2, 3)
+  remove(tab, neighbors[removed])
+  tab.reload()
+  expect listed_rooms(tab) == neighbors.filter(code => code != neighbors[removed]).reversed()
+  for index, code in neighbors {
+    expect work_at(tab, code) == if index == removed { ([], [], false) } else { before[index] }
+  }
+
+  enter(tab, 4)
+  expect work_in(tab) == (2, 1) and tab.is_visible("Room 4, solved")
+}
+
 test "tabs keep each other's rooms, as they open and remove their own" {
   set_time_limit(120s)
   codes = designs_on(1, Switches {})[..4].map(made => code_for(made))

@@ -1,7 +1,9 @@
 // Steps that the page's tests share.
 import test_tabs { BrowserTab, TestColor, becomes_true, css, open_tab, wait }
+import ./draw/color { Color }
 import ./rules/answer { Label }
 import ./world/levels { levels }
+import ./world/paint { Pigment }
 
 // In a test's window, the view is 940 pixels wide and 740 high.
 pub fn room_view() -> Text { css("#view") }
@@ -83,4 +85,13 @@ pub fn listed_rooms(tab: BrowserTab) -> List<Text> {
   codes = tab.texts(css(".my-rooms small")).map(line => Text(line[line.size - 12..]))
   tab.click("Close")
   codes
+}
+
+// The color of the drop on the button that throws.
+pub fn next_paint(tab: BrowserTab) -> Pigment? {
+  style = try tab.attribute(css(".drop"), "style")
+  Pigment.all.first_where(pigment => {
+    Color { red, green, blue } = Color(pigment.color)
+    style.contains("rgb({red}, {green}, {blue})")
+  })
 }

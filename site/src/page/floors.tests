@@ -341,3 +341,43 @@ test "two tabs take turns to choose the floor, and a third that's playing is lef
   expect link_in(other) == link_in(tab)
   expect rows(playing) == ["A Rose to Fern Flip"] and playing.count(css(".splash")) == 1
 }
+
+test "a pair that's taped again keeps its flip, and is folded after those that were set aside" {
+  set_time_limit(120s)
+  tab = open_workshop(9)
+  for (one, other) in [("Rose", "Fern"), ("Rust", "Blue"), ("Gold", "Plum")] {
+    tape(tab, one, other)
+  }
+
+  tab.click("Flip tape A")
+  tab.click("Room 2's floor")
+  tape(tab, "Fern", "Rose")
+  expect rows(tab)[0] == "A Fern to Rose Flip" and tab.is_checked("Flip tape A")
+  expect set_aside(tab) == "Tape B is set aside"
+  tab.click("Room 9's floor")
+  fold_at_once(tab)
+  expect tab.texts(css(".findings li"))
+    == ["B Rust to Blue Shut", "C Gold to Plum Shut", "A Fern to Rose, flipped Shut"]
+  expect tab.texts(css(".outcome h2")) == ["Your tapes make a Klein bottle with 1 hole."]
+}
+
+test "she can choose the letter of a tape that's set aside, and the new tape replaces it" {
+  set_time_limit(120s)
+  tab = open_workshop(9)
+  for (one, other) in [("Rose", "Fern"), ("Rust", "Blue"), ("Teal", "Sand")] {
+    tape(tab, one, other)
+  }
+
+  tab.click("Room 8's floor")
+  tab.click("Peel off tape A")
+  tab.click("Use tape C next")
+  expect rows(tab)[2] == "C Pick its two walls"
+  tab.press("escape")
+  expect rows(tab)[2] == "C Not used yet" and set_aside(tab) == "Tape C is set aside"
+  tab.click("Use tape C next")
+  tape(tab, "Gold", "Plum")
+  expect rows(tab)[2] == "C Gold to Plum Flip" and set_aside(tab) == ""
+  tab.click("Room 9's floor")
+  expect rows(tab)
+    == ["A Not used yet", "B Rust to Blue Flip", "C Gold to Plum Flip", "D Not used yet"]
+}

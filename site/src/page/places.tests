@@ -116,3 +116,34 @@ test "with all nine solved, a new room's verdict says nothing of them" {
   fold_at_once(tab)
   expect tab.has_text(css(".outcome"), "a tube.") and not tab.has_text(css(".outcome"), "nine")
 }
+
+test "the address takes her out of the workshop and back, and closes the model" {
+  set_time_limit(120s)
+  tab = open_link("/#workshop")
+  tape(tab, "Rose", "Plum")
+  fold_at_once(tab)
+  expect tab.texts(css(".outcome h2")) == ["Your tapes make a tube."]
+  tab.visit(pentagon)
+  expect tab.count(css("dialog")) == 0 and tab.is_visible("Parts Unknown")
+  expect rows(tab) == ["A Not used yet", "B Not used yet"]
+  tab.back()
+  expect tab.is_visible("The Workshop") and tab.count(css("dialog")) == 0
+  expect tab.texts(css(".pair")) == ["Rose to Plum"]
+  tab.visit("/#nonsense")
+  expect tab.is_visible("Three Tunnels") and tab.address() == "/"
+  expect tab.count(css(".damage")) == 0
+}
+
+test "the notice of a damaged link stays while she plays, and goes for good when she leaves" {
+  set_time_limit(120s)
+  tab = open_link("/#room=tjw")
+  tab.click("Throw paint")
+  tape(tab, "Rose", "Plum")
+  for control in ["How to play", "Got it"] { tab.click(control) }
+  expect tab.has_text(css(".damage"), "link is damaged")
+  tab.click("Build a room")
+  expect tab.count(css(".damage")) == 0
+  enter(tab, 1)
+  expect tab.count(css(".damage")) == 0
+  expect tab.texts(css(".pair")) == ["Rose to Plum"] and tab.count(css(".splash")) == 1
+}

@@ -1,5 +1,5 @@
 import test_tabs { BrowserTab, css, open_blank_tab }
-import ../player { enter, fold_at_once, open_room, tape }
+import ../player { enter, fold_at_once, next_paint, open_room, tape }
 
 with test_tabs
 
@@ -55,6 +55,34 @@ test "the tapes, paint and solved rooms that a browser already holds are kept" {
   expect solved_rooms(tab) == ["1", "2"]
   expect tab.is_visible("Rose to Fern") and tab.is_checked("Flip tape A")
   expect tab.attribute(css(".splash"), "transform") == "translate(-17.9 -44.8)"
+}
+
+test "the work that a browser holds for a new room is kept, and solves none of the nine" {
+  tab = open_blank_tab()
+  tab.store(:local, "progress", `{"solved":[1444553067214]}`)
+  tab.store(
+    :local,
+    "tapes",
+    `{"rooms":[[1444553067214,[{"label":"b","seam":{"first":3,"second":1,"is_flipped":true}}]]]}`,
+  )
+  tab.store(:local, "paint", `{"rooms":[[1444553067214,[{"pigment":"violet","x":0.0,"y":1.0}]]]}`)
+  tab.visit("/#room=tjwpcqgjbwmw")
+  expect tab.is_visible("A new room, solved") and solved_rooms(tab).is_empty()
+  expect tab.texts(css(".notebook li")) == ["A Not used yet", "B Plum to Gold Flip"]
+  expect tab.is_checked("Flip tape B")
+  expect tab.attribute(css(".splash"), "fill") == "#7b3ff2" and next_paint(tab) == :orange
+}
+
+test "Next room skips those that are solved, and goes round from the last to the first" {
+  set_time_limit(120s)
+  tab = open_room(1)
+  for (number, next) in [(1, 2), (4, 5), (3, 5), (9, 2)] {
+    enter(tab, number)
+    tape_solution(tab, number)
+    fold_at_once(tab)
+    tab.click("Next room")
+    expect tab.is_visible("Room {next} of 9")
+  }
 }
 
 test "a room is solved once, even if she folds it twice and doesn't wait to see" {
@@ -119,20 +147,23 @@ const solutions = [
 ]
 
 // In a solution, a tilde marks a flipped seam.
+fn tape_solution(tab: BrowserTab, number: Int) {
+  for position, seam in solutions[number - 1].split(',').list() {
+    walls = seam.replace("~", "-")
+    (one, other) = walls.cut('-')
+    tape(tab, one, other else "")
+    if seam.has('~') { tab.click("Flip tape {["A", "B", "C", "D"][position]}") }
+  }
+}
+
 test "every room can be solved from its plan" {
   set_time_limit(120s)
   tab = open_room(1)
-  for index, solution in solutions {
-    enter(tab, index + 1)
-    for position, seam in solution.split(',').list() {
-      walls = seam.replace("~", "-")
-      (one, other) = walls.cut('-')
-      tape(tab, one, other else "")
-      if seam.has('~') { tab.click("Flip tape {["A", "B", "C", "D"][position]}") }
-    }
-
+  for number in 1..=9 {
+    enter(tab, number)
+    tape_solution(tab, number)
     tab.click("Fold the paper model")
     tab.press("escape")
-    expect solved_rooms(tab).size == index + 1
+    expect solved_rooms(tab).size == number
   }
 }

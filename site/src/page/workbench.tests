@@ -1,6 +1,7 @@
 import test_tabs { BrowserTab, css, wait }
 import ../player {
-  enter, hold, listed_rooms, open_link, open_room, open_workshop, pixel, room_view, tape,
+  enter, hold, listed_rooms, next_paint, open_link, open_room, open_workshop, pixel, room_view,
+  tape,
 }
 
 with test_tabs
@@ -154,4 +155,58 @@ test "a saved draft that makes no sense leaves a bare floor" {
     each(`{"floor":9}`, `{"tapes":[{"label":"a","seam":{"first":0,"second":1}}]}`),
   )
   expect tab.count(css(".ribbon")) == 0 and tab.count(css(".plan .wall")) == 6
+}
+
+test "the line under the plan says that bare walls are stone, but only in the workshop" {
+  set_time_limit(120s)
+  while_bare = "Pick two walls on the plan to tape them together. Bare walls are solid stone."
+  tab = open_workshop(2)
+  tape(tab, "Rose", "Fern")
+  expect tab.texts(css(".prompt")) == [while_bare]
+  tape(tab, "Gold", "Plum")
+  expect tab.texts(css(".prompt"))
+    == ["Every doorway is taped. Switch on Flip for any seam that mirrors things."]
+  tab.click("Room 6's floor")
+  expect tab.texts(css(".prompt")) == [while_bare]
+  tab.click("Play it")
+  expect tab.texts(css(".prompt")) == ["Pick two walls on the plan to tape them together."]
+}
+
+test "paint in the workshop goes when she enters it again or reloads, and only the draft is saved" {
+  set_time_limit(120s)
+  tab = open_link("/#workshop")
+  tape(tab, "Rose", "Plum")
+  for _ in 0..2 { tab.click("Throw paint") }
+  expect tab.count(css(".splash")) == 2 and next_paint(tab) == :lime
+  tab.click("Build a room")
+  expect tab.count(css(".splash")) == 0 and next_paint(tab) == :pink
+  expect tab.texts(css(".pair")) == ["Rose to Plum"]
+  tab.click("Throw paint")
+  tab.reload()
+  expect tab.count(css(".splash")) == 0 and next_paint(tab) == :pink
+  expect tab.texts(css(".pair")) == ["Rose to Plum"]
+  expect ["paint", "tapes", "progress"].all(name => tab.stored(:local, name) is none)
+}
+
+test "if the draft is wiped from outside, she starts again on the first floor" {
+  set_time_limit(120s)
+  tab = open_workshop(9)
+  tape(tab, "Teal", "Sand")
+  tab.click("Sand")
+  tab.press("f")
+  tab.store(:local, "draft", none)
+  expect tab.count(css(".plan .wall")) == 6
+  expect tab.count(css(".ribbon, .splash, .wall[aria-pressed=true]")) == 0
+}
+
+test "a pair is tried on the newest draft, even if this tab hasn't heard of its smaller floor" {
+  set_time_limit(120s)
+  tab = open_workshop(9)
+  tab.click("Teal")
+  tab.store(:local, "draft", `{"floor":1}`, is_heard: false)
+  tab.click("Sand")
+  expect rows(tab) == ["A Not used yet", "B Not used yet"]
+  expect tab.count(css(".misfit, .wall[aria-pressed=true], .set-aside:not(:empty)")) == 0
+  tab.click("Rose")
+  expect tab.texts(css(".prompt")) == ["Which wall does Rose lead to?"]
 }

@@ -22,6 +22,7 @@ import ./page/workbench { Workbench }
 import ./rules/answer { Answer }
 import ./world/level { Level }
 import ./world/levels { levels }
+import ./world/place { Place }
 import ./world/puzzle { Puzzle }
 
 // Only folding marks a room as solved, and mark_solved has to be shown a right answer.
@@ -50,14 +51,14 @@ type Panel = help | surprise_me | my_rooms
 
 var panel: Panel? = none
 
-data Fold { puzzle: Puzzle?, level: Level, answer: Answer }
+data Fold { place: Place, level: Level, answer: Answer }
 
 // What the open model is of. It's a copy, since another tab may change the tapes meanwhile.
 var folded: Fold? = none
 
 // Even with the model open, she may leave by a link or by Back.
 task close_model_on_leaving {
-  restart on game.puzzle
+  restart on game.place
 
   @folded = none
 }
@@ -86,13 +87,13 @@ fn stand_still() {
 fn fold() {
   stand_still()
   answers.drop_pick()
-  if game.puzzle is some(puzzle) and answers.answer.is_right_for(puzzle.level().floor.room) {
+  if game.place is :puzzle(puzzle) and answers.answer.is_right_for(puzzle.level().floor.room) {
     progress.mark_solved(puzzle, answers.answer)
   }
 
   // The workshop's plan has every wall open, but on its model a bare wall is solid.
   answer = Answer.restored(game.level.floor.room.walls, answers.answer.tapes)
-  @folded = Fold { puzzle: game.puzzle, level: game.level, answer }
+  @folded = Fold { place: game.place, level: game.level, answer }
 }
 
 fn open(wanted: Panel) {
@@ -107,7 +108,7 @@ view Page() {
       <RoomPicker/>
       <nav class="new-rooms" aria-label="New rooms">
         <button
-          aria-current={if game.puzzle is none { "page" } else { none }}
+          aria-current={if game.place == :workshop { "page" } else { none }}
           on.click={places.go_to_workshop()}
         >
           "Build a room"
@@ -127,9 +128,9 @@ view Page() {
       <Actions/>
       if places.is_link_damaged { <DamagedLink/> }
     </main>
-    match game.puzzle {
-      some(puzzle) => <Notebook puzzle={puzzle} on.fold={fold()}/>
-      none => <Workbench on.fold={fold()}/>
+    match game.place {
+      :puzzle(puzzle) => <Notebook puzzle={puzzle} on.fold={fold()}/>
+      :workshop => <Workbench on.fold={fold()}/>
     }
     <tooltips.Tooltips/>
     <toasts.ToastList/>
@@ -142,7 +143,7 @@ view Page() {
     }
     if @folded is some(folded) and folded.answer.as_room() is some(model) {
       <Verdict
-        puzzle={folded.puzzle}
+        place={folded.place}
         level={folded.level}
         answer={folded.answer}
         model={model}
@@ -191,13 +192,13 @@ view Actions() {
 view RoomPicker() {
   <nav class="rooms" aria-label="Rooms">
     for index, level in levels key index {
-      room = Puzzle.one_of_nine(index)
+      puzzle = Puzzle.one_of_nine(index)
       <button
-        class.solved={progress.is_solved(room)}
+        class.solved={progress.is_solved(puzzle)}
         data-tip={level.title}
-        aria-label="Room {index + 1}{if progress.is_solved(room) { ", solved" } else { "" }}"
-        aria-current={if room == game.puzzle { "step" } else { none }}
-        on.click={places.go_to(room)}
+        aria-label="Room {index + 1}{if progress.is_solved(puzzle) { ", solved" } else { "" }}"
+        aria-current={if game.place == :puzzle(puzzle) { "step" } else { none }}
+        on.click={places.go_to(puzzle)}
       >
         "{index + 1}"
       </button>

@@ -24,18 +24,18 @@ pub var misfit_wall: Int? = none
 // The tape that she has asked to use next.
 pub var chosen_label: Label? = none
 
-pub live answer = match game.puzzle {
-  some(puzzle) => Answer.restored(
+pub live answer = match game.place {
+  :puzzle(puzzle) => Answer.restored(
     game.level.floor.room.walls,
     (@saved.value.rooms.get(puzzle.number()) else []).filter(tape => @labels.has(tape.label)),
   )
-  none => workshop.draft.answer()
+  :workshop => workshop.draft.answer()
 }
 
 // A room has one tape for each of its seams.
-pub live labels = match game.puzzle {
-  some(_) => List.filled_by(game.level.floor.room.seams.size, index => Label.all[index])
-  none => workshop.draft.labels()
+pub live labels = match game.place {
+  :puzzle(_) => List.filled_by(game.level.floor.room.seams.size, index => Label.all[index])
+  :workshop => workshop.draft.labels()
 }
 
 pub fn pick(wall: Int) {
@@ -74,18 +74,19 @@ pub fn set_flipped(label: Label, is_flipped: Bool) { revise(:set_flipped(label, 
 fn revise(change: Retaping) -> ignorable Bool {
   var revised = copy @answer
   is_accepted = revised.retape(change)
-  puzzle = game.puzzle else {
-    workshop.revise(draft => draft.retape(change))
-    return is_accepted
+  match game.place {
+    :puzzle(puzzle) => {
+      number = puzzle.number()
+      work.save(@saved, it => it.rooms[number] = copy revised.tapes)
+      my_rooms.keep_listed(puzzle)
+    }
+    :workshop => workshop.revise(draft => draft.retape(change))
   }
 
-  room = puzzle.number()
-  work.save(@saved, it => it.rooms[room] = copy revised.tapes)
-  my_rooms.keep_listed(puzzle)
   is_accepted
 }
 
 pub fn forget(design: Design) {
-  room = number_for(design)
-  work.save(@saved, it => _ = it.rooms.swap_remove(room))
+  number = number_for(design)
+  work.save(@saved, it => _ = it.rooms.swap_remove(number))
 }

@@ -13,7 +13,7 @@ live prompt = match (answers.picked_wall, answers.misfit_wall) {
   (some(picked), some(misfit)) =>
     "{measured(picked)} and {measured(misfit)}. Joined walls have to be the same length."
   (some(picked), none) => "Which wall does {game.level.wall_name(picked)} lead to?"
-  _ if answers.answer.as_room() is none and game.puzzle is none =>
+  _ if answers.answer.as_room() is none and game.place == :workshop =>
     "Pick two walls on the plan to tape them together. Bare walls are solid stone."
   _ if answers.answer.as_room() is none => "Pick two walls on the plan to tape them together."
   else => "Every doorway is taped. Switch on Flip for any seam that mirrors things."

@@ -1,4 +1,4 @@
-// Takes her from room to room, and keeps the page's address in step. A new room's address is its
+// Takes her from place to place, and keeps the page's address in step. A new room's address is its
 // link, so a reload stays in it. The workshop has an address too, and the nine have none.
 import browser
 import router
@@ -18,7 +18,8 @@ pub var is_link_damaged = false
 pub fn link_to(design: Design) -> Text { "{window.origin}/#room={code_for(design)}" }
 
 pub fn go_to(puzzle: Puzzle) {
-  arrive(copy puzzle)
+  game.enter(puzzle)
+  arrive()
   match puzzle {
     :one_of_nine(_) => if router.fragment() != "" { router.replace("/") }
     :new_room(design) => {
@@ -34,17 +35,18 @@ pub action go_to_surprise(difficulty: Difficulty) {
   await until not my_rooms.is_loading
   played = Set.of(my_rooms.designs.map(design => number_for(design)))
   luck = Luck { floor: u32(Random.below(1 << 32)), room: u32(Random.below(1 << 32)) }
-  go_to(:new_room(draw(difficulty, played, game.puzzle?.number(), luck)))
+  go_to(:new_room(draw(difficulty, played, game.place.number(), luck)))
 }
 
 pub fn go_to_workshop() {
-  arrive(none)
+  game.enter_workshop()
+  arrive()
   router.replace("/#workshop")
 }
 
-fn arrive(place: Puzzle?) {
+// What she was in the middle of, or was being told, stays behind.
+fn arrive() {
   answers.drop_pick()
-  game.enter(place)
   @is_link_damaged = false
 
   // On a phone, she may have scrolled down from the view.
@@ -69,7 +71,7 @@ pub action ask_to_remove(design: Design) {
 
 fn remove_room(design: Design) {
   // If she stayed in it, a reload would list it again.
-  if game.puzzle?.number() == number_for(design) { go_to(progress.opening_room()) }
+  if game.place.number() == number_for(design) { go_to(progress.opening_puzzle()) }
   answers.forget(design)
   game.forget(design)
   progress.forget(design)
@@ -83,18 +85,18 @@ task follow_address {
   restart on router.fragment()
 
   if router.fragment() == "workshop" {
-    if game.puzzle is not none { go_to_workshop() }
+    if game.place != :workshop { go_to_workshop() }
     return
   }
 
   code = router.fragment().strip_prefix("room=") else {
-    if game.puzzle is not some(:one_of_nine(_)) { go_to(progress.opening_room()) }
+    if game.place is not :puzzle(:one_of_nine(_)) { go_to(progress.opening_puzzle()) }
     return
   }
 
-  if game.puzzle is some(:new_room(current)) and code_for(current) == code { return }
+  if game.place is :puzzle(:new_room(current)) and code_for(current) == code { return }
   design = design_for(code) else {
-    go_to(progress.opening_room())
+    go_to(progress.opening_puzzle())
     @is_link_damaged = true
     return
   }

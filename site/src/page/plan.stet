@@ -32,7 +32,7 @@ pub view Plan() {
     for tape in answers.answer.tapes {
       <path class="ribbon" d={ribbon(tape)} fill={tape.label.color} stroke={tape.label.color}/>
     }
-    for wall, edge in @edges key (game.puzzle?.number(), wall) {
+    for wall, edge in @edges key (game.place.number(), wall) {
       <PlanWall wall={wall} edge={edge}/>
     }
     <g class="contents">

@@ -45,8 +45,8 @@ fn Progress.unmark(edit self, number: Int) {
 pub fn unsolved_from(index: Int) -> Puzzle? {
   List
     .filled_by(levels.size, step => Puzzle.one_of_nine((index + step) % levels.size))
-    .first_where(room => not is_solved(room))
+    .first_where(puzzle => not is_solved(puzzle))
 }
 
 // Where the page opens, unless a link says otherwise.
-pub fn opening_room() -> Puzzle { unsolved_from(0) else :one_of_nine(0) }
+pub fn opening_puzzle() -> Puzzle { unsolved_from(0) else :one_of_nine(0) }

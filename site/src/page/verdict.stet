@@ -4,6 +4,7 @@ import ../model/surface { Surface }
 import ../rules/answer { Answer }
 import ../rules/room { Room }
 import ../world/level { Level }
+import ../world/place { Place }
 import ../world/puzzle { Puzzle }
 import ../world/surprise { Difficulty }
 import ./comparison { Comparison }
@@ -11,10 +12,9 @@ import ./model_view { ModelView }
 import ./notebook { TapeChip }
 import ./progress
 
-// `model` is the room that the answer describes. A fold in the workshop has no puzzle, and isn't
-// judged.
+// `model` is the room that the answer describes. A fold in the workshop isn't judged.
 pub view Verdict(
-  puzzle: Puzzle?,
+  place: Place,
   level: Level,
   answer: Answer,
   model: Room,
@@ -24,7 +24,7 @@ pub view Verdict(
 ) {
   var seams_tested = 0
 
-  live next_room = if puzzle is some(:one_of_nine(index)) {
+  live next_room = if place is :puzzle(:one_of_nine(index)) {
     progress.unsolved_from(index)
   } else {
     none
@@ -48,7 +48,7 @@ pub view Verdict(
             </span>
             if index >= @seams_tested {
               <span class="muted">"…"</span>
-            } else if puzzle is none {
+            } else if place == :workshop {
               <span class="muted">"Shut"</span>
             } else if tape.holds_in(level.floor.room) {
               <span class="badge success">"Right"</span>
@@ -61,13 +61,13 @@ pub view Verdict(
       <div class="outcome" role="status">
         if not @is_folded {
           <h2>"Matching up the seams…"</h2>
-        } else if puzzle is none {
+        } else if place == :workshop {
           <h2>"Your tapes make {@surface}."</h2>
           <p>{level.epilogue}</p>
         } else if @is_right {
           <h2>"You've been walking on {@surface}."</h2>
           <p>{level.epilogue}</p>
-          if puzzle is some(:one_of_nine(_)) and @next_room is none {
+          if place is :puzzle(:one_of_nine(_)) and @next_room is none {
             <p><strong>"That's all nine rooms. Everyone you met in them was you."</strong></p>
           }
         } else {
@@ -83,12 +83,12 @@ pub view Verdict(
     </div>
     <div class="choices">
       <button autofocus on.click={on.close()}>
-        if puzzle is none { "Back to the workshop" } else { "Back to the room" }
+        if place == :workshop { "Back to the workshop" } else { "Back to the room" }
       </button>
       if @is_folded and @is_right and @next_room is some(next) {
         <button class="primary" on.click={on.go(next)}>"Next room"</button>
       }
-      if @is_folded and @is_right and puzzle is some(:new_room(design)) {
+      if @is_folded and @is_right and place is :puzzle(:new_room(design)) {
         <button class="primary" on.click={on.surprise(Difficulty.nearest_to(design))}>
           "Another surprise"
         </button>

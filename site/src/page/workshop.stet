@@ -23,7 +23,7 @@ fn save_draft(change: pure fn(edit Draft)) { work.save(@saved, change) }
 
 // The wall that she had picked, and the doorway that she stood in, may both have gone.
 fn begin_again() {
-  if game.puzzle is not none { return }
+  if game.place != :workshop { return }
   answers.drop_pick()
-  game.enter(none)
+  game.enter_workshop()
 }

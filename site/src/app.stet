@@ -11,6 +11,7 @@ import ./page/help { Help }
 import ./page/keys { Command }
 import ./page/my_rooms
 import ./page/notebook { Notebook }
+import ./page/picks
 import ./page/places
 import ./page/progress
 import ./page/room_list { RoomList }
@@ -74,7 +75,7 @@ fn run(command: Command) {
   match command {
     :throw_paint => game.throw_paint()
     :wave => game.wave()
-    :drop_pick => answers.drop_pick()
+    :drop_pick => picks.drop()
   }
 }
 
@@ -86,7 +87,7 @@ fn stand_still() {
 
 fn fold() {
   stand_still()
-  answers.drop_pick()
+  picks.drop()
   if game.place is :puzzle(puzzle) and answers.answer.is_right_for(puzzle.level().floor.room) {
     progress.mark_solved(puzzle, answers.answer)
   }

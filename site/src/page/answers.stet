@@ -7,6 +7,7 @@ import ../world/design { Design }
 import ../world/room_code { number_for }
 import ./game
 import ./my_rooms
+import ./picks
 import ./work
 import ./workshop
 
@@ -14,15 +15,6 @@ data SavedTapes { rooms: Map<Int, List<Tape>> = Map() }
 SavedTapes is Json
 
 live saved = storage.slot("tapes", SavedTapes {})
-
-// The first wall of a pair, while she's choosing the second.
-pub var picked_wall: Int? = none
-
-// The wall that she last tried to pair with it, if their lengths differ.
-pub var misfit_wall: Int? = none
-
-// The tape that she has asked to use next.
-pub var chosen_label: Label? = none
 
 pub live answer = match game.place {
   :puzzle(puzzle) => Answer.restored(
@@ -39,31 +31,17 @@ pub live labels = match game.place {
 }
 
 pub fn pick(wall: Int) {
-  first = @picked_wall else {
-    @picked_wall = wall
-    return
-  }
-
-  if wall == first { return drop_pick() }
+  first = picks.wall else return picks.pick_wall(wall)
+  if wall == first { return picks.drop() }
   label = label_for(first, wall)
-  if revise(:join(label, first, wall)) { drop_pick() } else { @misfit_wall = wall }
+  if revise(:join(label, first, wall)) { picks.drop() } else { picks.mark_misfit(wall) }
 }
 
 // Unless she has chosen one, it's the first tape that will be free once these two walls are bare.
 fn label_for(one: Int, other: Int) -> Label {
   in_use = @answer.tapes.filter(tape => not tape.seam.touches(one) and not tape.seam.touches(other))
   free = @labels.first_where(label => in_use.all(tape => tape.label != label))
-  @chosen_label else free else panic("a room has a tape for every two open walls")
-}
-
-pub fn drop_pick() {
-  @picked_wall = none
-  @misfit_wall = none
-  @chosen_label = none
-}
-
-pub fn choose(label: Label) {
-  @chosen_label = if @chosen_label == label { none } else { label }
+  picks.label else free else panic("a room has a tape for every two open walls")
 }
 
 pub fn peel(label: Label) { revise(:peel(label)) }

@@ -12,7 +12,6 @@ import ../world/visit { Steering, Visit }
 import ./my_rooms
 import ./progress
 import ./work
-import ./workshop
 
 data SavedSplash { pigment: Pigment, x: F64, y: F64 }
 data SavedPaint { rooms: Map<Int, List<SavedSplash>> = Map() }
@@ -21,24 +20,23 @@ SavedPaint is Json
 live saved = storage.slot("paint", SavedPaint {}, on.outside_change: take_in_saved_paint())
 
 pub var place = Place.puzzle(progress.opening_puzzle())
-pub live level = match @place {
-  :puzzle(puzzle) => puzzle.level()
-  :workshop => workshop.design.level()
-}
-
-pub live scenery = Scenery(@level)
+pub var level = progress.opening_puzzle().level()
 pub var visit = Visit(@level, paint: saved_paint(progress.opening_puzzle()))
+pub live scenery = Scenery(@level)
 
 // Whether she has found out how to get about.
 pub var has_moved = false
 
 pub fn enter(puzzle: Puzzle) {
   @place = :puzzle(puzzle)
+  @level = puzzle.level()
   @visit = Visit(@level, paint: saved_paint(puzzle))
 }
 
-pub fn enter_workshop() {
+// `design` is the room that her draft makes.
+pub fn enter_workshop(design: Design) {
   @place = :workshop
+  @level = design.level()
   @visit = Visit(@level)
 }
 

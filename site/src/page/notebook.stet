@@ -5,11 +5,12 @@ import ../world/levels { levels }
 import ../world/puzzle { Puzzle }
 import ./answers
 import ./game
+import ./picks
 import ./plan { Plan }
 import ./progress
 import ./share { ShareLink }
 
-live prompt = match (answers.picked_wall, answers.misfit_wall) {
+live prompt = match (picks.wall, picks.misfit) {
   (some(picked), some(misfit)) =>
     "{measured(picked)} and {measured(misfit)}. Joined walls have to be the same length."
   (some(picked), none) => "Which wall does {game.level.wall_name(picked)} lead to?"
@@ -46,7 +47,7 @@ pub view Notebook(puzzle: Puzzle, on.fold) {
 
 pub view Taping() {
   <Plan/>
-  <p class="prompt" class.misfit={answers.misfit_wall is not none} role="status">{@prompt}</p>
+  <p class="prompt" class.misfit={picks.misfit is not none} role="status">{@prompt}</p>
   <ul class="tapes" aria-label="Tapes" tabindex="-1">
     for label in answers.labels { <TapeRow label={label}/> }
   </ul>
@@ -75,12 +76,12 @@ view TapeRow(label: Label) {
         <Icon name={icons.x}/>
       </button>
     } else {
-      is_chosen = answers.chosen_label == label
+      is_chosen = picks.label == label
       <button
         class="plain spare"
         aria-label="Use tape {label.letter} next"
         aria-pressed={is_chosen}
-        on.click={answers.choose(label)}
+        on.click={picks.toggle_label(label)}
       >
         if is_chosen { "Pick its two walls" } else { "Not used yet" }
       </button>

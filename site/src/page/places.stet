@@ -10,7 +10,9 @@ import ../world/surprise { Difficulty, Luck, draw }
 import ./answers
 import ./game
 import ./my_rooms
+import ./picks
 import ./progress
+import ./workshop
 
 // Whether she has just come by a damaged link.
 pub var is_link_damaged = false
@@ -39,14 +41,14 @@ pub action go_to_surprise(difficulty: Difficulty) {
 }
 
 pub fn go_to_workshop() {
-  game.enter_workshop()
+  game.enter_workshop(workshop.design)
   arrive()
   router.replace("/#workshop")
 }
 
 // What she was in the middle of, or was being told, stays behind.
 fn arrive() {
-  answers.drop_pick()
+  picks.drop()
   @is_link_damaged = false
 
   // On a phone, she may have scrolled down from the view.

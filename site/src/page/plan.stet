@@ -7,6 +7,7 @@ import ../rules/pose { Pose }
 import ../world/level { Prop }
 import ./answers
 import ./game
+import ./picks
 
 live edges = game.level.floor.edges
 
@@ -82,7 +83,7 @@ view PlanWall(wall: Int, edge: Edge) {
         role="button"
         tabindex="0"
         aria-label={@name}
-        aria-pressed={answers.picked_wall == wall}
+        aria-pressed={picks.wall == wall}
         on.click={answers.pick(wall)}
         on.keydown.enter={if not event.repeat { answers.pick(wall) }}
         on.keydown.space.prevent={if not event.repeat { answers.pick(wall) }}

@@ -1,8 +1,8 @@
 // The draft of the room that she's building. The browser keeps it between visits.
 import storage
 import ../world/draft { Draft }
-import ./answers
 import ./game
+import ./picks
 import ./work
 
 live saved = storage.slot("draft", Draft {}, on.outside_change: begin_again())
@@ -21,9 +21,10 @@ pub fn revise(change: pure fn(edit Draft)) {
 
 fn save_draft(change: pure fn(edit Draft)) { work.save(@saved, change) }
 
+// Every change to the draft comes through here, so the room that she's in is always the draft's.
 // The wall that she had picked, and the doorway that she stood in, may both have gone.
 fn begin_again() {
   if game.place != :workshop { return }
-  answers.drop_pick()
-  game.enter_workshop()
+  picks.drop()
+  game.enter_workshop(@design)
 }

@@ -17,7 +17,7 @@ import ./page/progress
 import ./page/room_list { RoomList }
 import ./page/room_view { RoomView }
 import ./page/surprise_me { SurpriseMe }
-import ./page/verdict { Verdict }
+import ./page/verdict { DraftModel, Verdict }
 import ./page/work
 import ./page/workbench { Workbench }
 import ./rules/answer { Answer }
@@ -143,21 +143,24 @@ view Page() {
       none => {}
     }
     if @folded is some(folded) and folded.answer.as_room() is some(model) {
-      <Verdict
-        place={folded.place}
-        level={folded.level}
-        answer={folded.answer}
-        model={model}
-        on.close={@folded = none}
-        on.go={
-          @folded = none
-          places.go_to(value)
-        }
-        on.surprise={
-          @folded = none
-          places.go_to_surprise(value)
-        }
-      />
+      match folded.place {
+        :puzzle(puzzle) => <Verdict
+          puzzle={puzzle}
+          level={folded.level}
+          answer={folded.answer}
+          model={model}
+          on.close={@folded = none}
+          on.go={
+            @folded = none
+            places.go_to(value)
+          }
+          on.surprise={
+            @folded = none
+            places.go_to_surprise(value)
+          }
+        />
+        :workshop => <DraftModel level={folded.level} answer={folded.answer} model={model} on.close={@folded = none}/>
+      }
     }
   </div>
 }

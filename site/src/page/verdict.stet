@@ -1,10 +1,10 @@
-// The dialog that folds her answer into a paper model, and tests each seam as it shuts.
+// The dialog that folds her tapes into a paper model. In a puzzle it's a Verdict, which judges each
+// seam as it shuts. In the workshop it's a DraftModel, which only says what the tapes make.
 import widgets/dialog
 import ../model/surface { Surface }
-import ../rules/answer { Answer }
+import ../rules/answer { Answer, Tape }
 import ../rules/room { Room }
 import ../world/level { Level }
-import ../world/place { Place }
 import ../world/puzzle { Puzzle }
 import ../world/surprise { Difficulty }
 import ./comparison { Comparison }
@@ -12,9 +12,9 @@ import ./model_view { ModelView }
 import ./notebook { TapeChip }
 import ./progress
 
-// `model` is the room that the answer describes. A fold in the workshop isn't judged.
+// `model` is the room that the answer describes.
 pub view Verdict(
-  place: Place,
+  puzzle: Puzzle,
   level: Level,
   answer: Answer,
   model: Room,
@@ -22,21 +22,81 @@ pub view Verdict(
   on.go: Puzzle,
   on.surprise: Difficulty,
 ) {
-  var seams_tested = 0
-
-  live next_room = if place is :puzzle(:one_of_nine(index)) {
-    progress.unsolved_from(index)
-  } else {
-    none
-  }
-
-  live is_folded = @seams_tested == answer.tapes.size
-  live mistaken_wall = answer.mistaken_wall(level.floor.room)
   live is_right = answer.is_right_for(level.floor.room)
+  live mistaken_wall = answer.mistaken_wall(level.floor.room)
   live surface = Surface.made_by(model).name()
 
+  <ModelDialog level={level} answer={answer} back="Back to the room" on.close={on.close()}>
+    view mark(tape) {
+      if tape.holds_in(level.floor.room) {
+        <span class="badge success">"Right"</span>
+      } else {
+        <span class="badge danger">"Wrong"</span>
+      }
+    }
+    view outcome() {
+      if @is_right {
+        <h2>"You've been walking on {@surface}."</h2>
+        <p>{level.epilogue}</p>
+        if puzzle is :one_of_nine(index) and progress.unsolved_from(index) is none {
+          <p><strong>"That's all nine rooms. Everyone you met in them was you."</strong></p>
+        }
+      } else {
+        <h2>"That's some other room."</h2>
+        <p>
+          "Your tapes crumple the floor into {@surface}, but that isn't how this room is joined."
+        </p>
+      }
+    }
+    view evidence() {
+      if @mistaken_wall is some(wall) { <Comparison level={level} model={model} wall={wall}/> }
+    }
+    view way_on() {
+      if @is_right {
+        match puzzle {
+          :one_of_nine(index) => if progress.unsolved_from(index) is some(next) {
+            <button class="primary" on.click={on.go(next)}>"Next room"</button>
+          }
+          :new_room(design) => <button
+            class="primary"
+            on.click={on.surprise(Difficulty.nearest_to(design))}
+          >
+            "Another surprise"
+          </button>
+        }
+      }
+    }
+  </ModelDialog>
+}
+
+pub view DraftModel(level: Level, answer: Answer, model: Room, on.close) {
+  live surface = Surface.made_by(model).name()
+
+  <ModelDialog level={level} answer={answer} back="Back to the workshop" on.close={on.close()}>
+    view mark(_) { <span class="muted">"Shut"</span> }
+    view outcome() {
+      <h2>"Your tapes make {@surface}."</h2>
+      <p>{level.epilogue}</p>
+    }
+  </ModelDialog>
+}
+
+// A tape's `mark` shows once its seam has shut, and the other markup once they all have.
+view ModelDialog(
+  level: Level,
+  answer: Answer,
+  back: Str,
+  mark: view(Tape),
+  outcome: view(),
+  evidence: view(),
+  way_on: view(),
+  on.close,
+) {
+  var seams_shut = 0
+  live is_folded = @seams_shut == answer.tapes.size
+
   <dialog.Dialog class="verdict" aria-label="Paper model" on.close={on.close()}>
-    <ModelView level={level} answer={answer} seams_shut={edit @seams_tested}/>
+    <ModelView level={level} answer={answer} seams_shut={edit @seams_shut}/>
     <div class="findings">
       <p class="eyebrow">"Your paper model"</p>
       <ul class="tapes" aria-label="Seams">
@@ -46,53 +106,18 @@ pub view Verdict(
             <span class="pair">
               {level.seam_name(tape.seam)} if tape.seam.is_flipped { ", flipped" }
             </span>
-            if index >= @seams_tested {
-              <span class="muted">"…"</span>
-            } else if place == :workshop {
-              <span class="muted">"Shut"</span>
-            } else if tape.holds_in(level.floor.room) {
-              <span class="badge success">"Right"</span>
-            } else {
-              <span class="badge danger">"Wrong"</span>
-            }
+            if index < @seams_shut { mark(tape) } else { <span class="muted">"…"</span> }
           </li>
         }
       </ul>
       <div class="outcome" role="status">
-        if not @is_folded {
-          <h2>"Matching up the seams…"</h2>
-        } else if place == :workshop {
-          <h2>"Your tapes make {@surface}."</h2>
-          <p>{level.epilogue}</p>
-        } else if @is_right {
-          <h2>"You've been walking on {@surface}."</h2>
-          <p>{level.epilogue}</p>
-          if place is :puzzle(:one_of_nine(_)) and @next_room is none {
-            <p><strong>"That's all nine rooms. Everyone you met in them was you."</strong></p>
-          }
-        } else {
-          <h2>"That's some other room."</h2>
-          <p>
-            "Your tapes crumple the floor into {@surface}, but that isn't how this room is joined."
-          </p>
-        }
+        if @is_folded { outcome() } else { <h2>"Matching up the seams…"</h2> }
       </div>
-      if @is_folded and @mistaken_wall is some(wall) {
-        <Comparison level={level} model={model} wall={wall}/>
-      }
+      if @is_folded { evidence() }
     </div>
     <div class="choices">
-      <button autofocus on.click={on.close()}>
-        if place == :workshop { "Back to the workshop" } else { "Back to the room" }
-      </button>
-      if @is_folded and @is_right and @next_room is some(next) {
-        <button class="primary" on.click={on.go(next)}>"Next room"</button>
-      }
-      if @is_folded and @is_right and place is :puzzle(:new_room(design)) {
-        <button class="primary" on.click={on.surprise(Difficulty.nearest_to(design))}>
-          "Another surprise"
-        </button>
-      }
+      <button autofocus on.click={on.close()}>{back}</button>
+      if @is_folded { way_on() }
     </div>
   </dialog.Dialog>
 }

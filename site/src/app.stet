@@ -159,7 +159,12 @@ view Page() {
             places.go_to_surprise(value)
           }
         />
-        :workshop => <DraftModel level={folded.level} answer={folded.answer} model={model} on.close={@folded = none}/>
+        :workshop => <DraftModel
+          level={folded.level}
+          answer={folded.answer}
+          model={model}
+          on.close={@folded = none}
+        />
       }
     }
   </div>

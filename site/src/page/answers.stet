@@ -4,6 +4,7 @@ import json { Json }
 import storage
 import ../rules/answer { Answer, Label, Retaping, Tape }
 import ../world/design { Design }
+import ../world/puzzle { Puzzle }
 import ../world/room_code { number_for }
 import ./game
 import ./my_rooms
@@ -34,7 +35,7 @@ pub fn pick(wall: Int) {
   first = picks.wall else return picks.pick_wall(wall)
   if wall == first { return picks.drop() }
   label = label_for(first, wall)
-  if revise(:join(label, first, wall)) { picks.drop() } else { picks.mark_misfit(wall) }
+  if retape(:join(label, first, wall)) { picks.drop() } else { picks.mark_misfit(wall) }
 }
 
 // Unless she has chosen one, it's the first tape that will be free once these two walls are bare.
@@ -44,23 +45,24 @@ fn label_for(one: Int, other: Int) -> Label {
   picks.label else free else panic("a room has a tape for every two open walls")
 }
 
-pub fn peel(label: Label) { revise(:peel(label)) }
+pub fn peel(label: Label) { retape(:peel(label)) }
 
-pub fn set_flipped(label: Label, is_flipped: Bool) { revise(:set_flipped(label, is_flipped)) }
+pub fn set_flipped(label: Label, is_flipped: Bool) { retape(:set_flipped(label, is_flipped)) }
 
-// Changes this room's answer, and saves it. Returns false if the change is refused.
-fn revise(change: Retaping) -> ignorable Bool {
-  var revised = copy @answer
-  is_accepted = revised.retape(change)
+// Changes the tapes on the plan, and saves them. Returns false if the change is refused.
+fn retape(change: Retaping) -> ignorable Bool {
   match game.place {
-    :puzzle(puzzle) => {
-      number = puzzle.number()
-      work.save(@saved, it => it.rooms[number] = copy revised.tapes)
-      my_rooms.keep_listed(puzzle)
-    }
+    :puzzle(puzzle) => retape_answer(puzzle, change)
     :workshop => workshop.revise(draft => draft.retape(change))
   }
+}
 
+fn retape_answer(puzzle: Puzzle, change: Retaping) -> Bool {
+  var revised = copy @answer
+  is_accepted = revised.retape(change)
+  number = puzzle.number()
+  work.save(@saved, it => it.rooms[number] = copy revised.tapes)
+  my_rooms.keep_listed(puzzle)
   is_accepted
 }
 

@@ -11,9 +11,15 @@ pub var misfit: Int? = none
 pub var label: Label? = none
 
 pub fn pick_wall(wall: Int) { @wall = wall }
-pub fn mark_misfit(wall: Int) { @misfit = wall }
 
-pub fn toggle_label(label: Label) { @label = if @label == label { none } else { label } }
+// The first wall has been dropped already if trying the pair brought in another tab's draft.
+pub fn mark_misfit(wall: Int) {
+  if @wall is not none { @misfit = wall }
+}
+
+pub fn toggle_label(label: Label) {
+  @label = if @label == label { none } else { label }
+}
 
 pub fn drop() {
   @wall = none

@@ -3,6 +3,9 @@
 import json { Json }
 import storage
 
-pub fn save<Work: Json + Copy + Owned>(slot: storage.slot<Work>, change: pure fn(edit Work)) {
+pub fn save<Work: Json + Copy + Owned, Reply: Owned>(
+  slot: storage.slot<Work>,
+  change: pure fn(edit Work) -> Reply,
+) -> Reply {
   slot.change(change)
 }

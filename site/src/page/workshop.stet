@@ -10,16 +10,19 @@ live saved = storage.slot("draft", Draft {}, on.outside_change: begin_again())
 pub live draft = @saved.value
 pub live design = @draft.design()
 
-pub fn revise(change: pure fn(edit Draft)) {
+pub fn revise<Reply: Owned>(change: pure fn(edit Draft) -> Reply) -> Reply {
   // It saves the draft and nothing else, so no room that she has played is touched.
   claim never uses Storage.set except [save_draft]
 
   before = copy @draft
-  save_draft(change)
+  reply = save_draft(change)
   if @draft != before { begin_again() }
+  reply
 }
 
-fn save_draft(change: pure fn(edit Draft)) { work.save(@saved, change) }
+fn save_draft<Reply: Owned>(change: pure fn(edit Draft) -> Reply) -> Reply {
+  work.save(@saved, change)
+}
 
 // Every change to the draft comes through here, so the room that she's in is always the draft's.
 // The wall that she had picked, and the doorway that she stood in, may both have gone.

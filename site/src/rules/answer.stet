@@ -52,48 +52,15 @@ pub fn Answer.stick(edit self, tape: Tape) -> Bool {
   claim if result { @tapes == kept + [tape] } else { identical(self, old self) }
 
   if not tape.seam.fits(@walls) { return false }
-  @tapes.retain(other => other.is_apart_from(tape))
-  @tapes.push(tape)
+  put_on(edit @tapes, tape)
   true
-}
-
-// Tapes together the two walls that she has picked. Returns false if they can't be joined.
-pub fn Answer.join(edit self, label: Label, first: Int, second: Int) -> Bool {
-  claim result == Seam { first, second }.fits(@walls)
-  claim @walls == old @walls
-
-  // The tape is flipped exactly when those two walls already had a flipped one.
-  spec was_flipped = (old self).says(first, Exit { partner: second, is_flipped: true })
-  spec joined = Tape { label, seam: Seam { first, second, is_flipped: was_flipped } }
-  spec kept = (old @tapes).filter(other => other.is_apart_from(joined))
-  claim if result { @tapes == kept + [joined] } else { identical(self, old self) }
-
-  // Whichever walls she picks, no pair that stays together has its flip changed.
-  claim every before in old @tapes {
-    every after in @tapes {
-      if after.seam.touches(before.seam.first) and after.seam.touches(before.seam.second) {
-        after.seam.is_flipped == before.seam.is_flipped
-      }
-    }
-  }
-
-  is_flipped = @tapes.any(tape => {
-    tape.seam.is_flipped and tape.seam.touches(first) and tape.seam.touches(second)
-  })
-
-  @stick(Tape { label, seam: Seam { first, second, is_flipped } })
 }
 
 // Saved tapes may be from another floor, or changed by hand, so any that breaks a rule is left off.
 pub fn Answer.restored(walls: [Wall], tapes: [Tape]) -> Answer {
   claim result.walls == walls
 
-  // Any answer that she could have made comes back whole.
-  claim every made: Answer {
-    if made.walls == walls and made.tapes == tapes { result.tapes == tapes }
-  }
-
-  // On other walls, it has just those of its tapes that fit them.
+  // It has just the tapes that fit, so an answer that she made on these walls comes back whole.
   claim if are_all_apart(tapes) { result.tapes == tapes.filter(tape => tape.seam.fits(walls)) }
 
   var answer = Answer(walls)
@@ -102,37 +69,10 @@ pub fn Answer.restored(walls: [Wall], tapes: [Tape]) -> Answer {
       answer.tapes == tapes[..at].filter(it => it.seam.fits(walls))
     }
 
-    invariant every made: Answer {
-      if made.walls == walls and made.tapes == tapes { answer.tapes == tapes[..at] }
-    }
-
     _ = answer.stick(tape)
   }
 
   answer
-}
-
-pub fn Answer.peel(edit self, label: Label) {
-  claim @walls == old @walls
-  claim @tapes == (old @tapes).filter(tape => tape.label != label)
-
-  @tapes.retain(tape => tape.label != label)
-}
-
-pub fn Answer.set_flipped(edit self, label: Label, is_flipped: Bool) {
-  claim @walls == old @walls
-  claim @tapes.size == (old @tapes).size
-  claim every at, tape in old @tapes {
-    @tapes[at]
-      == if tape.label == label {
-        Tape { label, seam: Seam { ..tape.seam, is_flipped } }
-      } else {
-        tape
-      }
-  }
-
-  index = @tapes.find_where(tape => tape.label == label) else return
-  @tapes[index].seam.is_flipped = is_flipped
 }
 
 // What she can do to the tapes on a plan.
@@ -141,15 +81,76 @@ pub type Retaping =
   | peel(label: Label)
   | set_flipped(label: Label, is_flipped: Bool)
 
-// Returns false if it's refused.
-pub fn Answer.retape(edit self, change: Retaping) -> Bool {
+// What a change that's accepted does to a list of tapes, of which `plan` has those that she can
+// see. The others keep their flips and their order, and no tape appears but the one that she
+// sticks.
+pub spec fn is_retaped(before: [Tape], after: [Tape], plan: Answer, change: Retaping) -> Bool {
   match change {
-    :join(label, first, second) => return @join(label, first, second)
-    :peel(label) => @peel(label)
-    :set_flipped(label, is_flipped) => @set_flipped(label, is_flipped)
+    :join(label, first, second) => {
+      // The tape is flipped exactly when those two walls already had a flipped one.
+      is_flipped = plan.says(first, Exit { partner: second, is_flipped: true })
+      joined = Tape { label, seam: Seam { first, second, is_flipped } }
+      after == before.filter(tape => tape.is_apart_from(joined)) + [joined]
+    }
+    :peel(label) => after == before.filter(tape => tape.label != label)
+    :set_flipped(label, is_flipped) => after == before.map(tape => {
+      if tape.label == label {
+        Tape { label, seam: Seam { ..tape.seam, is_flipped } }
+      } else {
+        tape
+      }
+    })
+  }
+}
+
+// This changes an answer's tapes and a draft's alike, so some of `tapes` may not fit `walls`.
+// Returns false if she has picked two walls that can't be joined.
+pub fn retape(edit tapes: List<Tape>, walls: [Wall], change: Retaping) -> Bool {
+  match change {
+    :join(label, first, second) => {
+      if not Seam { first, second }.fits(walls) { return false }
+      is_flipped = Answer.restored(walls, tapes).has_flip_between(first, second)
+      put_on(edit tapes, Tape { label, seam: Seam { first, second, is_flipped } })
+    }
+    :peel(label) => tapes.retain(tape => tape.label != label)
+    :set_flipped(label, is_flipped) => for edit tape in tapes {
+      if tape.label == label { tape.seam.is_flipped = is_flipped }
+    }
   }
 
   true
+}
+
+fn put_on(edit tapes: List<Tape>, tape: Tape) {
+  tapes.retain(other => other.is_apart_from(tape))
+  tapes.push(tape)
+}
+
+fn Answer.has_flip_between(self, one: Int, other: Int) -> Bool {
+  @tapes.any(tape => tape.seam.is_flipped and tape.seam.touches(one) and tape.seam.touches(other))
+}
+
+pub fn Answer.retape(edit self, change: Retaping) -> Bool {
+  claim @walls == old @walls
+  claim result == if change is :join(_, first, second) { Seam { first, second }.fits(@walls) }
+  claim if result {
+    is_retaped(old @tapes, @tapes, old self, change)
+  } else {
+    identical(self, old self)
+  }
+
+  // Whichever walls she picks, no pair that stays together has its flip changed.
+  claim if change is :join(_, _, _) {
+    every before in old @tapes {
+      every after in @tapes {
+        if after.seam.touches(before.seam.first) and after.seam.touches(before.seam.second) {
+          after.seam.is_flipped == before.seam.is_flipped
+        }
+      }
+    }
+  }
+
+  retape(edit @tapes, @walls, change)
 }
 
 pub fn Answer.labeled(self, label: Label) -> Tape? {

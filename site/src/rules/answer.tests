@@ -51,8 +51,8 @@ test "a tape between unequal walls is refused, and the others stay" {
 
 test "flipping and peeling change only the tape that's named" {
   var answer = answer_of(square(), [(:a, plain(0, 2)), (:b, plain(1, 3))])
-  answer.set_flipped(:b, true)
+  expect answer.retape(:set_flipped(:b, true))
   expect answer.tapes.map(tape => tape.seam) == [plain(0, 2), flipped(1, 3)]
-  answer.peel(:a)
+  expect answer.retape(:peel(:a))
   expect answer.tapes == [Tape { label: :b, seam: flipped(1, 3) }]
 }

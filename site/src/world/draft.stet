@@ -1,7 +1,7 @@
 // The room that she's building, as she has taped it so far.
 import json { Json }
-import ../rules/answer { Answer, Label, Retaping, Tape, are_all_apart }
-import ../rules/room { Exit, Seam }
+import ../rules/answer { Answer, Label, Retaping, Tape, are_all_apart, is_retaped, retape }
+import ../rules/room { Seam }
 import ./design { Design, FloorIndex, Switches, walls_to_tape }
 import ./levels { levels }
 
@@ -35,7 +35,7 @@ pub fn Draft.set_aside(self) -> List<Label> {
 }
 
 // It changes the draft's own list, so the tapes that are set aside keep their places in it.
-pub fn Draft.retape(edit self, change: Retaping) {
+pub fn Draft.retape(edit self, change: Retaping) -> Bool {
   claim @floor == old @floor and @switches == old @switches
   claim if are_all_apart(old @tapes) { are_all_apart(@tapes) }
 
@@ -48,40 +48,15 @@ pub fn Draft.retape(edit self, change: Retaping) {
     @tapes.has(tape) or @tapes.has(turned) or change == :peel(tape.label) or is_replaced
   }
 
-  // The others keep their flips and their order, and no tape appears but the one that she sticks.
-  claim match change {
-    :join(label, first, second) => {
-      is_flipped = (old self).answer().says(first, Exit { partner: second, is_flipped: true })
-      joined = Tape { label, seam: Seam { first, second, is_flipped } }
-      if joined.seam.fits(walls_to_tape(@floor)) {
-        @tapes == (old @tapes).filter(tape => tape.is_apart_from(joined)) + [joined]
-      } else {
-        @tapes == old @tapes
-      }
-    }
-    :peel(label) => @tapes == (old @tapes).filter(tape => tape.label != label)
-    :set_flipped(label, is_flipped) => @tapes == (old @tapes).map(tape => {
-      if tape.label == label {
-        Tape { label, seam: Seam { ..tape.seam, is_flipped } }
-      } else {
-        tape
-      }
-    })
+  spec walls = walls_to_tape(old @floor)
+  claim result == if change is :join(_, first, second) { Seam { first, second }.fits(walls) }
+  claim if result {
+    is_retaped(old @tapes, @tapes, (old self).answer(), change)
+  } else {
+    @tapes == old @tapes
   }
 
-  match change {
-    :join(label, first, second) => {
-      var plan = @answer()
-      if not plan.join(label, first, second) { return }
-      joined = plan.tapes.last() else panic("it has just been stuck on")
-      @tapes.retain(tape => tape.is_apart_from(joined))
-      @tapes.push(joined)
-    }
-    :peel(label) => @tapes.retain(tape => tape.label != label)
-    :set_flipped(label, is_flipped) => for edit tape in @tapes {
-      if tape.label == label { tape.seam.is_flipped = is_flipped }
-    }
-  }
+  retape(edit @tapes, walls_to_tape(@floor), change)
 }
 
 pub fn Draft.design(self) -> Design {

@@ -60,3 +60,11 @@ test "through any run of floors, each tape is on the plan if it fits, and is set
     expect draft.design().room.seams == fitting.map(tape => tape.seam)
   }
 }
+
+// Only a draft that was changed by hand has two tapes on one wall, and then the plan has the later.
+test "a pair that's taped again takes its flip from the plan, and not from a tape that's hidden" {
+  hidden = Tape { label: :a, seam: flipped(0, 2) }
+  var draft = Draft { floor: 1, tapes: [hidden, Tape { label: :b, seam: plain(0, 1) }] }
+  expect draft.retape(:join(:a, 0, 2))
+  expect draft.tapes == [Tape { label: :a, seam: plain(0, 2) }]
+}

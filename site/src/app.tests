@@ -1,7 +1,8 @@
 import test_tabs { BrowserTab, css, wait }
 import vectors { vec2 }
 import ./player {
-  enter, fold_at_once, hold, open_room, open_workshop, pixel, room_view, sees_coat, tape,
+  drag, enter, fold_at_once, her_place, hold, is_mirrored, open_room, open_workshop, pixel,
+  room_view, sees_coat, tape,
 }
 import ./rules/floor { Point }
 
@@ -86,7 +87,7 @@ test "one flipped seam turns the lettering backward, and a second restores it" {
   expect tab.name_of(room_view()) == "The room, with its signs reading backward"
   expect ways_to_read_plate(tab, 3.42) == [:backward]
   hold(tab, "w", 2200ms)
-  expect tab.name_of(room_view()) == "The room"
+  expect not is_mirrored(tab)
   expect ways_to_read_plate(tab, 3.36) == [:forward]
 }
 
@@ -123,18 +124,15 @@ test "a click on a doorway walks her through it, and entering again starts her o
   wait(3s)
   expect tab.name_of(room_view()) == "The room, with its signs reading backward"
   enter(tab, 3)
-  expect tab.name_of(room_view()) == "The room"
+  expect not is_mirrored(tab)
 }
 
 // Her mirror image starts 0.8 m to her right and 5 m ahead, which is 65 pixels off center.
 test "a drag turns her, and doesn't count as a click" {
   tab = open_room(3)
-  tab.point_at(room_view(), 535.0, 300.0)
-  tab.pointer_down()
-  tab.point_at(room_view(), 478.0, 300.0)
-  tab.pointer_up()
+  drag(tab, room_view(), (535.0, 300.0), (478.0, 300.0))
   wait(3s)
-  expect sees_coat(tab, 470.0, 400.0) and tab.name_of(room_view()) == "The room"
+  expect sees_coat(tab, 470.0, 400.0) and not is_mirrored(tab)
 }
 
 test "a touch that's interrupted sends her nowhere" {
@@ -185,9 +183,9 @@ test "starting over washes off the paint and unmirrors her, but keeps her tapes"
   tape(tab, "Rose", "Fern")
   tab.press("f")
   hold(tab, "down", 1s)
-  expect tab.count(css(".splash")) == 1 and tab.name_of(room_view()) != "The room"
+  expect tab.count(css(".splash")) == 1 and is_mirrored(tab)
   tab.click("Start over")
-  expect tab.count(css(".splash")) == 0 and tab.name_of(room_view()) == "The room"
+  expect tab.count(css(".splash")) == 0 and not is_mirrored(tab)
   expect tab.is_visible("Rose to Fern")
 }
 
@@ -207,7 +205,7 @@ test "she doesn't walk on through a flipped seam while the help hides the room" 
   tab.click("How to play")
   wait(3s)
   tab.click("Got it")
-  expect tab.name_of(room_view()) == "The room"
+  expect not is_mirrored(tab)
 }
 
 test "however she's moving, either dialog brings her to rest" {
@@ -219,14 +217,14 @@ test "however she's moving, either dialog brings her to rest" {
     none => tab.tap(room_view())
   }
 
-  at_first = tab.attribute(css(".you"), "transform")
+  at_first = her_place(tab)
   wait(300ms)
   tab.click(each("How to play", "Fold the paper model"))
   wait(300ms)
-  at_rest = tab.attribute(css(".you"), "transform")
+  at_rest = her_place(tab)
   tab.press("escape")
   wait(300ms)
-  expect at_rest != at_first and tab.attribute(css(".you"), "transform") == at_rest
+  expect at_rest != at_first and her_place(tab) == at_rest
 }
 
 test "the page fits a phone" {

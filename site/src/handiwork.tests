@@ -1,7 +1,7 @@
 // Nothing that she makes in the page is lost, unless she takes it away herself.
 import random
-import test_tabs { BrowserTab, css }
-import ./player { enter, open_room, tape }
+import test_tabs { BrowserTab }
+import ./player { enter, open_room, tape, work_in }
 
 with test_tabs
 
@@ -10,22 +10,6 @@ const wall_names = ["Rose", "Gold", "Fern", "Plum"]
 
 type Making = stick | flip | peel | throw | start_over
 type Leaving = change_room | enter_again | reload | change_tab
-
-// All that the page shows of what she has made in this room.
-fn handiwork(tab: BrowserTab) -> List<Text?> {
-  var shown = tab.texts(css(".notebook li")).map(row => some(row))
-  shown.push(tab.attribute(css(".drop"), "style"))
-  for place in 1..=tab.count(css(".ribbon")) {
-    shown.push(tab.attribute(css(".ribbon:nth-of-type({place})"), "d"))
-  }
-
-  for place in 1..=tab.count(css(".splash")) {
-    splash = css(".splash:nth-of-type({place})")
-    shown.extend([tab.attribute(splash, "fill"), tab.attribute(splash, "transform")])
-  }
-
-  shown
-}
 
 fn make(tab: BrowserTab, making: Making, one: Str, other: Str) {
   if making is :flip | :peel and not tab.is_visible("Flip tape A") { tape(tab, one, other) }
@@ -48,11 +32,11 @@ test "however she comes back to a room, its tapes and paint are as she left them
   dice.shuffle(edit makings)
 
   tabs = [open_room(4), open_room(2)]
-  var left = [handiwork(tabs[0]), handiwork(tabs[1])], tab = 0, room = 0
+  var left = [work_in(tabs[0]), work_in(tabs[1])], tab = 0, room = 0
   for making in makings {
     dice.shuffle(edit walls)
     make(tabs[tab], making, walls[0], walls[1])
-    left[room] = handiwork(tabs[tab])
+    left[room] = work_in(tabs[tab])
     match leaving {
       :change_room => room = 1 - room
       :enter_again => {}
@@ -61,7 +45,7 @@ test "however she comes back to a room, its tapes and paint are as she left them
     }
 
     enter(tabs[tab], [4, 2][room])
-    expect handiwork(tabs[tab]) == left[room]
+    expect work_in(tabs[tab]) == left[room]
   }
 
   // She never folded, so saving her work can't have solved a room.

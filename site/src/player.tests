@@ -1,7 +1,10 @@
-// Steps that the page's tests share.
+// What the page's tests share: ways to open it, steps that she takes, and readings of what it
+// shows.
 import test_tabs { BrowserTab, TestColor, becomes_true, css, open_tab, wait }
 import ./draw/color { Color }
 import ./rules/answer { Label }
+import ./rules/room { Seam }
+import ./world/level { Level }
 import ./world/levels { levels }
 import ./world/paint { Pigment }
 
@@ -31,6 +34,21 @@ pub fn open_workshop(number: Int) -> BrowserTab {
   tab
 }
 
+// Folds an answer that has the room's own pairs, in its order, but every flip wrong.
+pub fn open_wrong_model(number: Int) -> BrowserTab {
+  (tab, level) = (open_room(number), levels[number - 1])
+
+  // This keeps the model from turning on its stand.
+  tab.set_reduced_motion(true)
+  tape_seams(tab, level, level.floor.room.seams.map(it => Seam {
+    ..it,
+    is_flipped: not it.is_flipped,
+  }))
+
+  fold_at_once(tab)
+  tab
+}
+
 pub fn enter(tab: BrowserTab, number: Int) {
   tab.click(css(".rooms button", text: "{number}"))
   wait(300ms)
@@ -44,17 +62,39 @@ pub fn hold(tab: BrowserTab, key: Str, time: Duration) {
   wait(400ms)
 }
 
-pub fn pixel(tab: BrowserTab, x: F64, y: F64) -> TestColor { tab.color_at(room_view(), x, y) }
+pub fn click_at(tab: BrowserTab, target: Str, x: F64, y: F64) {
+  tab.point_at(target, x, y)
+  tab.pointer_down()
+  tab.pointer_up()
+}
 
-// No wall is as red as her coat, even through the haze.
-pub fn sees_coat(tab: BrowserTab, x: F64, y: F64) -> Bool {
-  color = pixel(tab, x, y)
-  color.r > 2 * color.g and color.b >= color.g
+pub fn drag(tab: BrowserTab, target: Str, from: (F64, F64), to: (F64, F64)) {
+  tab.point_at(target, from.0, from.1)
+  tab.pointer_down()
+  tab.point_at(target, to.0, to.1)
+  tab.pointer_up()
+}
+
+// A drag down the whole view is 5 m.
+pub fn walk_ahead(tab: BrowserTab, meters: F64) {
+  drag(tab, room_view(), (470.0, 10.0), (470.0, 10.0 + meters * 148.0))
 }
 
 pub fn tape(tab: BrowserTab, one: Str, other: Str) {
   tab.click(one)
   tab.click(other)
+}
+
+pub fn tape_pairs(tab: BrowserTab, pairs: [(Str, Str)]) {
+  for (one, other) in pairs { tape(tab, one, other) }
+}
+
+// Tapes these seams on a bare plan, as A, B and so on.
+pub fn tape_seams(tab: BrowserTab, level: Level, seams: [Seam]) {
+  for index, seam in seams {
+    tape(tab, level.wall_name(seam.first), level.wall_name(seam.second))
+    if seam.is_flipped { tab.click("Flip tape {Label.all[index].letter}") }
+  }
 }
 
 // Opens the paper model, and skips to the end of its folding.
@@ -64,19 +104,72 @@ pub fn fold_at_once(tab: BrowserTab) {
   expect becomes_true(5s, () => tab.count(css(".outcome p")) > 0)
 }
 
-// Folds an answer that has the room's own pairs, in its order, but every flip wrong.
-pub fn open_wrong_model(number: Int) -> BrowserTab {
-  (tab, level) = (open_room(number), levels[number - 1])
+// Opens the paper model, and leaves without waiting to see it fold.
+pub fn fold_and_escape(tab: BrowserTab) {
+  tab.click("Fold the paper model")
+  tab.press("escape")
+}
 
-  // This keeps the model from turning on its stand.
-  tab.set_reduced_motion(true)
-  for index, seam in level.floor.room.seams {
-    tape(tab, level.wall_name(seam.first), level.wall_name(seam.second))
-    if not seam.is_flipped { tab.click("Flip tape {Label.all[index].letter}") }
+pub fn pixel(tab: BrowserTab, x: F64, y: F64) -> TestColor { tab.color_at(room_view(), x, y) }
+
+// No wall is as red as her coat, even through the haze.
+pub fn sees_coat(tab: BrowserTab, x: F64, y: F64) -> Bool {
+  color = pixel(tab, x, y)
+  color.r > 2 * color.g and color.b >= color.g
+}
+
+pub fn is_mirrored(tab: BrowserTab) -> Bool { tab.name_of(room_view()) != "The room" }
+
+// Where the plan shows her, and which way she faces.
+pub fn her_place(tab: BrowserTab) -> Text? { tab.attribute(css(".you"), "transform") }
+
+// The line under the plan.
+pub fn prompt_in(tab: BrowserTab) -> Text { tab.texts(css(".prompt")).join("") }
+
+// The list of tapes under the plan.
+pub fn rows(tab: BrowserTab) -> List<Text> { tab.texts(css(".notebook li")) }
+
+pub fn link_in(tab: BrowserTab) -> Text { tab.value("Link to this room") }
+
+// What the open model says of each seam, and of them all.
+pub fn marks(tab: BrowserTab) -> List<Text> { tab.texts(css(".findings li > :last-child")) }
+pub fn headline(tab: BrowserTab) -> Text { tab.texts(css(".outcome h2")).join("") }
+
+// The color of the drop on the button that throws.
+pub fn next_paint(tab: BrowserTab) -> Pigment {
+  style = tab.attribute(css(".drop"), "style") else panic("the drop has no color")
+  Pigment.all.first_where(pigment => {
+    Color { red, green, blue } = Color(pigment.color)
+    style.contains("rgb({red}, {green}, {blue})")
+  }) else panic("the drop isn't the color of any paint")
+}
+
+// All that the page shows of her work in a room. A splash is given by its color and its place.
+pub data Work {
+  rows: List<Text>,
+  ribbons: List<Text?>,
+  splashes: List<(Text?, Text?)>,
+  next_paint: Pigment,
+  is_solved: Bool,
+}
+
+pub fn work_in(tab: BrowserTab) -> Work {
+  Work {
+    rows: rows(tab),
+    ribbons: every_one(tab, ".ribbon").map(ribbon => tab.attribute(ribbon, "d")),
+    splashes: every_one(tab, ".splash")
+      .map(splash => (tab.attribute(splash, "fill"), tab.attribute(splash, "transform"))),
+    next_paint: next_paint(tab),
+    is_solved: tab.is_visible("A new room, solved") or tab.count(css(".solved[aria-current]")) == 1,
   }
+}
 
-  fold_at_once(tab)
-  tab
+// How many tapes and splashes there are.
+pub fn Work.counts(self) -> (Int, Int) { (@ribbons.size, @splashes.size) }
+
+// A target for each of the plan's ribbons or splashes.
+fn every_one(tab: BrowserTab, selector: Str) -> List<Text> {
+  List.filled_by(tab.count(css(selector)), index => css("{selector}:nth-of-type({index + 1})"))
 }
 
 // The codes in My rooms, from the top.
@@ -85,13 +178,4 @@ pub fn listed_rooms(tab: BrowserTab) -> List<Text> {
   codes = tab.texts(css(".my-rooms small")).map(line => Text(line[line.size - 12..]))
   tab.click("Close")
   codes
-}
-
-// The color of the drop on the button that throws.
-pub fn next_paint(tab: BrowserTab) -> Pigment? {
-  style = try tab.attribute(css(".drop"), "style")
-  Pigment.all.first_where(pigment => {
-    Color { red, green, blue } = Color(pigment.color)
-    style.contains("rgb({red}, {green}, {blue})")
-  })
 }

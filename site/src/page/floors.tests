@@ -1,7 +1,9 @@
 // Choosing another floor in the workshop.
 import test_tabs { BrowserTab, css, wait }
-import ../player { fold_at_once, listed_rooms, open_link, open_workshop, room_view, tape }
-import ./workbench { her_place, is_mirrored, link_in, rows }
+import ../player {
+  fold_and_escape, fold_at_once, headline, her_place, is_mirrored, link_in, listed_rooms, open_link,
+  open_workshop, rows, tape, tape_pairs, walk_ahead,
+}
 
 with test_tabs
 
@@ -9,20 +11,12 @@ fn flips(tab: BrowserTab, letters: [Str]) -> List<Bool> {
   letters.map(letter => tab.is_checked("Flip tape {letter}"))
 }
 
-fn folded_headline(tab: BrowserTab) -> List<Text> {
+fn folded_headline(tab: BrowserTab) -> Text {
   tab.set_reduced_motion(true)
   fold_at_once(tab)
-  headline = tab.texts(css(".outcome h2"))
+  shown = headline(tab)
   tab.click("Back to the workshop")
-  headline
-}
-
-// A drag down the whole view, which is 740 pixels high, is 5 m.
-fn walk_ahead(tab: BrowserTab, meters: F64) {
-  tab.point_at(room_view(), 470.0, 10.0)
-  tab.pointer_down()
-  tab.point_at(room_view(), 470.0, 10.0 + meters * 148.0)
-  tab.pointer_up()
+  shown
 }
 
 test "tapes keep their letters and flips on another floor, and folding them solves nothing" {
@@ -35,7 +29,7 @@ test "tapes keep their letters and flips on another floor, and folding them solv
   tab.click("Room 4's floor")
   expect rows(tab) == ["A Gold to Plum Flip", "B Rose to Fern Flip"]
   expect flips(tab, ["A", "B"]) == [false, true]
-  expect folded_headline(tab) == ["Your tapes make a Klein bottle."]
+  expect folded_headline(tab) == "Your tapes make a Klein bottle."
   expect tab.stored(:local, "progress") is none
 }
 
@@ -71,7 +65,7 @@ test "a larger floor's other walls are stone, and its other tapes are unused" {
     == ["A Rose to Fern Flip", "B Gold to Plum Flip", "C Not used yet", "D Not used yet"]
   expect flips(tab, ["A", "B"]) == [true, false]
   expect tab.texts(css(".wall:has(line[stroke='#4a4056'])")) == ["Rust", "Blue", "Teal", "Sand"]
-  expect folded_headline(tab) == ["Your tapes make a Klein bottle with 1 hole."]
+  expect folded_headline(tab) == "Your tapes make a Klein bottle with 1 hole."
   tape(tab, "Rust", "Blue")
   expect rows(tab)[2] == "C Rust to Blue Flip" and not tab.is_checked("Flip tape C")
 }
@@ -79,16 +73,13 @@ test "a larger floor's other walls are stone, and its other tapes are unused" {
 test "whitewashed tapes go by their numbers, and outlast a reload on their new floor" {
   set_time_limit(120s)
   tab = open_workshop(8)
-  for (one, other) in [("Rose", "Plum"), ("Gold", "Rust"), ("Fern", "Blue")] {
-    tape(tab, one, other)
-  }
-
+  tape_pairs(tab, [("Rose", "Plum"), ("Gold", "Rust"), ("Fern", "Blue")])
   tab.click("Whitewash")
   tab.click("Room 5's floor")
   tab.reload()
   expect tab.texts(css(".floors [aria-pressed=true]")) == ["5"] and tab.is_checked("Whitewash")
   expect tab.texts(css(".pair")) == ["Wall 1 to Wall 4", "Wall 2 to Wall 5", "Wall 3 to Wall 6"]
-  expect folded_headline(tab) == ["Your tapes make a torus."]
+  expect folded_headline(tab) == "Your tapes make a torus."
 }
 
 test "the link follows the floor, and nothing is added to My rooms" {
@@ -118,8 +109,7 @@ test "a room that she has played keeps its work, and the same tapes on another f
   tab.click("Play it")
   tab.press("f")
   tape(tab, "Rose", "Fern")
-  tab.click("Fold the paper model")
-  tab.press("escape")
+  fold_and_escape(tab)
   tab.click("Build a room")
   tab.click("Room 7's floor")
   tab.click("Play it")
@@ -147,7 +137,7 @@ test "tape D is still D on a square, where it can be folded, flipped and peeled"
   tab.click("Flip tape D")
   tab.reload()
   expect rows(tab) == ["A Gold to Plum Flip", "D Rose to Fern Flip"]
-  expect folded_headline(tab) == ["Your tapes make a Klein bottle."]
+  expect folded_headline(tab) == "Your tapes make a Klein bottle."
   tab.press_in("Peel off tape D", "enter")
   expect rows(tab) == ["A Gold to Plum Flip", "B Not used yet"]
 
@@ -170,15 +160,13 @@ test "a draft that was saved before tapes could change floors opens as it did" {
 
 fn set_aside(tab: BrowserTab) -> Text { tab.texts(css(".set-aside")).join("").cut(':').0 }
 
-// The third floor has A's walls, one of B's, and neither of C's.
-fn open_with_misfits() -> BrowserTab {
+// The octagon, with three or four tapes, of which C is flipped. A floor with four walls has both of
+// A's, one of B's, neither of C's and one of D's.
+fn open_with_tapes(count: Int) -> BrowserTab {
   tab = open_workshop(9)
-  for (one, other) in [("Rose", "Fern"), ("Gold", "Sand"), ("Rust", "Blue")] {
-    tape(tab, one, other)
-  }
-
+  pairs = [("Rose", "Fern"), ("Gold", "Sand"), ("Rust", "Blue"), ("Plum", "Teal")]
+  tape_pairs(tab, pairs[..count])
   tab.click("Flip tape C")
-  tab.click("Room 3's floor")
   tab
 }
 
@@ -201,13 +189,14 @@ test "a tape between unequal walls is set aside, and is no part of the room or i
 
 test "tapes that are set aside outlast a switch, a refused pair, a fold, a game and a reload" {
   set_time_limit(120s)
-  tab = open_with_misfits()
+  tab = open_with_tapes(3)
+  tab.click("Room 3's floor")
   expect rows(tab) == ["A Rose to Fern Flip", "B Not used yet"]
   expect set_aside(tab) == "Tapes B, C are set aside"
   tab.click("Bars")
   tape(tab, "Gold", "Rose")
   expect tab.has_text(css(".prompt"), "Gold is 5.0 m and Rose is 4.2 m.")
-  expect folded_headline(tab) == ["Your tapes make a tube."]
+  expect folded_headline(tab) == "Your tapes make a tube."
   link = link_in(tab)
   tab.click("Play it")
   expect link_in(tab) == link and rows(tab) == ["A Not used yet"]
@@ -222,19 +211,9 @@ test "tapes that are set aside outlast a switch, a refused pair, a fold, a game 
   expect flips(tab, ["A", "B", "C"]) == [false, false, true] and set_aside(tab) == ""
 }
 
-fn open_with_four_tapes() -> BrowserTab {
-  tab = open_workshop(9)
-  for (one, other) in [("Rose", "Fern"), ("Gold", "Sand"), ("Rust", "Blue"), ("Plum", "Teal")] {
-    tape(tab, one, other)
-  }
-
-  tab.click("Flip tape C")
-  tab
-}
-
 test "flipping or peeling a tape leaves those that are set aside" {
   set_time_limit(120s)
-  tab = open_with_four_tapes()
+  tab = open_with_tapes(4)
   tab.click("Room 2's floor")
   for _ in 0..2 { tab.click("Flip tape A") }
   expect tab.texts(css(".set-aside")) == [
@@ -256,7 +235,7 @@ test "flipping or peeling a tape leaves those that are set aside" {
 
 test "a new tape replaces the set-aside tapes on its walls, and the rest stay out of the room" {
   set_time_limit(120s)
-  (tab, other) = (open_with_four_tapes(), open_link("/#workshop", browser: "friend"))
+  (tab, other) = (open_with_tapes(4), open_link("/#workshop", browser: "friend"))
   tab.click("Room 2's floor")
   tape(tab, "Gold", "Plum")
   expect rows(tab) == ["A Rose to Fern Flip", "B Gold to Plum Flip"]
@@ -265,7 +244,7 @@ test "a new tape replaces the set-aside tapes on its walls, and the rest stay ou
   tape(other, "Rose", "Fern")
   tape(other, "Gold", "Plum")
   expect link_in(tab).cut('#').1 == link_in(other).cut('#').1
-  expect folded_headline(tab) == ["Your tapes make a torus."]
+  expect folded_headline(tab) == "Your tapes make a torus."
   tab.click("Room 9's floor")
   expect rows(tab)
     == ["A Rose to Fern Flip", "B Gold to Plum Flip", "C Rust to Blue Flip", "D Not used yet"]
@@ -275,10 +254,7 @@ test "a new tape replaces the set-aside tapes on its walls, and the rest stay ou
 test "a new tape replaces the set-aside tape that has its letter, and no other" {
   set_time_limit(120s)
   tab = open_workshop(9)
-  for (one, other) in [("Rose", "Fern"), ("Rust", "Blue"), ("Teal", "Sand")] {
-    tape(tab, one, other)
-  }
-
+  tape_pairs(tab, [("Rose", "Fern"), ("Rust", "Blue"), ("Teal", "Sand")])
   tab.click("Room 2's floor")
   tape(tab, "Gold", "Plum")
   tab.click("Room 9's floor")
@@ -294,7 +270,7 @@ fn is_in_window(tab: BrowserTab, target: Str, height: Int) -> Bool {
 
 test "at the top of a phone's page, she can read which tapes are set aside" {
   set_time_limit(120s)
-  tab = open_with_four_tapes()
+  tab = open_with_tapes(4)
   tab.resize(390, 844)
   tab.scroll_by(css("h1"), 0.0, -2000.0)
   wait(300ms)
@@ -313,7 +289,7 @@ fn scroll_floors_to(tab: BrowserTab, y: F64) {
 
 test "in any window, wherever the floors are on the screen, choosing one shows the note" {
   set_time_limit(240s)
-  tab = open_with_four_tapes()
+  tab = open_with_tapes(4)
   for (width, height) in [(320, 568), (360, 640), (390, 844), (667, 320), (320, 256), (1280, 800)] {
     tab.resize(width, height)
     for (floor, y) in [(2, F64(height) - 50.0), (8, 0.0), (3, F64(height) - 50.0)] {
@@ -329,7 +305,9 @@ test "in any window, wherever the floors are on the screen, choosing one shows t
 
 test "two tabs take turns to choose the floor, and a third that's playing is left alone" {
   set_time_limit(120s)
-  (tab, other) = (open_with_misfits(), open_link("/#workshop"))
+  tab = open_with_tapes(3)
+  tab.click("Room 3's floor")
+  other = open_link("/#workshop")
   playing = open_link("/#room={link_in(tab).cut('=').1 else ""}")
   tape(playing, "Rose", "Fern")
   playing.press("f")
@@ -345,10 +323,7 @@ test "two tabs take turns to choose the floor, and a third that's playing is lef
 test "a pair that's taped again keeps its flip, and is folded after those that were set aside" {
   set_time_limit(120s)
   tab = open_workshop(9)
-  for (one, other) in [("Rose", "Fern"), ("Rust", "Blue"), ("Gold", "Plum")] {
-    tape(tab, one, other)
-  }
-
+  tape_pairs(tab, [("Rose", "Fern"), ("Rust", "Blue"), ("Gold", "Plum")])
   tab.click("Flip tape A")
   tab.click("Room 2's floor")
   tape(tab, "Fern", "Rose")
@@ -358,16 +333,13 @@ test "a pair that's taped again keeps its flip, and is folded after those that w
   fold_at_once(tab)
   expect tab.texts(css(".findings li"))
     == ["B Rust to Blue Shut", "C Gold to Plum Shut", "A Fern to Rose, flipped Shut"]
-  expect tab.texts(css(".outcome h2")) == ["Your tapes make a Klein bottle with 1 hole."]
+  expect headline(tab) == "Your tapes make a Klein bottle with 1 hole."
 }
 
 test "she can choose the letter of a tape that's set aside, and the new tape replaces it" {
   set_time_limit(120s)
   tab = open_workshop(9)
-  for (one, other) in [("Rose", "Fern"), ("Rust", "Blue"), ("Teal", "Sand")] {
-    tape(tab, one, other)
-  }
-
+  tape_pairs(tab, [("Rose", "Fern"), ("Rust", "Blue"), ("Teal", "Sand")])
   tab.click("Room 8's floor")
   tab.click("Peel off tape A")
   tab.click("Use tape C next")

@@ -2,7 +2,7 @@ import math { tau }
 import test_tabs { BrowserTab, css, wait }
 import ../draw/paper { as_seen, pixels_of }
 import ../draw/polygon { Spot }
-import ../player { fold_at_once, open_link, open_room, open_wrong_model, tape }
+import ../player { drag, fold_at_once, open_link, open_room, open_wrong_model, tape }
 import ../rules/answer { Label, Tape }
 import ../rules/floor { Point, heading }
 import ../rules/room { Seam }
@@ -89,10 +89,7 @@ test "however the model is turned, every wrong seam shows its letter and its lin
       expect_shown(tab, line_of(tab, level, shape, seam, tilt), Label.all[index])
     }
 
-    tab.point_at(css("#model"), 100.0, 100.0)
-    tab.pointer_down()
-    tab.point_at(css("#model"), 270.0, 200.0)
-    tab.pointer_up()
+    drag(tab, css("#model"), (100.0, 100.0), (270.0, 200.0))
     tilt = Tilt { turn: tilt.turn + 1.7, elevation: tilt.elevation + 1.0 }
     wait(200ms)
   }
@@ -123,10 +120,7 @@ test "however the fourth room's bottle is turned, a letter is whole or isn't the
       counts.push(points_of_disc(tab, line[line.size / 2], Label.all[index]))
     }
 
-    tab.point_at(css("#model"), 100.0, 100.0)
-    tab.pointer_down()
-    tab.point_at(css("#model"), 152.0, 100.0)
-    tab.pointer_up()
+    drag(tab, css("#model"), (100.0, 100.0), (152.0, 100.0))
     tilt.turn += 0.52
     wait(200ms)
   }

@@ -1,16 +1,13 @@
 import json
-import test_tabs { BrowserTab, css }
-import ../player { enter, open_room, tape }
+import test_tabs { css }
+import ../player { enter, open_room, prompt_in, rows, tape }
 
 with test_tabs
-
-fn rows(tab: BrowserTab) -> List<Text> { tab.texts(css(".notebook li")) }
-fn prompt_of(tab: BrowserTab) -> Text { tab.texts(css(".prompt")).join("") }
 
 test "two picks make a tape, which can be peeled off" {
   tab = open_room(1)
   tab.click("Plum")
-  expect prompt_of(tab) == "Which wall does Plum lead to?"
+  expect prompt_in(tab) == "Which wall does Plum lead to?"
   tab.press_in("Rose", "enter")
   expect rows(tab) == ["A Plum to Rose Flip", "B Not used yet", "C Not used yet"]
   expect tab.texts(css(".plan .letter")) == ["A", "A"]
@@ -21,7 +18,7 @@ test "two picks make a tape, which can be peeled off" {
 test "walls of different lengths are refused, and the first stays picked" {
   tab = open_room(1)
   tape(tab, "Plum", "Fern")
-  expect prompt_of(tab)
+  expect prompt_in(tab)
     == "Plum is 2.8 m and Fern is 4.0 m. Joined walls have to be the same length."
   tab.click("Rose")
   expect rows(tab)[0] == "A Plum to Rose Flip"
@@ -33,9 +30,9 @@ test "a pick is dropped by picking it again, by Escape, or by leaving the room" 
   tab.click("Fern")
   tab.press("escape")
   tab.click("Blue")
-  expect prompt_of(tab) == "Which wall does Blue lead to?"
+  expect prompt_in(tab) == "Which wall does Blue lead to?"
   enter(tab, 3)
-  expect prompt_of(tab) == "Pick two walls on the plan to tape them together."
+  expect prompt_in(tab) == "Pick two walls on the plan to tape them together."
   expect rows(tab) == ["A Not used yet"] and tab.count(css(".plan .wall")) == 2
 }
 

@@ -1,5 +1,5 @@
-import test_tabs { BrowserTab, css, open_blank_tab, wait }
-import ../player { enter, fold_at_once, open_link, pixel, tape }
+import test_tabs { css, open_blank_tab, wait }
+import ../player { enter, fold_at_once, headline, link_in, marks, open_link, pixel, rows, tape }
 import ../rules/samples { flipped, plain }
 import ../world/design { design }
 import ../world/room_code { forged }
@@ -9,8 +9,6 @@ with test_tabs
 // This is the sixth room's floor, with Rose flipped to Fern, and Gold to Plum.
 const pentagon = "/#room=tjwpcqgjbwmw"
 
-fn rows(tab: BrowserTab) -> List<Text> { tab.texts(css(".notebook li")) }
-fn marks(tab: BrowserTab) -> List<Text> { tab.texts(css(".findings li > :last-child")) }
 fn address_of(made: Design) -> Text { "/#room={code_for(made)}" }
 
 test "a link opens its room untaped, which is judged as the nine are and outlasts a reload" {
@@ -44,7 +42,7 @@ test "the link that's shown and copied is the room's own, whatever she has done 
   tape(tab, "Rose", "Gold")
   tab.press("f")
   tab.click("Copy")
-  link = tab.value("Link to this room")
+  link = link_in(tab)
   expect link.starts_with("http") and link.ends_with(pentagon) and tab.copied() == link
   expect tab.is_visible("The link is copied.")
 }
@@ -122,7 +120,7 @@ test "the address takes her out of the workshop and back, and closes the model" 
   tab = open_link("/#workshop")
   tape(tab, "Rose", "Plum")
   fold_at_once(tab)
-  expect tab.texts(css(".outcome h2")) == ["Your tapes make a tube."]
+  expect headline(tab) == "Your tapes make a tube."
   tab.visit(pentagon)
   expect tab.count(css("dialog")) == 0 and tab.is_visible("Parts Unknown")
   expect rows(tab) == ["A Not used yet", "B Not used yet"]

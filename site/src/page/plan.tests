@@ -1,16 +1,16 @@
 import test_tabs { css, wait }
-import ../player { enter, hold, open_room, room_view, tape }
+import ../player { click_at, enter, her_place, hold, open_room, room_view, tape, walk_ahead }
 
 with test_tabs
 
 // The third room is 5 m long, so there are 44.8 units to a meter. She starts at (-0.4, -1.2).
 test "the plan follows her and her paint through a flipped seam" {
   tab = open_room(3)
-  expect tab.attribute(css(".you"), "transform") == "translate(-17.9 53.8) rotate(-90)"
+  expect her_place(tab) == "translate(-17.9 53.8) rotate(-90)"
   expect tab.attribute(css(".you circle"), "cy") == "9"
   hold(tab, "up", 2200ms)
   tab.press("f")
-  expect tab.attribute(css(".you"), "transform") == "translate(17.9 51.1) rotate(-90)"
+  expect her_place(tab) == "translate(17.9 51.1) rotate(-90)"
   expect tab.attribute(css(".you circle"), "cy") == "-9"
   expect tab.attribute(css(".splash"), "transform") == "translate(17.9 -47.5)"
   expect tab.attribute(css(".landmark:first-child"), "transform") == "translate(49.3 -44.8)"
@@ -35,7 +35,7 @@ test "each key moves her the way that it says" {
 
   tab = open_room(3)
   hold(tab, key, 500ms)
-  expect tab.attribute(css(".you"), "transform") == transform
+  expect her_place(tab) == transform
 }
 
 test "once she's mirrored, a step to her own right goes left on the plan" {
@@ -43,27 +43,21 @@ test "once she's mirrored, a step to her own right goes left on the plan" {
   tab = open_room(3)
   hold(tab, "up", 2200ms)
   hold(tab, "d", 500ms)
-  expect tab.attribute(css(".you"), "transform") == "translate(-33.6 51.1) rotate(-90)"
+  expect her_place(tab) == "translate(-33.6 51.1) rotate(-90)"
 }
 
-// A drag down the whole view is 5 m, so this one is a meter.
 test "dragging down walks her forward" {
   tab = open_room(3)
-  tab.point_at(room_view(), 470.0, 300.0)
-  tab.pointer_down()
-  tab.point_at(room_view(), 470.0, 448.0)
-  tab.pointer_up()
-  expect tab.attribute(css(".you"), "transform") == "translate(-17.9 9) rotate(-90)"
+  walk_ahead(tab, 1.0)
+  expect her_place(tab) == "translate(-17.9 9) rotate(-90)"
 }
 
 // That pixel is half a meter to the left for each meter ahead, which is a turn of 27 degrees.
 test "a click to her left sends her to her left" {
   tab = open_room(3)
-  tab.point_at(room_view(), 265.0, 600.0)
-  tab.pointer_down()
-  tab.pointer_up()
+  click_at(tab, room_view(), 265.0, 600.0)
   wait(1s)
-  expect tab.attribute(css(".you"), "transform")?.ends_with("rotate(-117)") == true
+  expect her_place(tab)?.ends_with("rotate(-117)") == true
 }
 
 test "a ribbon's sides run straight until it's flipped, and then they cross" {
@@ -83,16 +77,16 @@ test "she stops if the window loses the focus while a key is down" {
   tab.hide()
   tab.show()
   wait(500ms)
-  stopped = tab.attribute(css(".you"), "transform")
+  stopped = her_place(tab)
   wait(500ms)
-  expect tab.attribute(css(".you"), "transform") == stopped
+  expect her_place(tab) == stopped
 }
 
 test "a key that's part of one of the browser's shortcuts doesn't move her" {
   tab = open_room(3)
   tab.key_down("ctrl")
   hold(tab, "s", 500ms)
-  expect tab.attribute(css(".you"), "transform") == "translate(-17.9 53.8) rotate(-90)"
+  expect her_place(tab) == "translate(-17.9 53.8) rotate(-90)"
 }
 
 test "the wall that she starts out facing is at the top, and the one to her right is on the right" {

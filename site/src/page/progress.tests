@@ -1,5 +1,5 @@
 import test_tabs { BrowserTab, css, open_blank_tab }
-import ../player { enter, fold_at_once, next_paint, open_room, tape }
+import ../player { enter, fold_and_escape, fold_at_once, next_paint, open_room, rows, tape }
 
 with test_tabs
 
@@ -36,8 +36,7 @@ test "neither paint nor a right answer solves a room until she folds it" {
   tab.reload()
   expect solved_rooms(tab).is_empty()
   enter(tab, 6)
-  tab.click("Fold the paper model")
-  tab.press("escape")
+  fold_and_escape(tab)
   expect solved_rooms(tab) == ["6"]
 }
 
@@ -68,7 +67,7 @@ test "the work that a browser holds for a new room is kept, and solves none of t
   tab.store(:local, "paint", `{"rooms":[[1444553067214,[{"pigment":"violet","x":0.0,"y":1.0}]]]}`)
   tab.visit("/#room=tjwpcqgjbwmw")
   expect tab.is_visible("A new room, solved") and solved_rooms(tab).is_empty()
-  expect tab.texts(css(".notebook li")) == ["A Not used yet", "B Plum to Gold Flip"]
+  expect rows(tab) == ["A Not used yet", "B Plum to Gold Flip"]
   expect tab.is_checked("Flip tape B")
   expect tab.attribute(css(".splash"), "fill") == "#7b3ff2" and next_paint(tab) == :orange
 }
@@ -89,10 +88,7 @@ test "a room is solved once, even if she folds it twice and doesn't wait to see"
   tab = open_with(`{"solved":[0,1]}`)
   tape(tab, "Fern", "Rose")
   tab.click("Flip tape A")
-  for _ in 0..2 {
-    tab.click("Fold the paper model")
-    tab.press("escape")
-  }
+  for _ in 0..2 { fold_and_escape(tab) }
 
   expect tab.stored(:local, "progress") == `{"solved":[0,1,2]}`
   tab.reload()
@@ -125,10 +121,7 @@ test "two tabs that each solve a room keep both" {
   tape(one, "Fern", "Gold")
   tape(other, "Rose", "Fern")
   other.click("Flip tape A")
-  for tab in [one, other] {
-    tab.click("Fold the paper model")
-    tab.press("escape")
-  }
+  for tab in [one, other] { fold_and_escape(tab) }
 
   one.reload()
   expect solved_rooms(one) == ["2", "3"] and solved_rooms(other) == ["2", "3"]
@@ -162,8 +155,7 @@ test "every room can be solved from its plan" {
   for number in 1..=9 {
     enter(tab, number)
     tape_solution(tab, number)
-    tab.click("Fold the paper model")
-    tab.press("escape")
+    fold_and_escape(tab)
     expect solved_rooms(tab).size == number
   }
 }

@@ -1,5 +1,5 @@
 import test_tabs { BrowserTab, css }
-import ../player { enter, listed_rooms, open_link, open_room, tape }
+import ../player { Work, enter, fold_and_escape, listed_rooms, open_link, open_room, tape, work_in }
 import ../rules/samples { flipped, plain }
 import ../world/design { Switches, design, designs_on }
 
@@ -13,8 +13,7 @@ fn solve_fourth(tab: BrowserTab) {
   tape(tab, "Rose", "Fern")
   tape(tab, "Gold", "Plum")
   tab.click("Flip tape B")
-  tab.click("Fold the paper model")
-  tab.press("escape")
+  fold_and_escape(tab)
 }
 
 fn remove(tab: BrowserTab, code: Str, choice: Str = "Remove") {
@@ -23,9 +22,6 @@ fn remove(tab: BrowserTab, code: Str, choice: Str = "Remove") {
   tab.click(choice)
   tab.click("Close")
 }
-
-// How many tapes and splashes there are.
-fn work_in(tab: BrowserTab) -> (Int, Int) { (tab.count(css(".ribbon")), tab.count(css(".splash"))) }
 
 test "neither the nine nor a damaged link is listed" {
   tab = open_link("/#room={copy_of_four[..11]}")
@@ -48,7 +44,7 @@ test "each room is listed once, the last opened first, with its plan and whether
   expect tab.count(css(".my-rooms li:first-child line")) == 4
   expect tab.attribute(css(".my-rooms li:first-child line:first-child"), "stroke") == "#4a4056"
   tab.click("Open room {copy_of_four}")
-  expect work_in(tab) == (2, 1) and listed_rooms(tab) == [copy_of_four, tube]
+  expect work_in(tab).counts() == (2, 1) and listed_rooms(tab) == [copy_of_four, tube]
   enter(tab, 1)
   tab.reload()
   expect listed_rooms(tab) == [copy_of_four, tube]
@@ -64,27 +60,26 @@ test "removing a room asks first, and forgets its tapes, paint and mark but no o
   tab.visit("/#room={copy_of_four}")
   solve_fourth(tab)
   remove(tab, copy_of_four, "Keep it")
-  expect work_in(tab) == (2, 1) and listed_rooms(tab) == [copy_of_four, tube]
+  expect work_in(tab).counts() == (2, 1) and listed_rooms(tab) == [copy_of_four, tube]
 
   // She was in it, so a reload would have brought it back.
   remove(tab, copy_of_four)
   tab.reload()
   expect tab.is_visible("Three Tunnels") and listed_rooms(tab) == [tube]
   tab.visit("/#room={copy_of_four}")
-  expect work_in(tab) == (0, 0) and tab.is_visible("A new room")
+  expect work_in(tab).counts() == (0, 0) and tab.is_visible("A new room")
   enter(tab, 4)
-  expect work_in(tab) == (2, 1) and tab.is_visible("Room 4, solved")
+  expect work_in(tab).counts() == (2, 1) and tab.is_visible("Room 4, solved")
   tab.visit("/#room={tube}")
   remove(tab, copy_of_four)
-  expect work_in(tab) == (0, 1) and tab.address() == "/#room={tube}"
+  expect work_in(tab).counts() == (0, 1) and tab.address() == "/#room={tube}"
 }
 
 // Leaves a splash, a tape and a solved mark in a room whose only seam is Rose to Fern.
 fn solve_rose_to_fern(tab: BrowserTab) {
   tab.press("f")
   tape(tab, "Rose", "Fern")
-  tab.click("Fold the paper model")
-  tab.press("escape")
+  fold_and_escape(tab)
 }
 
 test "removing the middle one of three rooms leaves the others solved, taped and painted" {
@@ -115,16 +110,6 @@ test "removing the middle one of three rooms leaves the others solved, taped and
   }
 }
 
-// All that the page shows of her work in this room: its tapes, its paint and its mark.
-fn work_at(tab: BrowserTab, code: Str) -> (List<Text>, List<Text?>, Bool) {
-  tab.visit("/#room={code}")
-  paint = List.filled_by(tab.count(css(".splash")), index => {
-    tab.attribute(css(".splash:nth-of-type({index + 1})"), "transform")
-  })
-
-  (tab.texts(css(".pair")), paint, tab.is_visible("A new room, solved"))
-}
-
 // Beside the first, one has another switch, one another floor, and one other seams.
 const neighbors = [
   design(3, [plain(0, 2)]),
@@ -138,13 +123,14 @@ test "whichever room she removes, every other keeps its tapes, its paint and its
   set_time_limit(240s)
   tab = open_room(4)
   solve_fourth(tab)
-  var before = List<(List<Text>, List<Text?>, Bool)>()
+  var before = List<Work>()
   for code in neighbors {
     tab.visit("/#room={code}")
     if code == copy_of_four { solve_fourth(tab) } else { solve_rose_to_fern(tab) }
-    (tapes, paint, is_solved) = work_at(tab, code)
-    expect not tapes.is_empty() and paint.size == 1 and is_solved
-    before.push((tapes, paint, is_solved))
+    work = work_in(tab)
+    expect work.rows.all(row => row.contains(" to ")) and not work.ribbons.is_empty()
+    expect work.splashes.size == 1 and work.is_solved
+    before.push(work)
   }
 
   removed = each(0, 2, 3)
@@ -152,11 +138,18 @@ test "whichever room she removes, every other keeps its tapes, its paint and its
   tab.reload()
   expect listed_rooms(tab) == neighbors.filter(code => code != neighbors[removed]).reversed()
   for index, code in neighbors {
-    expect work_at(tab, code) == if index == removed { ([], [], false) } else { before[index] }
+    tab.visit("/#room={code}")
+    work = work_in(tab)
+    if index == removed {
+      expect work.rows.all(row => row.ends_with("Not used yet"))
+      expect work.counts() == (0, 0) and not work.is_solved
+    } else {
+      expect work == before[index]
+    }
   }
 
   enter(tab, 4)
-  expect work_in(tab) == (2, 1) and tab.is_visible("Room 4, solved")
+  expect work_in(tab).counts() == (2, 1) and tab.is_visible("Room 4, solved")
 }
 
 test "tabs keep each other's rooms, as they open and remove their own" {
@@ -176,7 +169,7 @@ test "a room that another tab removes is wiped here too, and is listed again if 
   (tab, other) = (open_link("/#room={copy_of_four}"), open_room(1))
   solve_fourth(tab)
   remove(other, copy_of_four)
-  expect work_in(tab) == (0, 0) and listed_rooms(tab) == []
+  expect work_in(tab).counts() == (0, 0) and listed_rooms(tab) == []
   if each(true, false) { tab.press("f") } else { tape(tab, "Rose", "Gold") }
   expect listed_rooms(other) == [copy_of_four]
 }

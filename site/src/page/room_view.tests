@@ -1,18 +1,14 @@
 // A click that was meant for a dialog doesn't send her walking.
 import test_tabs { BrowserTab, css, wait }
-import ../player { fold_at_once, hold, listed_rooms, open_link, open_room, room_view, tape }
+import ../player {
+  click_at, fold_at_once, her_place, hold, listed_rooms, open_link, open_room, room_view, tape,
+  walk_ahead,
+}
 import ../rules/samples { plain }
 import ../world/design { Switches, design }
 import ../world/room_code { code_for }
-import ./workbench { her_place }
 
 with test_tabs
-
-fn click_at(tab: BrowserTab, target: Str, x: F64, y: F64) {
-  tab.point_at(target, x, y)
-  tab.pointer_down()
-  tab.pointer_up()
-}
 
 // The second click lands on whatever the first has uncovered.
 fn click_twice(tab: BrowserTab, target: Str) {
@@ -121,14 +117,7 @@ test "dragging and the keys work as soon as a dialog closes" {
   tab = open_tube()
   place = her_place(tab)
   for control in ["How to play", "Got it"] { tab.click(control) }
-  if each(true, false) {
-    hold(tab, "up", 200ms)
-  } else {
-    tab.point_at(room_view(), 470.0, 300.0)
-    tab.pointer_down()
-    tab.point_at(room_view(), 470.0, 448.0)
-    tab.pointer_up()
-  }
+  if each(true, false) { hold(tab, "up", 200ms) } else { walk_ahead(tab, 1.0) }
 
   expect her_place(tab) != place
 }

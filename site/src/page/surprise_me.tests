@@ -1,6 +1,5 @@
 import test_tabs { BrowserTab, css }
-import ../player { fold_at_once, listed_rooms, open_link, tape }
-import ../rules/answer { Label }
+import ../player { fold_at_once, listed_rooms, open_link, tape, tape_seams }
 import ../world/design { Design }
 import ../world/room_code { design_for }
 
@@ -39,14 +38,7 @@ test "a surprise opens untaped as it was promised, and once it's solved offers a
   expect Difficulty.nearest_to(first) == difficulty and tab.count(css(".ribbon")) == 0
   expect tab.count(css(".you")) == if difficulty == :easy { 1 } else { 0 }
   expect tab.texts(css(".wall")).all(name => name.starts_with("Wall") == (difficulty == :hard))
-  for seam in first.room.seams {
-    tape(tab, first.level().wall_name(seam.first), first.level().wall_name(seam.second))
-  }
-
-  for index, seam in first.room.seams {
-    if seam.is_flipped { tab.click("Flip tape {Label.all[index].letter}") }
-  }
-
+  tape_seams(tab, first.level(), first.room.seams)
   fold_at_once(tab)
   expect tab.texts(css(".verdict .choices button")) == ["Back to the room", "Another surprise"]
   tab.click("Another surprise")

@@ -1,10 +1,9 @@
 import test_tabs { BoundingBox, BrowserTab, TestColor, css, role, wait }
-import ../player { fold_at_once, open_room, open_workshop, open_wrong_model, tape }
+import ../player {
+  drag, fold_at_once, headline, her_place, marks, open_room, open_workshop, open_wrong_model, tape,
+}
 
 with test_tabs
-
-fn marks(tab: BrowserTab) -> List<Text> { tab.texts(css(".findings li > :last-child")) }
-fn headline(tab: BrowserTab) -> Text { tab.texts(css(".outcome h2")).join("") }
 
 test "the model can be folded once every doorway is taped, and tests each seam in its turn" {
   set_time_limit(120s)
@@ -72,10 +71,7 @@ test "a drag turns the model on its stand" {
   tab = open_flat_model()
 
   // This is half a turn, which brings the pink south wall to the top.
-  tab.point_at(css("#model"), 150.0, 300.0)
-  tab.pointer_down()
-  tab.point_at(css("#model"), 464.0, 300.0)
-  tab.pointer_up()
+  drag(tab, css("#model"), (150.0, 300.0), (464.0, 300.0))
   wait(200ms)
   (top, bottom) =
     (tab.color_at(css("#model"), 328.0, 242.0), tab.color_at(css("#model"), 328.0, 476.0))
@@ -107,10 +103,7 @@ test "whichever way a drag turns the model, an arrow key turns it back" {
   for (key, x, y) in [
     ("left", 400.0, 300.0), ("right", 200.0, 300.0), ("up", 300.0, 400.0), ("down", 300.0, 200.0),
   ] {
-    tab.point_at(css("#model"), 300.0, 300.0)
-    tab.pointer_down()
-    tab.point_at(css("#model"), x, y)
-    tab.pointer_up()
+    drag(tab, css("#model"), (300.0, 300.0), (x, y))
     expect model_colors(tab) != at_first
     tab.press_in("Folding", "shift+tab")
     for _ in 0..4 { tab.press(key) }
@@ -124,11 +117,11 @@ test "opening the model stops her, even if a key is still down" {
   tab.key_down("up")
   tab.click("Fold the paper model")
   wait(500ms)
-  stopped = tab.attribute(css(".you"), "transform")
+  stopped = her_place(tab)
   tab.key_up("up")
   tab.click("Back to the room")
   wait(500ms)
-  expect tab.attribute(css(".you"), "transform") == stopped
+  expect her_place(tab) == stopped
 }
 
 // She stands 0.25 m left of the doorway's middle, so a flip puts her copy 33 pixels of 360 to the

@@ -1,26 +1,13 @@
-import test_tabs { BrowserTab, css, wait }
+import test_tabs { css, wait }
 import ../player {
-  enter, hold, listed_rooms, next_paint, open_link, open_room, open_workshop, pixel, room_view,
-  tape,
+  enter, her_place, hold, is_mirrored, link_in, listed_rooms, next_paint, open_link, open_room,
+  open_workshop, pixel, prompt_in, rows, tape, tape_pairs, walk_ahead,
 }
 
 with test_tabs
 
-pub fn rows(tab: BrowserTab) -> List<Text> { tab.texts(css(".notebook li")) }
-pub fn link_in(tab: BrowserTab) -> Text { tab.value("Link to this room") }
-pub fn her_place(tab: BrowserTab) -> Text? { tab.attribute(css(".you"), "transform") }
-pub fn is_mirrored(tab: BrowserTab) -> Bool { tab.name_of(room_view()) != "The room" }
-
 // The second room is 4.8 m long, so there are 46.7 units to a meter. She starts at (-0.2, -0.5).
 const at_start = "translate(-9.3 23.3) rotate(-90)"
-
-// A drag down the whole view is 5 m.
-fn walk_a_lap(tab: BrowserTab) {
-  tab.point_at(room_view(), 470.0, 10.0)
-  tab.pointer_down()
-  tab.point_at(room_view(), 470.0, 720.4)
-  tab.pointer_up()
-}
 
 test "a bare floor has no doorways and no link, and she can walk through what she tapes" {
   set_time_limit(120s)
@@ -36,7 +23,7 @@ test "a bare floor has no doorways and no link, and she can walk through what sh
   tab.click("Flip tape A")
   tab.click("Show me on the plan")
   expect her_place(tab) == at_start and tab.is_visible("Link to this room")
-  walk_a_lap(tab)
+  walk_ahead(tab, 4.8)
   expect her_place(tab) == "translate(9.3 23.3) rotate(-90)" and is_mirrored(tab)
 
   // Gold is stone, so she stops 0.47 m short of it.
@@ -50,7 +37,7 @@ test "any change puts her back at the start, unmirrored and with no paint, and n
   tab.click("Show me on the plan")
   tape(tab, "Rose", "Fern")
   tab.click("Flip tape A")
-  walk_a_lap(tab)
+  walk_ahead(tab, 4.8)
   tab.press("f")
   for control in ["Room 2's floor", "Gold", "Copy"] { tab.click(control) }
   expect is_mirrored(tab) and tab.count(css(".splash")) == 1
@@ -61,8 +48,8 @@ test "any change puts her back at the start, unmirrored and with no paint, and n
 test "walls of equal length may be taped though they were solid, and unequal ones may not" {
   tab = open_workshop(3)
   tape(tab, "Rose", "Gold")
-  expect tab.texts(css(".prompt"))
-    == ["Rose is 4.2 m and Gold is 5.0 m. Joined walls have to be the same length."]
+  expect prompt_in(tab)
+    == "Rose is 4.2 m and Gold is 5.0 m. Joined walls have to be the same length."
   tab.press("escape")
   tape(tab, "Gold", "Plum")
   expect rows(tab) == ["A Gold to Plum Flip", "B Not used yet"]
@@ -91,10 +78,7 @@ test "the same room has the same link, whatever letters or order she taped it in
 test "she plays her room from no tapes, and the draft is still there afterward" {
   set_time_limit(120s)
   tab = open_workshop(9)
-  for (one, other) in [("Rose", "Rust"), ("Gold", "Blue"), ("Fern", "Teal"), ("Plum", "Sand")] {
-    tape(tab, one, other)
-  }
-
+  tape_pairs(tab, [("Rose", "Rust"), ("Gold", "Blue"), ("Fern", "Teal"), ("Plum", "Sand")])
   tab.click("Flip tape A")
   tab.click("Whitewash")
   tab.press("f")
@@ -162,14 +146,14 @@ test "the line under the plan says that bare walls are stone, but only in the wo
   while_bare = "Pick two walls on the plan to tape them together. Bare walls are solid stone."
   tab = open_workshop(2)
   tape(tab, "Rose", "Fern")
-  expect tab.texts(css(".prompt")) == [while_bare]
+  expect prompt_in(tab) == while_bare
   tape(tab, "Gold", "Plum")
-  expect tab.texts(css(".prompt"))
-    == ["Every doorway is taped. Switch on Flip for any seam that mirrors things."]
+  expect prompt_in(tab)
+    == "Every doorway is taped. Switch on Flip for any seam that mirrors things."
   tab.click("Room 6's floor")
-  expect tab.texts(css(".prompt")) == [while_bare]
+  expect prompt_in(tab) == while_bare
   tab.click("Play it")
-  expect tab.texts(css(".prompt")) == ["Pick two walls on the plan to tape them together."]
+  expect prompt_in(tab) == "Pick two walls on the plan to tape them together."
 }
 
 test "paint in the workshop goes when she enters it again or reloads, and only the draft is saved" {
@@ -208,5 +192,5 @@ test "a pair is tried on the newest draft, even if this tab hasn't heard of its 
   expect rows(tab) == ["A Not used yet", "B Not used yet"]
   expect tab.count(css(".misfit, .wall[aria-pressed=true], .set-aside:not(:empty)")) == 0
   tab.click("Rose")
-  expect tab.texts(css(".prompt")) == ["Which wall does Rose lead to?"]
+  expect prompt_in(tab) == "Which wall does Rose lead to?"
 }

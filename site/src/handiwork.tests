@@ -1,7 +1,7 @@
 // Nothing that she makes in the page is lost, unless she takes it away herself.
 import random
-import test_tabs { BrowserTab }
-import ./player { enter, open_room, tape, work_in }
+import test_tabs { BrowserTab, css }
+import ./player { enter, hold, is_mirrored, open_room, tape, work_in }
 
 with test_tabs
 
@@ -50,4 +50,33 @@ test "however she comes back to a room, its tapes and paint are as she left them
 
   // She never folded, so saving her work can't have solved a room.
   expect tabs[tab].stored(:local, "progress") is none
+}
+
+test "paint stays in its own room while she looks into another" {
+  tab = open_room(3)
+  tab.press("f")
+  enter(tab, 2)
+  expect tab.count(css(".splash")) == 0
+  enter(tab, 3)
+  expect tab.count(css(".splash")) == 1
+  expect tab.attribute(css(".splash"), "transform") == "translate(-17.9 -44.8)"
+}
+
+test "two tabs that throw paint in one room keep each other's" {
+  set_time_limit(120s)
+  (one, other) = (open_room(1), open_room(1))
+  for tab in [one, other, one] { tab.press("f") }
+  other.reload()
+  expect one.count(css(".splash")) == 3 and other.count(css(".splash")) == 3
+}
+
+test "starting over washes off the paint and unmirrors her, but keeps her tapes" {
+  tab = open_room(3)
+  tape(tab, "Rose", "Fern")
+  tab.press("f")
+  hold(tab, "down", 1s)
+  expect tab.count(css(".splash")) == 1 and is_mirrored(tab)
+  tab.click("Start over")
+  expect tab.count(css(".splash")) == 0 and not is_mirrored(tab)
+  expect tab.is_visible("Rose to Fern")
 }

@@ -83,6 +83,16 @@ test "F and E do nothing with Ctrl, Alt or Meta down, or behind either dialog" {
   expect not is_at_rest(tab)
 }
 
+test "keys do nothing while the help is open" {
+  tab = open_room(1)
+  tab.click("How to play")
+  tab.press("f")
+  tab.click("Got it")
+  expect tab.count(css(".splash")) == 0
+  tab.press("f")
+  expect tab.count(css(".splash")) == 1
+}
+
 test "holding F throws one splash" {
   tab = open_room(3)
   tab.key_down("f")

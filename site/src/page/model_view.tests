@@ -1,5 +1,6 @@
+// How the paper model folds and turns, and what shows on it.
 import math { tau }
-import test_tabs { BrowserTab, css, wait }
+import test_tabs { BrowserTab, TestColor, css, wait }
 import ../draw/paper { as_seen, pixels_of }
 import ../draw/polygon { Spot }
 import ../player { drag, fold_at_once, open_link, open_room, open_wrong_model, tape }
@@ -157,5 +158,64 @@ test "unfolded again, a wrong seam has its letter on both of its walls" with tes
   for seam in [plain(0, 2), plain(2, 0)] {
     line = line_of(tab, levels[2], folding.shape_at(0.0), seam, Tilt {})
     expect has_letter(tab, line[line.size / 2], :a)
+  }
+}
+
+// The third room's model, lying flat and still.
+fn open_flat_model() -> BrowserTab {
+  tab = open_room(3)
+  tab.set_reduced_motion(true)
+  tape(tab, "Rose", "Fern")
+  tab.click("Fold the paper model")
+
+  // Setting the slider to where it already is wouldn't stop the folding.
+  wait(300ms)
+  tab.type("Folding", "0")
+  wait(200ms)
+  tab
+}
+
+test "a drag turns the model on its stand" with test_tabs {
+  set_time_limit(120s)
+  tab = open_flat_model()
+
+  // This is half a turn, which brings the pink south wall to the top.
+  drag(tab, css("#model"), (150.0, 300.0), (464.0, 300.0))
+  wait(200ms)
+  (top, bottom) =
+    (tab.color_at(css("#model"), 328.0, 242.0), tab.color_at(css("#model"), 328.0, 476.0))
+  expect top.r > top.g and bottom.g > bottom.r
+}
+
+test "the keyboard can turn the model over, to see its underside" with test_tabs {
+  set_time_limit(120s)
+  tab = open_flat_model()
+  top = tab.color_at(css("#model"), 328.0, 476.0)
+
+  // The model comes just before the slider.
+  tab.press_in("Folding", "shift+tab")
+  for _ in 0..8 { tab.press("up") }
+  wait(200ms)
+  underside = tab.color_at(css("#model"), 328.0, 242.0)
+  expect underside.r > underside.g and underside.g < top.g - 30
+}
+
+fn model_colors(tab: BrowserTab) -> List<TestColor> {
+  wait(200ms)
+  [186.0, 328.0, 470.0].flat_map(x => [242.0, 476.0].map(y => tab.color_at(css("#model"), x, y)))
+}
+
+test "whichever way a drag turns the model, an arrow key turns it back" with test_tabs {
+  set_time_limit(120s)
+  tab = open_flat_model()
+  at_first = model_colors(tab)
+  for (key, x, y) in [
+    ("left", 400.0, 300.0), ("right", 200.0, 300.0), ("up", 300.0, 400.0), ("down", 300.0, 200.0),
+  ] {
+    drag(tab, css("#model"), (300.0, 300.0), (x, y))
+    expect model_colors(tab) != at_first
+    tab.press_in("Folding", "shift+tab")
+    for _ in 0..4 { tab.press(key) }
+    expect model_colors(tab) == at_first
   }
 }

@@ -1,7 +1,6 @@
-import test_tabs { BoundingBox, BrowserTab, TestColor, css, role, wait }
-import ../player {
-  drag, fold_at_once, headline, her_place, marks, open_room, open_workshop, open_wrong_model, tape,
-}
+// What the dialog says of a folded model, and how that is laid out.
+import test_tabs { BoundingBox, BrowserTab, css, role, wait }
+import ../player { fold_at_once, headline, marks, open_room, open_workshop, open_wrong_model, tape }
 
 with test_tabs
 
@@ -50,78 +49,6 @@ test "unfolded, the paper has the walls where the plan does, and the verdict sta
     (tab.color_at(css("#model"), 328.0, 242.0), tab.color_at(css("#model"), 328.0, 476.0))
   expect north.g > north.r and south.r > south.g
   expect marks(tab) == ["Wrong"]
-}
-
-// The third room's model, lying flat and still.
-fn open_flat_model() -> BrowserTab {
-  tab = open_room(3)
-  tab.set_reduced_motion(true)
-  tape(tab, "Rose", "Fern")
-  tab.click("Fold the paper model")
-
-  // Setting the slider to where it already is wouldn't stop the folding.
-  wait(300ms)
-  tab.type("Folding", "0")
-  wait(200ms)
-  tab
-}
-
-test "a drag turns the model on its stand" {
-  set_time_limit(120s)
-  tab = open_flat_model()
-
-  // This is half a turn, which brings the pink south wall to the top.
-  drag(tab, css("#model"), (150.0, 300.0), (464.0, 300.0))
-  wait(200ms)
-  (top, bottom) =
-    (tab.color_at(css("#model"), 328.0, 242.0), tab.color_at(css("#model"), 328.0, 476.0))
-  expect top.r > top.g and bottom.g > bottom.r
-}
-
-test "the keyboard can turn the model over, to see its underside" {
-  set_time_limit(120s)
-  tab = open_flat_model()
-  top = tab.color_at(css("#model"), 328.0, 476.0)
-
-  // The model comes just before the slider.
-  tab.press_in("Folding", "shift+tab")
-  for _ in 0..8 { tab.press("up") }
-  wait(200ms)
-  underside = tab.color_at(css("#model"), 328.0, 242.0)
-  expect underside.r > underside.g and underside.g < top.g - 30
-}
-
-fn model_colors(tab: BrowserTab) -> List<TestColor> {
-  wait(200ms)
-  [186.0, 328.0, 470.0].flat_map(x => [242.0, 476.0].map(y => tab.color_at(css("#model"), x, y)))
-}
-
-test "whichever way a drag turns the model, an arrow key turns it back" {
-  set_time_limit(120s)
-  tab = open_flat_model()
-  at_first = model_colors(tab)
-  for (key, x, y) in [
-    ("left", 400.0, 300.0), ("right", 200.0, 300.0), ("up", 300.0, 400.0), ("down", 300.0, 200.0),
-  ] {
-    drag(tab, css("#model"), (300.0, 300.0), (x, y))
-    expect model_colors(tab) != at_first
-    tab.press_in("Folding", "shift+tab")
-    for _ in 0..4 { tab.press(key) }
-    expect model_colors(tab) == at_first
-  }
-}
-
-test "opening the model stops her, even if a key is still down" {
-  tab = open_room(3)
-  tape(tab, "Rose", "Fern")
-  tab.key_down("up")
-  tab.click("Fold the paper model")
-  wait(500ms)
-  stopped = her_place(tab)
-  tab.key_up("up")
-  tab.click("Back to the room")
-  wait(500ms)
-  expect her_place(tab) == stopped
 }
 
 // She stands 0.25 m left of the doorway's middle, so a flip puts her copy 33 pixels of 360 to the

@@ -129,11 +129,25 @@ pub fn prompt_in(tab: BrowserTab) -> Text { tab.texts(css(".prompt")).join("") }
 // The list of tapes under the plan.
 pub fn rows(tab: BrowserTab) -> List<Text> { tab.texts(css(".notebook li")) }
 
+// Whether each of these tapes has Flip switched on.
+pub fn flips(tab: BrowserTab, letters: [Str]) -> List<Bool> {
+  letters.map(letter => tab.is_checked("Flip tape {letter}"))
+}
+
 pub fn link_in(tab: BrowserTab) -> Text { tab.value("Link to this room") }
 
 // What the open model says of each seam, and of them all.
 pub fn marks(tab: BrowserTab) -> List<Text> { tab.texts(css(".findings li > :last-child")) }
 pub fn headline(tab: BrowserTab) -> Text { tab.texts(css(".outcome h2")).join("") }
+
+// Folds the draft, reads what it makes, and goes back to the workshop.
+pub fn folded_headline(tab: BrowserTab) -> Text {
+  tab.set_reduced_motion(true)
+  fold_at_once(tab)
+  shown = headline(tab)
+  tab.click("Back to the workshop")
+  shown
+}
 
 // The color of the drop on the button that throws.
 pub fn next_paint(tab: BrowserTab) -> Pigment {

@@ -1,6 +1,6 @@
 // What someone who has only a keyboard needs from every control.
 import test_tabs { BrowserTab, css, open_tab, wait }
-import ./player { enter, open_link, open_room, sees_coat, tape }
+import ./player { dialog_openers, enter, open_link, open_room, sees_coat, tape }
 
 with test_tabs
 
@@ -62,13 +62,13 @@ fn is_at_rest(tab: BrowserTab) -> Bool {
   tab.count(css(".splash")) == 0 and not sees_coat(tab, 105.0, 690.0)
 }
 
-test "F and E do nothing with Ctrl, Alt or Meta down, or behind either dialog" {
+test "F and E do nothing with Ctrl, Alt or Meta down, or behind any dialog" {
   set_time_limit(120s)
   tab = open_room(3)
   tape(tab, "Rose", "Fern")
   for keys in ["ctrl+f", "ctrl+e", "alt+f", "alt+e", "meta+f", "meta+e"] { tab.press(keys) }
   expect is_at_rest(tab)
-  for opener in ["How to play", "Fold the paper model"] {
+  for opener in dialog_openers {
     tab.click(opener)
     for key in ["f", "e"] { tab.press(key) }
 

@@ -1,8 +1,8 @@
 // Moving her by the keys, a drag, a click or a tap, and what stops her.
 import test_tabs { BrowserTab, css, wait }
 import ./player {
-  click_at, drag, enter, fold_at_once, her_place, hold, is_mirrored, listed_rooms, open_link,
-  open_room, room_view, sees_coat, tape, walk_ahead,
+  click_at, dialog_openers, drag, enter, fold_at_once, her_place, hold, is_mirrored, listed_rooms,
+  open_link, open_room, room_view, sees_coat, tape, walk_ahead,
 }
 import ./rules/samples { plain }
 import ./world/design { Switches, design }
@@ -108,7 +108,7 @@ test "she doesn't walk on through a flipped seam while the help hides the room" 
   expect not is_mirrored(tab)
 }
 
-test "however she's moving, either dialog brings her to rest" {
+test "however she's moving, any dialog brings her to rest" {
   set_time_limit(120s)
   tab = open_room(3)
   tape(tab, "Rose", "Fern")
@@ -119,7 +119,7 @@ test "however she's moving, either dialog brings her to rest" {
 
   at_first = her_place(tab)
   wait(300ms)
-  tab.click(each("How to play", "Fold the paper model"))
+  tab.click(each(dialog_openers))
   wait(300ms)
   at_rest = her_place(tab)
   tab.press("escape")

@@ -11,6 +11,10 @@ import ./world/paint { Pigment }
 // In a test's window, the view is 940 pixels wide and 740 high.
 pub fn room_view() -> Text { css("#view") }
 
+// The button that opens each dialog. The question before a room is removed opens only over My
+// rooms.
+pub const dialog_openers = ["How to play", "Surprise me", "My rooms", "Fold the paper model"]
+
 pub fn open_room(number: Int) -> BrowserTab {
   tab = open_tab("/")
   tab.set_frame_rate(10)

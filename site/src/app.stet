@@ -9,12 +9,12 @@ import ./page/answers
 import ./page/game
 import ./page/help { Help }
 import ./page/keys { Command }
-import ./page/my_rooms
 import ./page/notebook { Notebook }
 import ./page/picks
 import ./page/places
 import ./page/progress
 import ./page/room_list { RoomList }
+import ./page/room_store
 import ./page/room_view { RoomView }
 import ./page/surprise_me { SurpriseMe }
 import ./page/verdict { DraftModel, Verdict }
@@ -46,7 +46,7 @@ claim before places.remove_room(_) { dialog.confirm returned true }
 claim never uses answers.forget except [places.remove_room]
 claim never uses game.forget except [places.remove_room]
 claim never uses progress.forget except [places.remove_room]
-claim never uses my_rooms.forget except [places.remove_room]
+claim never uses room_store.forget except [places.remove_room]
 
 type Panel = help | surprise_me | my_rooms
 

@@ -6,11 +6,11 @@ import ../rules/answer { Answer, Label, Retaping, Tape }
 import ../world/design { Design }
 import ../world/puzzle { Puzzle }
 import ../world/room_code { number_for }
+import ./draft_store
 import ./game
-import ./my_rooms
 import ./picks
+import ./room_store
 import ./work
-import ./workshop
 
 data SavedTapes { rooms: Map<Int, List<Tape>> = Map() }
 SavedTapes is Json
@@ -22,13 +22,13 @@ pub live answer = match game.place {
     game.level.floor.room.walls,
     (@saved.value.rooms.get(puzzle.number()) else []).filter(tape => @labels.has(tape.label)),
   )
-  :workshop => workshop.draft.answer()
+  :workshop => draft_store.draft.answer()
 }
 
 // A room has one tape for each of its seams.
 pub live labels = match game.place {
   :puzzle(_) => List.filled_by(game.level.floor.room.seams.size, index => Label.all[index])
-  :workshop => workshop.draft.labels()
+  :workshop => draft_store.draft.labels()
 }
 
 pub fn pick(wall: Int) {
@@ -53,7 +53,7 @@ pub fn set_flipped(label: Label, is_flipped: Bool) { retape(:set_flipped(label, 
 fn retape(change: Retaping) -> ignorable Bool {
   match game.place {
     :puzzle(puzzle) => retape_answer(puzzle, change)
-    :workshop => workshop.revise(draft => draft.retape(change))
+    :workshop => draft_store.revise(draft => draft.retape(change))
   }
 }
 
@@ -62,7 +62,7 @@ fn retape_answer(puzzle: Puzzle, change: Retaping) -> Bool {
   is_accepted = revised.retape(change)
   number = puzzle.number()
   work.save(@saved, it => it.rooms[number] = copy revised.tapes)
-  my_rooms.keep_listed(puzzle)
+  room_store.keep_listed(puzzle)
   is_accepted
 }
 

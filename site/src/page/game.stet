@@ -9,8 +9,8 @@ import ../world/place { Place }
 import ../world/puzzle { Puzzle }
 import ../world/room_code { number_for }
 import ../world/visit { Steering, Visit }
-import ./my_rooms
 import ./progress
+import ./room_store
 import ./work
 
 data SavedSplash { pigment: Pigment, x: F64, y: F64 }
@@ -68,7 +68,7 @@ fn save_paint(puzzle: Puzzle) {
   })
 
   work.save(@saved, it => it.rooms[number] = copy splashes)
-  my_rooms.keep_listed(puzzle)
+  room_store.keep_listed(puzzle)
 }
 
 pub fn forget(design: Design) {

@@ -8,11 +8,11 @@ import ../world/puzzle { Puzzle }
 import ../world/room_code { code_for, design_for, number_for }
 import ../world/surprise { Difficulty, Luck, draw }
 import ./answers
+import ./draft_store
 import ./game
-import ./my_rooms
 import ./picks
 import ./progress
-import ./workshop
+import ./room_store
 
 // Whether she has just come by a damaged link.
 pub var is_link_damaged = false
@@ -25,7 +25,7 @@ pub fn go_to(puzzle: Puzzle) {
   match puzzle {
     :one_of_nine(_) => if router.fragment() != "" { router.replace("/") }
     :new_room(design) => {
-      my_rooms.put_first(design)
+      room_store.put_first(design)
       router.replace("/#room={code_for(design)}")
     }
   }
@@ -34,14 +34,14 @@ pub fn go_to(puzzle: Puzzle) {
 pub action go_to_surprise(difficulty: Difficulty) {
   skip if running
 
-  await until not my_rooms.is_loading
-  played = Set.of(my_rooms.designs.map(design => number_for(design)))
+  await until not room_store.is_loading
+  played = Set.of(room_store.designs.map(design => number_for(design)))
   luck = Luck { floor: u32(Random.below(1 << 32)), room: u32(Random.below(1 << 32)) }
   go_to(:new_room(draw(difficulty, played, game.place.number(), luck)))
 }
 
 pub fn go_to_workshop() {
-  game.enter_workshop(workshop.design)
+  game.enter_workshop(draft_store.design)
   arrive()
   router.replace("/#workshop")
 }
@@ -77,7 +77,7 @@ fn remove_room(design: Design) {
   answers.forget(design)
   game.forget(design)
   progress.forget(design)
-  my_rooms.forget(design)
+  room_store.forget(design)
 }
 
 pub fn dismiss_damage() { @is_link_damaged = false }

@@ -3,21 +3,21 @@ import icons { Icon }
 import widgets/dialog
 import ../world/design { Design }
 import ../world/room_code { code_for }
-import ./my_rooms
 import ./places
 import ./progress
+import ./room_store
 import ./thumbnail { Thumbnail }
 
 pub view RoomList(on.close) {
   <dialog.Dialog class="my-rooms" aria-label="My rooms" on.close={on.close()}>
     <h2>"My rooms"</h2>
-    if my_rooms.designs.is_empty() and not my_rooms.is_loading {
+    if room_store.designs.is_empty() and not room_store.is_loading {
       <p>
         "There are none yet. Build a room and play it, ask for a surprise, or open a friend's link."
       </p>
     }
     <ul class="list" tabindex="-1">
-      for design in my_rooms.designs key code_for(design) {
+      for design in room_store.designs key code_for(design) {
         <RoomRow design={design} on.open={on.close()}/>
       }
     </ul>

@@ -1,17 +1,17 @@
 // The panel beside the view while she's building a room.
 import ../world/design { FloorIndex, Switches }
 import ../world/levels { levels }
+import ./draft_store
 import ./notebook { Taping }
 import ./places
 import ./share { ShareLink }
 import ./thumbnail { Thumbnail }
-import ./workshop
 
 pub view Workbench(on.fold) {
-  live has_tape = not workshop.design.room.seams.is_empty()
-  live switches = workshop.draft.switches
+  live has_tape = not draft_store.design.room.seams.is_empty()
+  live switches = draft_store.draft.switches
 
-  fn set_switches(wanted: Switches) { workshop.revise(draft => draft.switches = wanted) }
+  fn set_switches(wanted: Switches) { draft_store.revise(draft => draft.switches = wanted) }
 
   <aside class="notebook workbench" aria-label="Workshop">
     <h2>"The Workshop"</h2>
@@ -39,7 +39,7 @@ pub view Workbench(on.fold) {
       </Switch>
     </div>
     if @has_tape {
-      <ShareLink design={workshop.design}/>
+      <ShareLink design={draft_store.design}/>
     } else {
       <p class="share muted">"It gets a link once it has a tape."</p>
     }
@@ -48,7 +48,7 @@ pub view Workbench(on.fold) {
       <button
         class="primary"
         disabled={not @has_tape}
-        on.click={places.go_to(:new_room(workshop.design))}
+        on.click={places.go_to(:new_room(draft_store.design))}
       >
         "Play it"
       </button>
@@ -61,11 +61,11 @@ view Floors() {
   action choose(floor: FloorIndex) {
     restart if running
 
-    workshop.revise(draft => draft.choose_floor(floor))
+    draft_store.revise(draft => draft.choose_floor(floor))
 
     // The note is just below these buttons, which may be at the foot of the screen.
     await next_draw()
-    if not workshop.draft.set_aside().is_empty() { Window.scroll_into_view("set-aside") }
+    if not draft_store.draft.set_aside().is_empty() { Window.scroll_into_view("set-aside") }
   }
 
   <div class="floors" role="group" aria-label="Floor">
@@ -73,7 +73,7 @@ view Floors() {
       <button
         class="plain"
         aria-label="Room {index + 1}'s floor"
-        aria-pressed={index == workshop.draft.floor}
+        aria-pressed={index == draft_store.draft.floor}
         data-tip="The floor of {level.title}"
         on.click={choose(index)}
       >
@@ -85,7 +85,7 @@ view Floors() {
 }
 
 view SetAside() {
-  live letters = workshop.draft.set_aside().map(label => label.letter)
+  live letters = draft_store.draft.set_aside().map(label => label.letter)
 
   <p id="set-aside" class="set-aside" role="status">
     if @letters.size == 1 {

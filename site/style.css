@@ -124,9 +124,9 @@
 .set-aside:empty { position: absolute }
 .switches { display: flex; flex-wrap: wrap; gap: 0.3rem 1rem; font-size: 0.875rem }
 .switches label { margin: 0 }
-.workbench p.share { flex: none; align-items: center; min-height: 2.25rem; margin: 0; font-size: 0.8125rem }
-.workbench .choices { position: static; flex: none }
-.workbench .choices button { flex: auto }
+.workshop p.share { flex: none; align-items: center; min-height: 2.25rem; margin: 0; font-size: 0.8125rem }
+.workshop .choices { position: static; flex: none }
+.workshop .choices button { flex: auto }
 
 /* It has room for a wrong answer's pictures from the start, so its size doesn't give the verdict away. */
 dialog.verdict {

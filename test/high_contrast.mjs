@@ -144,7 +144,7 @@ async function checkWorkshopAndDialogs(page) {
   await checkPressing(page, "a spare tape", labeled("Use tape B next"));
   await checkLegible(page, "the workshop", ".game");
   await page.tape("Rose", "Fern");
-  await page.click(".workbench .primary");
+  await page.click(".workshop .primary");
   for (const opener of [".new-rooms :nth-child(2)", ".new-rooms :nth-child(3)", ".masthead > button"]) {
     await page.click(opener);
     await checkLegible(page, "a dialog", "dialog");

@@ -9,17 +9,17 @@ import ./page/answers
 import ./page/game
 import ./page/help { Help }
 import ./page/keys { Command }
+import ./page/my_rooms { MyRooms }
 import ./page/notebook { Notebook }
 import ./page/picks
 import ./page/places
 import ./page/progress
-import ./page/room_list { RoomList }
 import ./page/room_store
 import ./page/room_view { RoomView }
 import ./page/surprise_me { SurpriseMe }
 import ./page/verdict { DraftModel, Verdict }
 import ./page/work
-import ./page/workbench { Workbench }
+import ./page/workshop { Workshop }
 import ./rules/answer { Answer }
 import ./world/level { Level }
 import ./world/levels { levels }
@@ -131,7 +131,7 @@ view Page() {
     </main>
     match game.place {
       :puzzle(puzzle) => <Notebook puzzle={puzzle} on.fold={fold()}/>
-      :workshop => <Workbench on.fold={fold()}/>
+      :workshop => <Workshop on.fold={fold()}/>
     }
     <tooltips.Tooltips/>
     <toasts.ToastList/>
@@ -139,7 +139,7 @@ view Page() {
     match @panel {
       some(:help) => <Help on.close={@panel = none}/>
       some(:surprise_me) => <SurpriseMe on.close={@panel = none}/>
-      some(:my_rooms) => <RoomList on.close={@panel = none}/>
+      some(:my_rooms) => <MyRooms on.close={@panel = none}/>
       none => {}
     }
     if @folded is some(folded) and folded.answer.as_room() is some(model) {

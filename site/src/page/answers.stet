@@ -1,5 +1,5 @@
-// The answer that she's working on in each room. The browser keeps these between visits. In the
-// workshop, the same picks tape her draft.
+// The tapes on the plan. In a puzzle they're her answer, which the browser keeps between visits. In
+// the workshop they're her draft's.
 import json { Json }
 import storage
 import ../rules/answer { Answer, Label, Retaping, Tape }

@@ -9,8 +9,8 @@ import ../world/puzzle { Puzzle }
 import ../world/surprise { Difficulty }
 import ./comparison { Comparison }
 import ./model_view { ModelView }
-import ./notebook { TapeChip }
 import ./progress
+import ./tape_chip { TapeChip }
 
 // `model` is the room that the answer describes.
 pub view Verdict(

@@ -2,18 +2,18 @@
 import ../world/design { FloorIndex, Switches }
 import ../world/levels { levels }
 import ./draft_store
-import ./notebook { Taping }
 import ./places
 import ./share { ShareLink }
+import ./taping { Taping }
 import ./thumbnail { Thumbnail }
 
-pub view Workbench(on.fold) {
+pub view Workshop(on.fold) {
   live has_tape = not draft_store.design.room.seams.is_empty()
   live switches = draft_store.draft.switches
 
   fn set_switches(wanted: Switches) { draft_store.revise(draft => draft.switches = wanted) }
 
-  <aside class="notebook workbench" aria-label="Workshop">
+  <aside class="notebook workshop" aria-label="Workshop">
     <h2>"The Workshop"</h2>
     <Floors/>
     <SetAside/>

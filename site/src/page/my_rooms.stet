@@ -8,7 +8,7 @@ import ./progress
 import ./room_store
 import ./thumbnail { Thumbnail }
 
-pub view RoomList(on.close) {
+pub view MyRooms(on.close) {
   <dialog.Dialog class="my-rooms" aria-label="My rooms" on.close={on.close()}>
     <h2>"My rooms"</h2>
     if room_store.designs.is_empty() and not room_store.is_loading {

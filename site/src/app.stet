@@ -26,12 +26,19 @@ import ./world/levels { levels }
 import ./world/place { Place }
 import ./world/puzzle { Puzzle }
 
-// Only folding marks a room as solved, and mark_solved has to be shown a right answer.
-claim never uses progress.mark_solved except [fold]
-
-// Nothing goes round it. All else is saved to a slot by work.save, and only progress.stet can open
-// the slot of solved rooms. It keeps that private, and package.stet bars it from work.save. My
-// rooms is kept in files, which are apart from slots, and progress.forget only takes a mark away.
+// The guards on storage. A claim can't see which key a slot writes to, but it can see which
+// functions a save goes through. So three one-line functions are there just for claims to name:
+//
+// - `work.save` saves her tapes, her paint and the draft. It can write only to the slot that it's
+//   given, and package.stet bars progress.stet from it, so it's never given the solved rooms.
+// - `progress.nothing_solved` has to be called to open a slot on the solved rooms. It's private, so
+//   no other file can open a second one.
+// - `draft_store.save_draft` is the only save that `draft_store.revise` may make. If that claim
+//   allowed `work.save` itself, a change to the draft could also save over tapes or paint.
+//
+// That leaves two writers of the solved rooms. `progress.mark_solved` has to be shown a right
+// answer, and `progress.forget` only takes a mark away. My rooms is kept in files, and not in a
+// slot.
 claim never uses Storage.set except [
   progress.mark_solved,
   progress.forget,
@@ -40,6 +47,7 @@ claim never uses Storage.set except [
 ]
 
 claim before storage.slot(key) { key != "progress" or progress.nothing_solved called }
+claim never uses progress.mark_solved except [fold]
 
 // Nothing of a room is forgotten unless she has agreed to remove it.
 claim before places.remove_room(_) { dialog.confirm returned true }

@@ -20,6 +20,7 @@ pub fn revise<Reply: Owned>(change: pure fn(edit Draft) -> Reply) -> Reply {
   reply
 }
 
+// Keep this function, for the guards on storage in app.stet.
 fn save_draft<Reply: Owned>(change: pure fn(edit Draft) -> Reply) -> Reply {
   work.save(@saved, change)
 }

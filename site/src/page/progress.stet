@@ -13,7 +13,7 @@ Progress is Json
 
 live saved = storage.slot("progress", nothing_solved())
 
-// Keep this private. A claim in app.stet lets only its caller open a slot on that key.
+// Keep this function, and keep it private, for the guards on storage in app.stet.
 fn nothing_solved() -> Progress { Progress {} }
 
 pub fn is_solved(puzzle: Puzzle) -> Bool { @saved.value.solved.has(puzzle.number()) }

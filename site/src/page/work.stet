@@ -1,5 +1,4 @@
-// Her tapes and paint are saved through here. It can write only to the slot that it's given, which
-// lets the claims in app.stet keep everything but `mark_solved` away from the solved rooms.
+// Her tapes, her paint and the draft are saved through here, for the guards on storage in app.stet.
 import json { Json }
 import storage
 

@@ -4,7 +4,8 @@ import browser
 import vectors { vec2 }
 import extra/gestures
 import ../draw/color { Color }
-import ../draw/paper { Paper, Picture, Tilt }
+import ../draw/paper { Paper, Picture }
+import ../draw/projection { Projection, Tilt }
 import ../model/folding { Folding }
 import ../model/sheet { Sheet }
 import ../rules/answer { Answer, Tape }
@@ -63,7 +64,8 @@ pub view ModelView(level: Level, answer: Answer, edit seams_shut: Int) {
     @painted = (progress, @tilt)
     @seams_shut = max(@seams_shut, progress.to_int_clamped())
     spots = @folding.shape_at(progress)
-    picture = Picture(frame.pen, vec2(frame.width, frame.height), spots, @tilt)
+    projection = Projection(vec2(frame.width, frame.height), spots, @tilt)
+    picture = Picture { pen: frame.pen, projection }
     on_top = if @seams_shut == answer.tapes.size { @top_tapes } else { [] }
     picture.paint(@paper, progress, on_top, least_letter_radius * window.device_pixel_ratio)
   }

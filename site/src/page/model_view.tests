@@ -1,7 +1,6 @@
 // How the paper model folds and turns, and what shows on it.
 import math { tau }
 import test_tabs { BrowserTab, TestColor, css, wait }
-import ../draw/paper { as_seen, pixels_of }
 import ../draw/polygon { Spot }
 import ../player { drag, fold_at_once, open_link, open_room, open_wrong_model, tape }
 import ../rules/answer { Label, Tape }
@@ -40,8 +39,8 @@ fn folded_shape(level: Level, seams: [Seam]) -> List<Spot> {
 // Points all along a seam, on the model's canvas.
 fn line_of(tab: BrowserTab, level: Level, shape: [Spot], seam: Seam, tilt: Tilt) -> List<Point> {
   canvas = tab.bounding_box(css("#model"))
-  pixels = pixels_of(as_seen(shape, tilt), vec2(canvas.width, canvas.height))
-  rim = Sheet(level.floor).rim(seam.first).map(point => pixels[point])
+  projection = Projection(vec2(canvas.width, canvas.height), shape, tilt)
+  rim = projection.line(Sheet(level.floor).rim(seam.first))
   List.filled_by(2 * rim.size - 1, step => rim[step / 2].mix(rim[(step + 1) / 2], 0.5))
 }
 

@@ -56,9 +56,10 @@ claim never uses game.forget except [places.remove_room]
 claim never uses progress.forget except [places.remove_room]
 claim never uses room_store.forget except [places.remove_room]
 
-type Panel = help | surprise_me | my_rooms
+// The dialogs that the masthead opens.
+type Overlay = help | surprise_me | my_rooms
 
-var panel: Panel? = none
+var overlay: Overlay? = none
 
 data Fold { place: Place, level: Level, answer: Answer }
 
@@ -105,9 +106,9 @@ fn fold() {
   @folded = Fold { place: game.place, level: game.level, answer }
 }
 
-fn open(wanted: Panel) {
+fn open(wanted: Overlay) {
   stand_still()
-  @panel = wanted
+  @overlay = wanted
 }
 
 view Page() {
@@ -128,7 +129,7 @@ view Page() {
       <button on.click={open(:help)}>"How to play"</button>
     </header>
     <main class="stage">
-      <RoomView is_behind_dialog={@panel is not none or @folded is not none}/>
+      <RoomView is_behind_dialog={@overlay is not none or @folded is not none}/>
       if not game.has_moved {
         <p class="coach">
           "Drag to look around, and click or tap to walk."<span>" Or use the arrow keys."</span>
@@ -144,10 +145,10 @@ view Page() {
     <tooltips.Tooltips/>
     <toasts.ToastList/>
     <dialog.ConfirmDialog/>
-    match @panel {
-      some(:help) => <Help on.close={@panel = none}/>
-      some(:surprise_me) => <SurpriseMe on.close={@panel = none}/>
-      some(:my_rooms) => <MyRooms on.close={@panel = none}/>
+    match @overlay {
+      some(:help) => <Help on.close={@overlay = none}/>
+      some(:surprise_me) => <SurpriseMe on.close={@overlay = none}/>
+      some(:my_rooms) => <MyRooms on.close={@overlay = none}/>
       none => {}
     }
     if @folded is some(folded) and folded.answer.as_room() is some(model) {

@@ -12,7 +12,7 @@ test "the page fits a phone" {
 }
 
 fn expect_to_fit(tab: BrowserTab, width: Int) {
-  expect not tab.overflows_horizontally(css("html, .notebook, dialog, .list"))
+  expect not tab.overflows_horizontally(css("html, .panel, dialog, .list"))
   controls = tab.bounding_boxes(css("button, input, dialog"))
   expect controls.all(box => 0.0 <= box.x and box.x + box.width <= F64(width))
 }

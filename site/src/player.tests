@@ -131,7 +131,7 @@ pub fn her_place(tab: BrowserTab) -> Text? { tab.attribute(css(".you"), "transfo
 pub fn prompt_in(tab: BrowserTab) -> Text { tab.texts(css(".prompt")).join("") }
 
 // The list of tapes under the plan.
-pub fn rows(tab: BrowserTab) -> List<Text> { tab.texts(css(".notebook li")) }
+pub fn rows(tab: BrowserTab) -> List<Text> { tab.texts(css(".panel li")) }
 
 // Whether each of these tapes has Flip switched on.
 pub fn flips(tab: BrowserTab, letters: [Str]) -> List<Bool> {

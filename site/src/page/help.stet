@@ -40,6 +40,8 @@ pub view Help(on.close) {
         <div><dt>"Let go of a picked wall"</dt><dd><KeyCaps keys="escape"/></dd></div>
       </dl>
     </div>
-    <div class="choices"><button class="primary" on.click={on.close()}>"Got it"</button></div>
+    <div class="choices pinned">
+      <button class="primary" on.click={on.close()}>"Got it"</button>
+    </div>
   </dialog.Dialog>
 }

@@ -21,7 +21,7 @@ pub view MyRooms(on.close) {
         <RoomRow design={design} on.open={on.close()}/>
       }
     </ul>
-    <div class="choices"><button on.click={on.close()}>"Close"</button></div>
+    <div class="choices pinned"><button on.click={on.close()}>"Close"</button></div>
   </dialog.Dialog>
 }
 

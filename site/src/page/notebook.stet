@@ -8,7 +8,7 @@ import ./share { ShareLink }
 import ./taping { Taping }
 
 pub view Notebook(puzzle: Puzzle, on.fold) {
-  <aside class="notebook" aria-label="Notebook">
+  <aside class="panel notebook" aria-label="Notebook">
     <hgroup>
       <p class="eyebrow">
         match puzzle {

@@ -115,7 +115,7 @@ view ModelDialog(
       </div>
       if @is_folded { evidence() }
     </div>
-    <div class="choices">
+    <div class="choices pinned">
       <button autofocus on.click={on.close()}>{back}</button>
       if @is_folded { way_on() }
     </div>

@@ -13,7 +13,7 @@ pub view Workshop(on.fold) {
 
   fn set_switches(wanted: Switches) { draft_store.revise(draft => draft.switches = wanted) }
 
-  <aside class="notebook workshop" aria-label="Workshop">
+  <aside class="panel workshop" aria-label="Workshop">
     <h2>"The Workshop"</h2>
     <Floors/>
     <SetAside/>
@@ -41,7 +41,7 @@ pub view Workshop(on.fold) {
     if @has_tape {
       <ShareLink design={draft_store.design}/>
     } else {
-      <p class="share muted">"It gets a link once it has a tape."</p>
+      <p class="no-link muted">"It gets a link once it has a tape."</p>
     }
     <div class="choices">
       <button disabled={not @has_tape} on.click={on.fold()}>"Fold the paper model"</button>

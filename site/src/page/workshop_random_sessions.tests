@@ -33,7 +33,7 @@ fn Model.join(edit self, one: Int, other: Int) {
 fn Model.expect_shown_in(self, tab: BrowserTab) {
   by_letter = @strips.sorted_by(it => Int(it.label))
   shown = by_letter.filter(it => @can_join(it.one, it.other))
-  expect tab.texts(css(".notebook li:has(.pair)")) == shown.map(it => {
+  expect tab.texts(css(".panel li:has(.pair)")) == shown.map(it => {
     "{it.label.letter} {Wash.all[it.one].title} to {Wash.all[it.other].title} Flip"
   })
 

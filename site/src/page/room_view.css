@@ -1,0 +1,1 @@
+canvas { position: absolute; width: 100%; height: 100% }

@@ -1,0 +1,1 @@
+.thumbnail { flex: none; width: 3rem; height: 3rem }

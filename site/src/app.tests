@@ -1,8 +1,26 @@
 // The page as a whole.
-import test_tabs { BrowserTab, css, wait }
-import ./player { fold_at_once, open_room, open_workshop, room_view, tape }
+import test_tabs { BrowserTab, becomes_true, css, wait }
+import ./player {
+  fold_at_once, headline, hold, marks, open_link, open_room, open_workshop, room_view, tape,
+  tape_pairs,
+}
 
 with test_tabs
+
+test "README.md's example runs as it's shown" {
+  set_time_limit(120s)
+  tab = open_link("/")
+  expect tab.is_visible("Three Tunnels")
+  hold(tab, "up", 2s)
+
+  // She began in the middle, and has walked north, so only the seam can have brought her south.
+  you = tab.bounding_box(css(".you"))
+  expect (tab.bounding_box("Rose").y - you.y).abs() < (tab.bounding_box("Plum").y - you.y).abs()
+  tape_pairs(tab, [("Rose", "Plum"), ("Gold", "Rust"), ("Fern", "Blue")])
+  tab.click("Fold the paper model")
+  expect becomes_true(15s, () => headline(tab) == "You've been walking on a torus.")
+  expect marks(tab) == ["Right", "Right", "Right"]
+}
 
 test "the page fits a phone" {
   tab = open_room(9)

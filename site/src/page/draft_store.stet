@@ -16,7 +16,10 @@ pub fn revise<Reply: Owned>(change: pure fn(edit Draft) -> Reply) -> Reply {
 
   before = copy @draft
   reply = save_draft(change)
-  if @draft != before { begin_again() }
+
+  // Saving first takes in another tab's draft and puts her in its room, and her change may then
+  // bring the draft back to what it was.
+  if @draft != before or game.level != @design.level() { begin_again() }
   reply
 }
 

@@ -105,3 +105,13 @@ test "a pair is tried on the newest draft, even if this tab hasn't heard of its 
   tab.click("Rose")
   expect prompt_in(tab) == "Which wall does Rose lead to?"
 }
+
+test "the room is the draft's, even if her change undoes one that this tab hadn't heard of" {
+  set_time_limit(120s)
+  tab = open_workshop(9)
+  tab.press("f")
+  tab.store(:local, "draft", `{"floor":1}`, is_heard: false)
+  tab.click("Room 9's floor")
+  expect tab.count(css(".plan .wall")) == 8 and rows(tab).size == 4
+  expect tab.count(css(".splash")) == 0
+}
